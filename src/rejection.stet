@@ -1,0 +1,11 @@
+// Why a request was rejected. The client gets "ERR", the case's name and its explanation.
+pub table Rejection | explanation: Str {
+  unknown           | "there's no such command"
+  syntax            | "the command has the wrong words, or has them in the wrong order"
+  bad_id            | "an id is 1 to 32 letters, digits and hyphens"
+  bad_number        | "a number has to be whole, and in its feature's range"
+  bad_place         | "a place is a latitude and a longitude in degrees, as in 47.61,-122.33"
+  bad_address       | "an address is 1 to 200 bytes, with no control characters"
+  exists            | "a home with that id is already available"
+  full              | "the broker has no room for more homes"
+}
