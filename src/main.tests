@@ -1,11 +1,18 @@
 // These tests run the real main on a simulated network, disk and clock.
-import server/scenarios { checkpoint, power_loss, send_sigterm, set_disk_fault, start, write_bytes }
+import server/scenarios {
+  checkpoint, close, count_writes_containing, power_loss, send_sigterm, set_disk_fault, start,
+  write_bytes,
+}
 import ./samples { described }
 
 with scenarios
 
 fn with_server(scenario: fn()) {
-  scenarios.run(main, settings: ["--listen", "127.0.0.1:8090"], scenario)
+  agents = "AGENTS=ann:0123456789abcdef-ann,bob:0123456789abcdef-bob"
+  scenarios.run(main, settings: [agents, "--listen", "127.0.0.1:8090"], () => {
+    sign_in("ann")
+    scenario()
+  })
 }
 
 // Returns the lines that arrive on the named connection within a second. It stays open.
@@ -15,6 +22,16 @@ fn exchange(connection: Str, text: Str) -> List<Text> {
 
 fn send(connection: Str, request: Str) -> List<Text> { exchange(connection, "{request}\n") }
 fn receive(connection: Str) -> List<Text> { exchange(connection, "") }
+
+// Signs in on the connection that's named after the agent.
+fn sign_in(agent: Str) {
+  expect send(agent, "AGENT 0123456789abcdef-{agent}") == ["OK {agent}"]
+}
+
+fn reconnect(agent: Str) {
+  close(agent)
+  sign_in(agent)
+}
 
 fn list(agent: Str, id: Str, price: Int, area: Int) -> List<Text> {
   send(agent, "LIST {described(id, price, area)}")
@@ -26,27 +43,30 @@ fn is_error(reply: [Text], name: Str) -> Bool {
 
 test "a confirmed listing survives a power failure" {
   with_server(() => {
-    expect list("before", "a", 500, 100) == ["OK 1"]
+    expect list("ann", "a", 500, 100) == ["OK 1"]
     power_loss()
     start([])
-    expect is_error(list("after", "a", 400, 100), "exists")
-    expect list("after", "b", 400, 100) == ["OK 2"]
+    reconnect("ann")
+    expect is_error(list("ann", "a", 400, 100), "exists")
+    expect list("ann", "b", 400, 100) == ["OK 2"]
   })
 }
 
 test "a listing that can't be saved isn't confirmed" {
   with_server(() => {
     set_disk_fault(:full)
-    expect is_error(list("first", "a", 500, 100), "down")
+    expect is_error(list("ann", "a", 500, 100), "down")
     set_disk_fault(:ok)
-    expect list("second", "a", 500, 100) == ["OK 1"]
+    reconnect("ann")
+    expect list("ann", "a", 500, 100) == ["OK 1"]
   })
 }
 
 test "a line that isn't a command closes the connection, and the lines after it aren't run" {
   with_server(() => {
-    reply = write_bytes("stranger", "HELLO\nLIST {described("a", 500, 100)}\n", 1s)
+    reply = write_bytes("ann", "HELLO\nLIST {described("a", 500, 100)}\n", 1s)
     expect reply.bytes() == "ERR unknown there's no such command\n" and reply.is_closed()
+    reconnect("ann")
     expect list("ann", "a", 500, 100) == ["OK 1"]
   })
 }
@@ -64,5 +84,25 @@ test "a shutdown doesn't wait for an idle client" {
     send_sigterm()
     expect since.exit_codes() == [0] and checkpoint().at - since.at < 1000
     expect receive("ann") == ["BYE draining"]
+  })
+}
+
+test "only an agent can list a home" {
+  with_server(() => {
+    expect is_error(list("stranger", "a", 500, 100), "not_agent")
+    reply = write_bytes("stranger", "AGENT guess\nAGENT 0123456789abcdef-ann\n", 1s)
+    expect reply.bytes() == "ERR bad_token no agent has that token\n" and reply.is_closed()
+    expect list("ann", "a", 500, 100) == ["OK 1"]
+  })
+}
+
+test "a token is neither logged nor saved" {
+  with_server(() => {
+    since = checkpoint()
+    sign_in("bob")
+    expect list("bob", "a", 500, 100) == ["OK 1"]
+    expect not since.was_logged("0123456789abcdef")
+    expect count_writes_containing("Elm St") > 0
+    expect count_writes_containing("0123456789abcdef") == 0
   })
 }

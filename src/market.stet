@@ -10,7 +10,7 @@ const max_homes = 100_000
 pub type EventNumber = Int where it >= 0
 
 // A home on offer. Its key is the number of the event that made the offer.
-pub data Offer { home: Home }
+pub data Offer { home: Home, agent: Text }
 
 pub data OfferIndexes { available: store.Index<Text> }
 
@@ -35,9 +35,9 @@ pub const database = saved_state.Database<Market>.new()
 
 pub fn Market.new() -> Market { Market {} }
 
-pub fn Market.list(edit self, home: Home, capacity: Size = max_homes) {
+pub fn Market.list(edit self, agent: Str, home: Home, capacity: Size = max_homes) {
   if @offers.count_by(it => it.available, home.id) > 0 { fail Rejection.exists }
   if @offers.size() >= capacity { fail Rejection.full }
   @last_event += 1
-  @offers.insert(@last_event, Offer { home })
+  @offers.insert(@last_event, Offer { home, agent })
 }

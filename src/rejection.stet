@@ -2,6 +2,9 @@
 pub table Rejection | explanation: Str {
   unknown           | "there's no such command"
   syntax            | "the command has the wrong words, or has them in the wrong order"
+  bad_token         | "no agent has that token"
+  try_later         | "this address has tried too many tokens"
+  not_agent         | "sign in with AGENT first"
   bad_id            | "an id is 1 to 32 letters, digits and hyphens"
   bad_number        | "a number has to be whole, and in its feature's range"
   bad_place         | "a place is a latitude and a longitude in degrees, as in 47.61,-122.33"
@@ -9,3 +12,6 @@ pub table Rejection | explanation: Str {
   exists            | "a home with that id is already available"
   full              | "the broker has no room for more homes"
 }
+
+// A client that's speaking another protocol, or guessing tokens, mustn't have its later lines run.
+pub fn Rejection.closes_connection(self) -> Bool { self is :unknown | :bad_token | :try_later }

@@ -3,12 +3,14 @@ import ./home { Address, Area, Home, HomeId, Price, Rooms, Year }
 import ./place { Place }
 import ./rejection { Rejection }
 
-pub type Request = list(Home)
+pub type Request = sign_in(token: Text) | list(Home)
 
 pub fn parse(line: [u8]) -> Request {
   text = line.utf8() else fail Rejection.unknown
   match text.words().list() {
+    ["AGENT", token] => :sign_in(token)
     ["LIST", ..] => :list(parse_listing(text))
+    ["AGENT", ..] => fail Rejection.syntax
     else => fail Rejection.unknown
   }
 }

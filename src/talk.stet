@@ -1,6 +1,8 @@
 // Handles one connection. A change gets its reply only once it's on disk.
 import error
 import net
+import server/auth_throttle
+import server/config
 import server/listener
 import server/rules
 import ./market { database }
@@ -15,14 +17,18 @@ pub const options: listener.Options = listener.Options {
   shutdown_timeout: 4s,
 }
 
-pub fn handle_connection(edit connection: listener.Connection) {
+// What the broker knows about the client on a connection.
+type Session { agent: Text? = none }
+
+pub fn handle_connection(edit connection: listener.Connection, tokens: config.Tokens) {
+  var session = Session {}
   loop {
     connection.mark_idle()  // A shutdown doesn't wait for a connection that is between requests.
     line = connection.read_line(max_line_size)
-    reply = respond(request.parse(line)) catch e {
+    reply = session.respond(request.parse(line), connection.socket, tokens) catch e {
       match e {
-        // The client may be speaking another protocol, so its later lines mustn't run as commands.
-        Rejection(:unknown) => return connection.send(error_line(:unknown))
+        Rejection(reason) if reason.closes_connection() =>
+          return connection.send(error_line(reason))
         Rejection(reason) => error_line(reason)
         error.Error(failure) => return connection.send(report_failed_save(failure))
       }
@@ -32,16 +38,30 @@ pub fn handle_connection(edit connection: listener.Connection) {
   }
 }
 
-fn respond(asked: Request) -> Text {
+fn Session.respond(edit self, asked: Request, socket: net.Conn, tokens: config.Tokens) -> Text {
   match asked {
+    :sign_in(token) => {
+      name = agent_with_token(token, socket, tokens)
+      @agent = name
+      "OK {name}\n"
+    }
     :list(home) => {
+      agent = @agent else fail Rejection.not_agent
       event = database.change(rules.no_caller(), (state, _) => {
-        state.list(home)
+        state.list(agent, home)
         state.last_event
       })
 
       "OK {event}\n"
     }
+  }
+}
+
+fn agent_with_token(token: Str, socket: net.Conn, tokens: config.Tokens) -> Text {
+  match auth_throttle.verify_token_text(socket, token, tokens) {
+    :valid(name) => name
+    :invalid => fail Rejection.bad_token
+    :try_later => fail Rejection.try_later
   }
 }
 
