@@ -1,4 +1,5 @@
 // These tests run the real main on a simulated network, disk and clock.
+import tasks
 import server/scenarios {
   checkpoint, close, count_writes_containing, power_loss, send_sigterm, set_disk_fault, start,
   write_bytes,
@@ -104,5 +105,27 @@ test "a token is neither logged nor saved" {
     expect not since.was_logged("0123456789abcdef")
     expect count_writes_containing("Elm St") > 0
     expect count_writes_containing("0123456789abcdef") == 0
+  })
+}
+
+test "an agent can reprice, sell and withdraw their own listings" {
+  with_server(() => {
+    sign_in("bob")
+    expect list("ann", "a", 500, 100) == ["OK 1"]
+    expect is_error(send("bob", "SOLD a"), "not_yours")
+    expect is_error(send("stranger", "SOLD a"), "not_agent")
+    expect send("ann", "PRICE a 450") == ["OK 2"]
+    expect send("ann", "SOLD a") == ["OK 3"]
+    expect is_error(send("ann", "PRICE a 400"), "missing")
+    expect list("bob", "a", 500, 100) == ["OK 4"]
+    expect send("bob", "WITHDRAW a") == ["OK 5"]
+  })
+}
+
+test "when two agents list the same home at once, only one succeeds" {
+  with_server(() => {
+    sign_in("bob")
+    replies = simulate(only: [], () => tasks.map(["ann", "bob"], agent => list(agent, "a", 5, 1)))
+    expect replies.has(["OK 1"]) and replies.any(reply => is_error(reply, "exists"))
   })
 }

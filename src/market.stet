@@ -1,43 +1,133 @@
-// The saved state: the homes that agents have put on the market.
+// The saved state: the homes that are on the market, and its recent past.
+//
+// A buyer's connection may be some events behind, and has to see the market as it was then. So an
+// offer is never overwritten. A sale marks it as ended, and a price change also makes a new one.
 import server/saved_state
 import server/store
-import ./home { Home }
+import ./home { Home, HomeId, Price }
 import ./rejection { Rejection }
 
-const max_homes = 100_000
+pub data Limits {
+  homes: Size = 100_000,   // How many may be available at once.
+  history: Size = 10_000,  // How many of the latest events are remembered.
+}
+
+pub type Change = list(Home) | reprice(HomeId, Price) | sell(HomeId) | withdraw(HomeId)
 
 // Each change to the market is an event, and events are numbered from 1.
 pub type EventNumber = Int where it >= 0
 
-// A home on offer. Its key is the number of the event that made the offer.
-pub data Offer { home: Home, agent: Text }
+// An offer has the number of the event that made it.
+pub type OfferNumber = EventNumber
 
-pub data OfferIndexes { available: store.Index<Text> }
+pub type EndReason = repriced | sold | withdrawn
+pub data End { event: EventNumber, reason: EndReason }
 
-pub OfferIndexes is store.Indexes<EventNumber, Offer> {
-  fn add_keys(edit self, _number: EventNumber, offer: Offer) {
-    @available.add_unique(offer.home.id)
+// A home at one price.
+pub data Offer { home: Home, agent: Text, end: End? = none }
+
+pub data OfferIndexes { available: store.Index<Text>, ended_by: store.Index<EventNumber> }
+
+pub OfferIndexes is store.Indexes<OfferNumber, Offer> {
+  fn add_keys(edit self, _number: OfferNumber, offer: Offer) {
+    match offer.end {
+      none => @available.add_unique(offer.home.id)
+      some(end) => @ended_by.add_unique(end.event)
+    }
   }
 }
 
 pub type Market {
   pub readonly last_event: EventNumber = 0,
-  offers: store.Table<EventNumber, Offer, store.InMemory, OfferIndexes> = store.Table(),
+  last_forgotten: EventNumber = 0,
+  home_count: Size = 0,
+  offers: store.Table<OfferNumber, Offer, store.InMemory, OfferIndexes> = store.Table(),
 }
 
 pub Market is store.Tables
 
 pub Market is saved_state.Stored {
-  fn rules(_before: Market, _after: Market, edit _tx: saved_state.Tx) {}
+  // This runs after every change, and nothing is saved if a rule is broken.
+  fn rules(before: Market, after: Market, edit tx: saved_state.Tx) {
+    is_past_kept = after.offers.all_changes(before.offers, (number, was, now) => match (was, now) {
+      (some(old_offer), some(offer)) => old_offer == Offer { ..offer, end: none }
+      (some(old_offer), none) => old_offer.end is some(end) and end.event <= after.last_forgotten
+      (none, _) => number > before.last_event
+    })
+
+    tx.guard_rule("an offer only changes by ending, and stays while it's remembered", is_past_kept)
+  }
 }
 
 pub const database = saved_state.Database<Market>.new()
 
 pub fn Market.new() -> Market { Market {} }
 
-pub fn Market.list(edit self, agent: Str, home: Home, capacity: Size = max_homes) {
-  if @offers.count_by(it => it.available, home.id) > 0 { fail Rejection.exists }
-  if @offers.size() >= capacity { fail Rejection.full }
-  @last_event += 1
-  @offers.insert(@last_event, Offer { home, agent })
+// ## Changes
+
+// Makes one event, unless the change is to the price that the home already has.
+pub fn Market.apply(edit self, agent: Str, change: Change, limits: Limits = Limits {}) {
+  event = @last_event + 1
+  match change {
+    :list(home) => {
+      if @offers.count_by(it => it.available, home.id) > 0 { fail Rejection.exists }
+      if @home_count >= limits.homes { fail Rejection.full }
+      @make_offer(event, Offer { home, agent })
+    }
+    :reprice(id, price) => {
+      (_, offer) = @own_offer(agent, id)
+      if offer.home.price == price { return }
+      @end_offer(agent, id, End { event, reason: :repriced })
+      @make_offer(event, Offer { home: Home { ..offer.home, price }, agent })
+    }
+    :sell(id) => @end_offer(agent, id, End { event, reason: :sold })
+    :withdraw(id) => @end_offer(agent, id, End { event, reason: :withdrawn })
+  }
+
+  @last_event = event
+  while @last_event - @last_forgotten > limits.history { @forget_oldest_event() }
+}
+
+fn Market.own_offer(self, agent: Str, id: HomeId) -> (OfferNumber, Offer) {
+  (number, offer) = @offers.find(it => it.available, id) else fail Rejection.missing
+  if offer.agent != agent { fail Rejection.not_yours }
+  (number, offer)
+}
+
+fn Market.make_offer(edit self, number: OfferNumber, take offer: Offer) {
+  @offers.insert(number, offer)
+  @home_count += 1
+}
+
+fn Market.end_offer(edit self, agent: Str, id: HomeId, end: End) {
+  (number, offer) = @own_offer(agent, id)
+  @offers.put(number, Offer { ..offer, end })
+  @home_count -= 1
+}
+
+fn Market.forget_oldest_event(edit self) {
+  @last_forgotten += 1
+  if @offer_ended_by(@last_forgotten) is some((number, _)) { @offers.remove(number) }
+}
+
+// ## The past
+
+// Whether the market as it was just after this event is still known, with each event since.
+pub fn Market.remembers(self, event: EventNumber) -> Bool {
+  @last_forgotten <= event <= @last_event
+}
+
+pub fn Market.offer_ended_by(self, event: EventNumber) -> (OfferNumber, Offer)? {
+  @offers.find(it => it.ended_by, event)
+}
+
+// Visits each home that was available just after an event.
+pub fn Market.each_home_after(self, event: EventNumber, visit: fn(OfferNumber, Home)) {
+  require @remembers(event)
+
+  for row in @offers.all().through(event) {
+    row.read(offer => {
+      if not (offer.end is some(end) and end.event <= event) { visit(row.key(), offer.home) }
+    })
+  }
 }

@@ -1,7 +1,78 @@
-import ./samples
+import ./samples { home }
 
-test "a full market takes no more homes" {
+fn market_of(changes: [Change], limits: Limits = Limits {}) -> Market {
   var market = Market.new()
-  market.list("ann", samples.home("a", 1, 1), capacity: 1)
-  expect market.list("ann", samples.home("b", 1, 1), capacity: 1) fails :full
+  for change in changes { market.apply("ann", change, limits) }
+  market
+}
+
+fn Market.prices_after(self, event: EventNumber) -> Text {
+  var prices = List<Text>()
+  @each_home_after(event, (_, found) => prices.push("{found.id}={found.price}"))
+  prices.join(" ")
+}
+
+test "a full market takes no more homes until one is sold" {
+  limits = Limits { homes: 1 }
+  var market = market_of([:list(home("a", 1, 1)), :reprice("a", 2)], limits)
+  expect market.apply("ann", :list(home("b", 1, 1)), limits) fails :full
+  market.apply("ann", :sell("a"), limits)
+  expect market.apply("ann", :list(home("b", 1, 1)), limits) succeeds
+}
+
+test "only its agent can change a listing, and only while it's available" {
+  change: Change = each(Change.reprice("a", 5), :reprice("a", 6), :sell("a"), :withdraw("a"))
+  var market = market_of([:list(home("a", 5, 1))])
+  expect market.apply("bob", change) fails :not_yours
+  market.apply("ann", :sell("a"))
+  expect market.apply("ann", change) fails :missing
+  expect market.last_event == 2
+}
+
+test "setting the price that a home already has isn't an event" {
+  expect market_of([:list(home("a", 5, 1)), :reprice("a", 5)]).last_event == 1
+}
+
+const story: List<Change> = [
+  :list(home("a", 5, 1)),
+  :list(home("b", 7, 1)),
+  :reprice("a", 4),
+  :sell("b"),
+  :list(home("b", 8, 1)),
+  :withdraw("a"),
+]
+
+test "the market can be seen as it was after each event" {
+  market = market_of(story)
+  expect List.filled_by(7, event => market.prices_after(event))
+    == ["", "a=5", "a=5 b=7", "b=7 a=4", "a=4", "a=4 b=8", "b=8"]
+}
+
+test "old events are forgotten, along with the offers that they ended" {
+  market = market_of(story, Limits { history: 3 })
+  expect not market.remembers(2) and market.remembers(3)
+  expect market.prices_after(3) == "b=7 a=4"
+  expect market.offers.all().keys() == [2, 3, 5]
+}
+
+fn is_allowed(make_edit: fn(edit Market) fails Rejection) -> Bool {
+  before = market_of(story)
+  var after = copy before, tx = saved_state.fake_tx("", Moment.epoch())
+  make_edit(edit after)
+  saved_state.run_rules(before, after, edit tx)
+  tx.broken_rule is none
+}
+
+test "the store refuses a change that would rewrite the past" {
+  expect is_allowed(market => market.apply("ann", :reprice("b", 9), Limits { history: 1 }))
+  expect not is_allowed(market => market.offers.remove(each(2, 5)))
+  expect not is_allowed(market => {
+    _ = market.offers.update(5, it => { it.home.price = 9 })
+  })
+
+  expect not is_allowed(market => {
+    _ = market.offers.update(3, it => { it.end = none })
+  })
+
+  expect not is_allowed(market => market.make_offer(4, Offer { home: home("c", 1, 1), agent: "" }))
 }

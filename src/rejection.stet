@@ -10,6 +10,8 @@ pub table Rejection | explanation: Str {
   bad_place         | "a place is a latitude and a longitude in degrees, as in 47.61,-122.33"
   bad_address       | "an address is 1 to 200 bytes, with no control characters"
   exists            | "a home with that id is already available"
+  missing           | "no available home has that id"
+  not_yours         | "another agent listed that home"
   full              | "the broker has no room for more homes"
 }
 

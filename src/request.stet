@@ -1,16 +1,20 @@
 // Parses a line into a request. README.md lists the commands.
 import ./home { Address, Area, Home, HomeId, Price, Rooms, Year }
+import ./market { Change }
 import ./place { Place }
 import ./rejection { Rejection }
 
-pub type Request = sign_in(token: Text) | list(Home)
+pub type Request = sign_in(token: Text) | change(Change)
 
 pub fn parse(line: [u8]) -> Request {
   text = line.utf8() else fail Rejection.unknown
   match text.words().list() {
     ["AGENT", token] => :sign_in(token)
-    ["LIST", ..] => :list(parse_listing(text))
-    ["AGENT", ..] => fail Rejection.syntax
+    ["LIST", ..] => :change(:list(parse_listing(text)))
+    ["PRICE", id, price] => :change(:reprice(parse_id(id), parse_price(price)))
+    ["SOLD", id] => :change(:sell(parse_id(id)))
+    ["WITHDRAW", id] => :change(:withdraw(parse_id(id)))
+    ["AGENT" | "PRICE" | "SOLD" | "WITHDRAW", ..] => fail Rejection.syntax
     else => fail Rejection.unknown
   }
 }
@@ -22,7 +26,7 @@ fn parse_listing(line: Str) -> Home {
   [_, id, price, area, beds, baths, year, place] = fields.words().list() else fail Rejection.syntax
   Home {
     id: parse_id(id),
-    price: Price.of(parse_number(field("price", price))) else fail Rejection.bad_number,
+    price: parse_price(field("price", price)),
     area: Area.of(parse_number(field("area", area))) else fail Rejection.bad_number,
     beds: Rooms.of(parse_number(field("beds", beds))) else fail Rejection.bad_number,
     baths: Rooms.of(parse_number(field("baths", baths))) else fail Rejection.bad_number,
@@ -37,4 +41,5 @@ fn field(name: Str, word: Str) -> Text { word.strip_prefix("{name}=") else fail 
 
 fn parse_id(word: Str) -> HomeId { HomeId.of(word) else fail Rejection.bad_id }
 fn parse_number(word: Str) -> Int { word.parse_digits(10) else fail Rejection.bad_number }
+fn parse_price(word: Str) -> Price { Price.of(parse_number(word)) else fail Rejection.bad_number }
 fn parse_place(word: Str) -> Place { Place.read(word) else fail Rejection.bad_place }

@@ -2,7 +2,7 @@ const listing =
   "LIST m-1 price=450000 area=1200 beds=3 baths=2 year=1990 at=47.61,-122.33 address=12 Elm St"
 
 test "a listing has each of its fields" {
-  expect parse(listing) == :list(Home {
+  expect parse(listing) == :change(:list(Home {
     id: "m-1",
     price: 450_000,
     area: 1_200,
@@ -11,7 +11,7 @@ test "a listing has each of its fields" {
     year: 1990,
     place: Place { latitude: 47.61, longitude: -122.33 },
     address: "12 Elm St",
-  })
+  }))
 }
 
 // Returns why the listing is rejected once a part of it has been replaced.
@@ -44,3 +44,9 @@ test rejection_with {
   "12 Elm St", "x\rSOLD m-2"         => :bad_address
   "12 Elm St", "x".repeat(201)       => :bad_address
 }
+
+expect parse("PRICE m-1 440000") == :change(:reprice("m-1", 440_000))
+expect parse("SOLD m-1") == :change(:sell("m-1"))
+expect parse("WITHDRAW m-1") == :change(:withdraw("m-1"))
+expect parse("PRICE m-1 0") fails :bad_number
+expect parse("SOLD m-1 m-2") fails :syntax

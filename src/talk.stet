@@ -45,10 +45,10 @@ fn Session.respond(edit self, asked: Request, socket: net.Conn, tokens: config.T
       @agent = name
       "OK {name}\n"
     }
-    :list(home) => {
+    :change(change) => {
       agent = @agent else fail Rejection.not_agent
       event = database.change(rules.no_caller(), (state, _) => {
-        state.list(agent, home)
+        state.apply(agent, change)
         state.last_event
       })
 
