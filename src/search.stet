@@ -1,0 +1,54 @@
+// What a buyer is looking for: firm limits, and preferences among the homes that meet them.
+import ./frontier { Costs, Entry, max_preferences }
+import ./home { Home }
+import ./place { Place }
+
+pub const max_limits = 16
+
+pub type Feature = price | area | beds | baths | year
+
+// A number that every home has.
+pub type Measure = feature(Feature) | distance(Place)
+pub type Amount = Int where 0 <= it <= 2_000_000_000
+
+pub type Limit = at_least(Measure, Amount) | at_most(Measure, Amount)
+pub type Direction = min | max
+pub data Preference { direction: Direction, measure: Measure }
+
+pub data Search { limits: List<Limit>, preferences: List<Preference> }
+  where limits.size <= max_limits and 1 <= preferences.size <= max_preferences
+
+pub fn Measure.of_home(self, home: Home) -> Amount {
+  match self {
+    :feature(:price) => home.price
+    :feature(:area) => home.area
+    :feature(:beds) => home.beds
+    :feature(:baths) => home.baths
+    :feature(:year) => home.year
+    :distance(place) => home.place.meters_to(place)
+  }
+}
+
+fn Limit.admits(self, home: Home) -> Bool {
+  match self {
+    :at_least(measure, amount) => measure.of_home(home) >= amount
+    :at_most(measure, amount) => measure.of_home(home) <= amount
+  }
+}
+
+fn Preference.cost(self, home: Home) -> i32 {
+  amount = i32(@measure.of_home(home))
+  match @direction {
+    :min => amount
+    :max => -amount
+  }
+}
+
+// Returns how an offer of this home competes, or none if it's outside the limits.
+pub fn Search.entry(self, offer: Int, home: Home) -> Entry? {
+  if not @limits.all(limit => limit.admits(home)) { return none }
+
+  var costs: Costs = [0; max_preferences]
+  for i, preference in @preferences { costs[i] = preference.cost(home) }
+  Entry { offer, costs }
+}
