@@ -129,3 +129,27 @@ test "when two agents list the same home at once, only one succeeds" {
     expect replies.has(["OK 1"]) and replies.any(reply => is_error(reply, "exists"))
   })
 }
+
+test "a subscription gets the unbeaten homes within its limits, best first" {
+  with_server(() => {
+    for (id, price, area) in [("big", 700, 200), ("poor", 600, 100), ("small", 500, 100)] {
+      _ = list("ann", id, price, area)
+    }
+
+    _ = list("ann", "twin", 500, 100)
+    _ = list("ann", "mansion", 701, 900)
+    expect send("cy", "SUBSCRIBE price<=700 min:price max:area") == [
+      "OK 5 3",
+      "HOME {described("small", 500, 100)}",
+      "HOME {described("twin", 500, 100)}",
+      "HOME {described("big", 700, 200)}",
+    ]
+
+    // The mansion is outside the limits, so it beats nothing.
+    expect send("di", "SUBSCRIBE price<=700 max:area min:distance(47.61,-122.33)") == [
+      "OK 5 1",
+      "HOME big price=700 area=200 beds=3 baths=2 year=1990 at=47.6,-122.3"
+        + " distance(47.61,-122.33)=2509 address=1 Elm St",
+    ]
+  })
+}

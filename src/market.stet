@@ -117,6 +117,10 @@ pub fn Market.remembers(self, event: EventNumber) -> Bool {
   @last_forgotten <= event <= @last_event
 }
 
+pub fn Market.home_of(self, offer: OfferNumber) -> Home {
+  @offers.get(offer)?.home else panic("an offer stays while the event that ended it is remembered")
+}
+
 pub fn Market.offer_ended_by(self, event: EventNumber) -> (OfferNumber, Offer)? {
   @offers.find(it => it.ended_by, event)
 }

@@ -9,6 +9,9 @@ pub table Rejection | explanation: Str {
   bad_number        | "a number has to be whole, and in its feature's range"
   bad_place         | "a place is a latitude and a longitude in degrees, as in 47.61,-122.33"
   bad_address       | "an address is 1 to 200 bytes, with no control characters"
+  bad_measure       | "a measure is price, area, beds, baths, year or distance(LATITUDE,LONGITUDE)"
+  bad_search        | "a search has at most 16 limits, and 1 to 8 preferences on different measures"
+  too_broad         | "over 5000 homes are unbeaten, so add a limit or drop a preference"
   exists            | "a home with that id is already available"
   missing           | "no available home has that id"
   not_yours         | "another agent listed that home"

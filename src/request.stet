@@ -3,17 +3,20 @@ import ./home { Address, Area, Home, HomeId, Price, Rooms, Year }
 import ./market { Change }
 import ./place { Place }
 import ./rejection { Rejection }
+import ./search { Amount, Direction, Feature, Limit, Measure, Preference, Search }
 
-pub type Request = sign_in(token: Text) | change(Change)
+pub type Request = sign_in(token: Text) | change(Change) | subscribe(Search)
 
 pub fn parse(line: [u8]) -> Request {
   text = line.utf8() else fail Rejection.unknown
-  match text.words().list() {
+  words = text.words().list()
+  match words {
     ["AGENT", token] => :sign_in(token)
     ["LIST", ..] => :change(:list(parse_listing(text)))
     ["PRICE", id, price] => :change(:reprice(parse_id(id), parse_price(price)))
     ["SOLD", id] => :change(:sell(parse_id(id)))
     ["WITHDRAW", id] => :change(:withdraw(parse_id(id)))
+    ["SUBSCRIBE", ..] => :subscribe(parse_search(words[1..]))
     ["AGENT" | "PRICE" | "SOLD" | "WITHDRAW", ..] => fail Rejection.syntax
     else => fail Rejection.unknown
   }
@@ -38,6 +41,42 @@ fn parse_listing(line: Str) -> Home {
 
 // Returns the value in a word such as "beds=3".
 fn field(name: Str, word: Str) -> Text { word.strip_prefix("{name}=") else fail Rejection.syntax }
+
+// Each term is a limit, such as "beds>=3", or a preference, such as "min:price".
+fn parse_search(terms: [Str]) -> Search {
+  var limits = List<Limit>(), preferences = List<Preference>()
+  for term in terms {
+    if term.cut_text(">=") is (measure, some(amount)) {
+      limits.push(:at_least(parse_measure(measure), parse_amount(amount)))
+    } else if term.cut_text("<=") is (measure, some(amount)) {
+      limits.push(:at_most(parse_measure(measure), parse_amount(amount)))
+    } else {
+      preference = parse_preference(term)
+      if preferences.any(it => it.measure == preference.measure) { fail Rejection.bad_search }
+      preferences.push(preference)
+    }
+  }
+
+  Search.of(limits, preferences) else fail Rejection.bad_search
+}
+
+fn parse_preference(term: Str) -> Preference {
+  (direction, measure) = term.cut(':')
+  Preference {
+    direction: Direction.from_name(direction) else fail Rejection.syntax,
+    measure: parse_measure(measure else fail Rejection.syntax),
+  }
+}
+
+fn parse_measure(word: Str) -> Measure {
+  if Feature.from_name(word) is some(feature) { return :feature(feature) }
+  place = word.strip_prefix("distance(")?.strip_suffix(")") else fail Rejection.bad_measure
+  :distance(parse_place(place))
+}
+
+fn parse_amount(word: Str) -> Amount {
+  Amount.of(parse_number(word)) else fail Rejection.bad_number
+}
 
 fn parse_id(word: Str) -> HomeId { HomeId.of(word) else fail Rejection.bad_id }
 fn parse_number(word: Str) -> Int { word.parse_digits(10) else fail Rejection.bad_number }

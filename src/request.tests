@@ -50,3 +50,40 @@ expect parse("SOLD m-1") == :change(:sell("m-1"))
 expect parse("WITHDRAW m-1") == :change(:withdraw("m-1"))
 expect parse("PRICE m-1 0") fails :bad_number
 expect parse("SOLD m-1 m-2") fails :syntax
+
+test "a search has limits and preferences, in any order" {
+  work = Measure.distance(Place { latitude: 47.6, longitude: -122.3 })
+  expect parse("SUBSCRIBE beds>=3 max:area distance(47.6,-122.3)<=9000 min:distance(47.6,-122.3)")
+    == :subscribe(Search {
+      limits: [:at_least(:feature(:beds), 3), :at_most(work, 9_000)],
+      preferences: [
+        Preference { direction: :max, measure: :feature(:area) },
+        Preference { direction: :min, measure: work },
+      ],
+    })
+}
+
+fn search_rejection(terms: Str) -> Rejection? {
+  _ = parse("SUBSCRIBE {terms}") catch reason { return reason }
+  none
+}
+
+fn distances(count: Size) -> Text { List.filled_by(count, i => "min:distance({i},0)").join(" ") }
+
+test search_rejection {
+  ""                                  => :bad_search
+  "price<=5"                          => :bad_search
+  "min:price max:price"               => :bad_search
+  distances(8)                        => none
+  distances(9)                        => :bad_search
+  "min:price" + " beds>=1".repeat(16) => none
+  "min:price" + " beds>=1".repeat(17) => :bad_search
+  "min:price beds>3"                  => :syntax
+  "least:price"                       => :syntax
+  "min"                               => :syntax
+  "min:pool"                          => :bad_measure
+  "min:distance(1,2"                  => :bad_measure
+  "min:distance(91,0)"                => :bad_place
+  "min:price beds>="                  => :bad_number
+  "min:price price<=2000000001"       => :bad_number
+}

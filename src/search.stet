@@ -3,7 +3,7 @@ import ./frontier { Costs, Entry, max_preferences }
 import ./home { Home }
 import ./place { Place }
 
-pub const max_limits = 16
+const max_limits = 16
 
 pub type Feature = price | area | beds | baths | year
 
@@ -17,6 +17,11 @@ pub data Preference { direction: Direction, measure: Measure }
 
 pub data Search { limits: List<Limit>, preferences: List<Preference> }
   where limits.size <= max_limits and 1 <= preferences.size <= max_preferences
+
+pub fn Search.of(take limits: List<Limit>, take preferences: List<Preference>) -> Search? {
+  if limits.size > max_limits or not (1 <= preferences.size <= max_preferences) { return none }
+  Search { limits, preferences }
+}
 
 pub fn Measure.of_home(self, home: Home) -> Amount {
   match self {

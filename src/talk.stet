@@ -5,8 +5,10 @@ import server/auth_throttle
 import server/config
 import server/listener
 import server/rules
+import ./feed { Feed }
 import ./market { database }
 import ./rejection { Rejection }
+import ./reply
 import ./request { Request }
 
 const max_line_size = 4_096
@@ -25,16 +27,16 @@ pub fn handle_connection(edit connection: listener.Connection, tokens: config.To
   loop {
     connection.mark_idle()  // A shutdown doesn't wait for a connection that is between requests.
     line = connection.read_line(max_line_size)
-    reply = session.respond(request.parse(line), connection.socket, tokens) catch e {
+    answer = session.respond(request.parse(line), connection.socket, tokens) catch e {
       match e {
         Rejection(reason) if reason.closes_connection() =>
-          return connection.send(error_line(reason))
-        Rejection(reason) => error_line(reason)
+          return connection.send(reply.error(reason))
+        Rejection(reason) => reply.error(reason)
         error.Error(failure) => return connection.send(report_failed_save(failure))
       }
     }
 
-    connection.send(reply)
+    connection.send(answer)
   }
 }
 
@@ -54,6 +56,11 @@ fn Session.respond(edit self, asked: Request, socket: net.Conn, tokens: config.T
 
       "OK {event}\n"
     }
+    :subscribe(search) => {
+      state = database.state()
+      subscribed = Feed(state, search) catch _ { fail Rejection.too_broad }
+      reply.whole_list("OK", subscribed, state)
+    }
   }
 }
 
@@ -64,8 +71,6 @@ fn agent_with_token(token: Str, socket: net.Conn, tokens: config.Tokens) -> Text
     :try_later => fail Rejection.try_later
   }
 }
-
-fn error_line(reason: Rejection) -> Text { "ERR {reason.name} {reason.explanation}\n" }
 
 fn report_failed_save(failure: error.Error) -> Str {
   Log.line("can't save a change: {failure}")

@@ -1,0 +1,29 @@
+// The lines that the broker sends. README.md describes them.
+import ./feed { Feed }
+import ./home { Home }
+import ./market { Market }
+import ./rejection { Rejection }
+import ./search { Search }
+
+pub fn error(reason: Rejection) -> Text { "ERR {reason.name} {reason.explanation}\n" }
+
+// A buyer's whole list, under a line that begins with `word`.
+pub fn whole_list(word: Str, feed: Feed, market: Market) -> Text {
+  homes = feed.homes(market)
+  var text = "{word} {feed.last_event} {homes.size}\n"
+  for home in homes { text.add("HOME {describe(home, feed.search)}\n") }
+  text
+}
+
+// A home as its agent wrote it, with each distance that's one of the buyer's preferences.
+fn describe(home: Home, search: Search) -> Text {
+  var text = "{home.id} price={home.price} area={home.area} beds={home.beds} baths={home.baths}"
+  text.add(" year={home.year} at={home.place.written()}")
+  for preference in search.preferences {
+    if preference.measure is :distance(place) {
+      text.add(" distance({place.written()})={preference.measure.of_home(home)}")
+    }
+  }
+
+  text + " address={home.address}"
+}
