@@ -40,3 +40,44 @@ pub fn of(take entries: List<Entry>, max_size: Int) -> List<Entry> fails TooLong
 
   unbeaten
 }
+
+// ## Keeping a frontier up to date
+
+pub data Difference { removed: List<Entry>, added: List<Entry> }
+
+// Works out how a frontier changes when one entry has gone, one has come, or both at once, as in a
+// price change. `everyone` returns all the entries as they are afterward. That's slow, so it's only
+// called if what has gone may have been hiding others.
+pub fn difference(
+  frontier: [Entry],
+  gone: Entry?,
+  come: Entry?,
+  everyone: pure fn() -> List<Entry>,
+  max_size: Int,
+) -> Difference fails TooLong {
+  removed = frontier.filter(entry => entry.is_ousted(gone, come))
+  var added = List<Entry>()
+  if come is some(newcomer) and not newcomer.is_beaten_in(frontier) { added.push(newcomer) }
+
+  if gone is some(leaver) and frontier.has(leaver) {
+    standing = frontier.filter(entry => not entry.is_ousted(gone, come)) + added
+
+    // After a price cut, or if a twin remains, whatever the leaver beat is still beaten.
+    if not standing.any(entry => entry.is_as_good_as(leaver)) {
+      uncovered = everyone().filter(it => leaver.beats(it) and not it.is_beaten_in(standing))
+      added.append(of(uncovered, max_size))
+    }
+  }
+
+  if frontier.size - removed.size + added.size > max_size { fail TooLong {} }
+  Difference { removed, added }
+}
+
+fn Entry.is_ousted(self, gone: Entry?, come: Entry?) -> Bool {
+  gone == self or (come is some(newcomer) and newcomer.beats(self))
+}
+
+pub fn Difference.apply_to(self, edit frontier: List<Entry>) {
+  frontier.retain(entry => not @removed.has(entry))
+  frontier.extend(@added)
+}

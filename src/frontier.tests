@@ -38,3 +38,47 @@ test "the largest costs don't overflow" {
   best = Entry { offer: 1, costs: [i32.min_value(); 8] }
   expect of([worst, best], 1) == [best]
 }
+
+test "a difference leads to the frontier of what's left" (
+  points: List<Point>,
+  leaver: u8?,
+  newcomer: Point?,
+) {
+  before = numbered(points)
+  gone: Entry? = if leaver is some(n) and before.size > 0 { before[n % before.size] } else { none }
+  come = newcomer.map(point => entry(before.size, point))
+  var after = before.filter(it => gone != it)
+  if come is some(added) { after.push(added) }
+
+  was = plain_frontier(before)
+  now = plain_frontier(after)
+  change = difference(was, gone, come, () => after, now.size)
+  expect offers(change.removed) == offers(was.filter(it => not now.has(it)))
+  expect offers(change.added) == offers(now.filter(it => not was.has(it)))
+
+  var kept = copy was
+  change.apply_to(edit kept)
+  expect offers(kept) == offers(now)
+  if now.size > 0 {
+    expect difference(was, gone, come, () => after, now.size - 1) fails TooLong {}
+  }
+}
+
+test "only the best of what a leaver hid comes back" {
+  [leaver, other, hidden, worse, shared] = numbered([
+    Point { x: 0, y: 1, z: 0 },
+    Point { x: 1, y: 0, z: 0 },
+    Point { x: 0, y: 2, z: 0 },
+    Point { x: 0, y: 2, z: 1 },
+    Point { x: 1, y: 1, z: 0 },
+  ]) else panic("there are five")
+  expect difference([leaver, other], leaver, none, () => [shared, worse, hidden, other], 9)
+    == Difference { removed: [leaver], added: [hidden] }
+}
+
+test "a price cut doesn't look through everyone" {
+  dear = entry(0, Point { x: 2, y: 0, z: 0 })
+  cheap = entry(1, Point { x: 1, y: 0, z: 0 })
+  expect difference([dear], dear, cheap, () => panic("it looked"), 9)
+    == Difference { removed: [dear], added: [cheap] }
+}
