@@ -1,7 +1,7 @@
 // One buyer's subscription: their list of unbeaten homes, as it was just after some event.
-import ./frontier { Entry }
-import ./home { Home }
-import ./market { EventNumber, Market }
+import ./frontier { Difference, Entry }
+import ./home { Home, HomeId }
+import ./market { EndReason, EventNumber, Market }
 import ./search { Search }
 
 const max_list_size = 5_000
@@ -33,8 +33,86 @@ fn contenders(market: Market, event: EventNumber, search: Search) -> List<Entry>
   entries
 }
 
-// Sorts by the first preference, then by the second, and so on. Of exact ties, the older offer
-// comes first.
 fn in_order(market: Market, entries: [Entry]) -> List<Home> {
-  entries.sorted_by(entry => (entry.costs, entry.offer)).map(entry => market.home_of(entry.offer))
+  entries.sorted_by(rank).map(entry => market.home_of(entry.offer))
+}
+
+// Lists go by the first preference, then by the second, and so on. Of exact ties, the older offer
+// comes first.
+fn rank(entry: Entry) -> (frontier.Costs, Int) { (entry.costs, entry.offer) }
+
+// ## Notices
+
+pub type News =
+  | arrived(Home)     // It's on the list because it was listed, or because its price changed.
+  | repriced(Home)    // It stays on the list at a new price.
+  | resurfaced(Home)  // It's on the list because the home that beat it no longer does.
+  | displaced(HomeId, by: HomeId)
+  | sold(HomeId)
+  | withdrawn(HomeId)
+  | priced_out(HomeId)  // Its new price is outside the buyer's limits.
+
+// What one event means for one buyer. Most have no news.
+pub type Notice {
+  pub readonly event: EventNumber,
+  pub readonly news: List<News>,
+  difference: Difference,
+}
+
+// The market has to remember the feed's last event, and have a later one.
+pub fn Feed.next_notice(self, market: Market) -> Notice {
+  require market.remembers(@last_event), @last_event < market.last_event
+
+  event = @last_event + 1
+  ended = market.offer_ended_by(event)
+  gone = if ended is some((number, offer)) { @search.entry(number, offer.home) } else { none }
+  made = market.offer_made_by(event)
+  come = if made is some(offer) { @search.entry(event, offer.home) } else { none }
+  difference =
+    frontier.difference(@entries, gone, come, () => contenders(market, event, @search), @max_size)
+
+  // The home that the event is about comes first, and then what it did to the others.
+  var news = List<News>()
+  was_on_list = difference.removed.any(entry => gone == entry)
+  if made is some(offer) and difference.added.any(entry => come == entry) {
+    news.push(if was_on_list { :repriced(offer.home) } else { :arrived(offer.home) })
+    for loser in in_order(market, difference.removed.filter(entry => gone != entry)) {
+      news.push(:displaced(loser.id, by: offer.home.id))
+    }
+  } else if was_on_list and ended is some((_, offer)) {
+    winner = come.map(loser => market.home_of(@best_that_beats(loser, difference).offer).id)
+    reason = offer.end?.reason else panic("the event ended this offer")
+    news.push(departure(offer.home.id, reason, winner))
+  }
+
+  for home in in_order(market, difference.added.filter(entry => come != entry)) {
+    news.push(:resurfaced(home))
+  }
+
+  Notice { event, news, difference }
+}
+
+// Why a home has left the list by an event of its own. If it's still within the buyer's limits,
+// `winner` is a home that now beats it.
+fn departure(id: HomeId, reason: EndReason, winner: HomeId?) -> News {
+  match (reason, winner) {
+    (:sold, _) => :sold(id)
+    (:withdrawn, _) => :withdrawn(id)
+    (:repriced, some(by)) => :displaced(id, by)
+    (:repriced, none) => :priced_out(id)
+  }
+}
+
+fn Feed.best_that_beats(self, loser: Entry, difference: Difference) -> Entry {
+  var entries = copy @entries
+  difference.apply_to(edit entries)
+  entries.filter(entry => entry.beats(loser)).min_by(rank)
+    else panic("an entry that's off the frontier is beaten by one that's on it")
+}
+
+pub fn Feed.advance(edit self, notice: Notice) {
+  require notice.event == @last_event + 1
+
+  notice.difference.apply_to(edit @entries)
+  @last_event = notice.event
 }

@@ -121,6 +121,8 @@ pub fn Market.home_of(self, offer: OfferNumber) -> Home {
   @offers.get(offer)?.home else panic("an offer stays while the event that ended it is remembered")
 }
 
+pub fn Market.offer_made_by(self, event: EventNumber) -> Offer? { @offers.get(event) }
+
 pub fn Market.offer_ended_by(self, event: EventNumber) -> (OfferNumber, Offer)? {
   @offers.find(it => it.ended_by, event)
 }
