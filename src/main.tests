@@ -1,7 +1,7 @@
 // These tests run the real main on a simulated network, disk and clock.
 import tasks
 import server/scenarios {
-  checkpoint, close, count_writes_containing, power_loss, send_sigterm, set_disk_fault, start,
+  checkpoint, close, count_writes_containing, power_loss, send_sigterm, set_disk_fault, start, wait,
   write_bytes,
 }
 import ./samples { described }
@@ -53,10 +53,12 @@ test "a confirmed listing survives a power failure" {
   })
 }
 
-test "a listing that can't be saved isn't confirmed" {
+test "a listing that can't be saved isn't confirmed or announced" {
   with_server(() => {
+    expect send("cy", "SUBSCRIBE min:price") == ["OK 0 0"]
     set_disk_fault(:full)
     expect is_error(list("ann", "a", 500, 100), "down")
+    expect receive("cy") == []
     set_disk_fault(:ok)
     reconnect("ann")
     expect list("ann", "a", 500, 100) == ["OK 1"]
@@ -78,13 +80,13 @@ test "a line that's too long closes the connection" {
   })
 }
 
-test "a shutdown doesn't wait for an idle client" {
+test "a shutdown doesn't wait for an idle agent or buyer" {
   with_server(() => {
-    expect list("ann", "a", 500, 100) == ["OK 1"]
+    expect send("cy", "SUBSCRIBE min:price") == ["OK 0 0"]
     since = checkpoint()
     send_sigterm()
     expect since.exit_codes() == [0] and checkpoint().at - since.at < 1000
-    expect receive("ann") == ["BYE draining"]
+    expect receive("ann") == ["BYE draining"] and receive("cy") == ["BYE draining"]
   })
 }
 
@@ -151,5 +153,59 @@ test "a subscription gets the unbeaten homes within its limits, best first" {
       "HOME big price=700 area=200 beds=3 baths=2 year=1990 at=47.6,-122.3"
         + " distance(47.61,-122.33)=2509 address=1 Elm St",
     ]
+  })
+}
+
+test "a buyer is told what arrived, what it displaced, and what resurfaced after a sale" {
+  with_server(() => {
+    expect send("cy", "SUBSCRIBE price<=800 min:price max:area") == ["OK 0 0"]
+    _ = list("ann", "a", 500, 100)
+    expect receive("cy") == ["NOTICE 1 1", "ARRIVED {described("a", 500, 100)}"]
+    _ = list("ann", "b", 450, 120)
+    expect receive("cy") == ["NOTICE 2 2", "ARRIVED {described("b", 450, 120)}", "DISPLACED a by=b"]
+    _ = send("ann", "PRICE a 490")
+    expect receive("cy") == []
+    _ = send("ann", "SOLD b")
+    expect receive("cy") == ["NOTICE 4 2", "SOLD b", "RESURFACED {described("a", 490, 100)}"]
+    expect send("cy", "SHOW") == send("di", "SUBSCRIBE price<=800 min:price max:area")
+
+    _ = exchange("ann", "PRICE a 801\nPRICE a 800\nPRICE a 799\nWITHDRAW a\n")
+    expect receive("cy") == [
+      "NOTICE 5 1",
+      "PRICED-OUT a",
+      "NOTICE 6 1",
+      "ARRIVED {described("a", 800, 100)}",
+      "NOTICE 7 1",
+      "REPRICED {described("a", 799, 100)}",
+      "NOTICE 8 1",
+      "WITHDRAWN a",
+    ]
+  })
+}
+
+test "a new subscription replaces the old one, unless it's rejected" {
+  with_server(() => {
+    expect send("cy", "SUBSCRIBE min:price") == ["OK 0 0"]
+    expect send("cy", "SUBSCRIBE max:area") == ["OK 0 0"]
+    expect is_error(send("cy", "SUBSCRIBE min:pool"), "bad_measure")
+    _ = list("ann", "a", 500, 100)
+    _ = list("ann", "b", 400, 90)
+    expect receive("cy") == ["NOTICE 1 1", "ARRIVED {described("a", 500, 100)}"]
+
+    expect send("cy", "UNSUBSCRIBE") == ["OK"]
+    _ = send("ann", "SOLD a")
+    expect is_error(send("cy", "SHOW"), "not_subscribed")
+    expect is_error(send("cy", "UNSUBSCRIBE"), "not_subscribed")
+  })
+}
+
+test "a subscriber may stay silent for days, and another client may not" {
+  with_server(() => {
+    expect send("cy", "SUBSCRIBE min:price") == ["OK 0 0"]
+    wait(72h, jumps: 10)
+    expect receive("ann") == ["BYE idle"]
+    reconnect("ann")
+    _ = list("ann", "a", 500, 100)
+    expect receive("cy") == ["NOTICE 1 1", "ARRIVED {described("a", 500, 100)}"]
   })
 }

@@ -1,5 +1,5 @@
 // The lines that the broker sends. README.md describes them.
-import ./feed { Feed }
+import ./feed { Feed, News, Notice }
 import ./home { Home }
 import ./market { Market }
 import ./rejection { Rejection }
@@ -7,12 +7,35 @@ import ./search { Search }
 
 pub fn error(reason: Rejection) -> Text { "ERR {reason.name} {reason.explanation}\n" }
 
+// The broker has ended a subscription.
+pub fn ended(reason: Rejection) -> Text { "ENDED {reason.name} {reason.explanation}\n" }
+
 // A buyer's whole list, under a line that begins with `word`.
 pub fn whole_list(word: Str, feed: Feed, market: Market) -> Text {
   homes = feed.homes(market)
   var text = "{word} {feed.last_event} {homes.size}\n"
   for home in homes { text.add("HOME {describe(home, feed.search)}\n") }
   text
+}
+
+// This is empty if there's no news.
+pub fn notice(told: Notice, search: Search) -> Text {
+  if told.news.is_empty() { return "" }
+  var text = "NOTICE {told.event} {told.news.size}\n"
+  for news in told.news { text.add("{news_line(news, search)}\n") }
+  text
+}
+
+fn news_line(news: News, search: Search) -> Text {
+  match news {
+    :arrived(home) => "ARRIVED {describe(home, search)}"
+    :repriced(home) => "REPRICED {describe(home, search)}"
+    :resurfaced(home) => "RESURFACED {describe(home, search)}"
+    :displaced(id, winner) => "DISPLACED {id} by={winner}"
+    :sold(id) => "SOLD {id}"
+    :withdrawn(id) => "WITHDRAWN {id}"
+    :priced_out(id) => "PRICED-OUT {id}"
+  }
 }
 
 // A home as its agent wrote it, with each distance that's one of the buyer's preferences.

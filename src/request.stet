@@ -5,7 +5,7 @@ import ./place { Place }
 import ./rejection { Rejection }
 import ./search { Amount, Direction, Feature, Limit, Measure, Preference, Search }
 
-pub type Request = sign_in(token: Text) | change(Change) | subscribe(Search)
+pub type Request = sign_in(token: Text) | change(Change) | subscribe(Search) | show | unsubscribe
 
 pub fn parse(line: [u8]) -> Request {
   text = line.utf8() else fail Rejection.unknown
@@ -17,7 +17,9 @@ pub fn parse(line: [u8]) -> Request {
     ["SOLD", id] => :change(:sell(parse_id(id)))
     ["WITHDRAW", id] => :change(:withdraw(parse_id(id)))
     ["SUBSCRIBE", ..] => :subscribe(parse_search(words[1..]))
-    ["AGENT" | "PRICE" | "SOLD" | "WITHDRAW", ..] => fail Rejection.syntax
+    ["SHOW"] => :show
+    ["UNSUBSCRIBE"] => :unsubscribe
+    ["AGENT" | "PRICE" | "SOLD" | "WITHDRAW" | "SHOW" | "UNSUBSCRIBE", ..] => fail Rejection.syntax
     else => fail Rejection.unknown
   }
 }

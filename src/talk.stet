@@ -5,7 +5,7 @@ import server/auth_throttle
 import server/config
 import server/listener
 import server/rules
-import ./feed { Feed }
+import ./buyer { Buyer }
 import ./market { database }
 import ./rejection { Rejection }
 import ./reply
@@ -15,24 +15,26 @@ const max_line_size = 4_096
 
 pub const options: listener.Options = listener.Options {
   idle_timeout: 10m,
+  read_timeout: 30s,
   request_read_timeout: 30s,
   shutdown_timeout: 4s,
 }
 
 // What the broker knows about the client on a connection.
-type Session { agent: Text? = none }
+type Session { agent: Text? = none, buyer: Buyer = Buyer.new() }
 
 pub fn handle_connection(edit connection: listener.Connection, tokens: config.Tokens) {
   var session = Session {}
   loop {
-    connection.mark_idle()  // A shutdown doesn't wait for a connection that is between requests.
-    line = connection.read_line(max_line_size)
-    answer = session.respond(request.parse(line), connection.socket, tokens) catch e {
+    _ = session.buyer.catch_up(edit connection)
+    line = read_line_or_news(edit connection, session.buyer) else continue
+    answer = session.respond(request.parse(line), edit connection, tokens) catch e {
       match e {
         Rejection(reason) if reason.closes_connection() =>
           return connection.send(reply.error(reason))
         Rejection(reason) => reply.error(reason)
         error.Error(failure) => return connection.send(report_failed_save(failure))
+        listener.EndReason(reason) => fail reason
       }
     }
 
@@ -40,10 +42,32 @@ pub fn handle_connection(edit connection: listener.Connection, tokens: config.To
   }
 }
 
-fn Session.respond(edit self, asked: Request, socket: net.Conn, tokens: config.Tokens) -> Text {
+// Returns none if the market changes first, and the client is a subscriber.
+fn read_line_or_news(edit connection: listener.Connection, buyer: Buyer) -> List<u8>? {
+  connection.mark_idle()  // A shutdown doesn't wait for a connection that is between requests.
+  last_event = buyer.last_event() else {
+    connection.idle_timeout = options.idle_timeout
+    return connection.read_line(max_line_size)
+  }
+
+  // A subscriber may only listen. TCP keepalive drops a dead one.
+  connection.idle_timeout = forever
+  news = database.watch(state => state.last_event > last_event) catch _ {
+    fail listener.EndReason.aborted
+  }
+
+  connection.read_line_or(max_line_size, news.key, () => news.is_due())
+}
+
+fn Session.respond(
+  edit self,
+  asked: Request,
+  edit connection: listener.Connection,
+  tokens: config.Tokens,
+) -> Text {
   match asked {
     :sign_in(token) => {
-      name = agent_with_token(token, socket, tokens)
+      name = agent_with_token(token, connection.socket, tokens)
       @agent = name
       "OK {name}\n"
     }
@@ -56,11 +80,9 @@ fn Session.respond(edit self, asked: Request, socket: net.Conn, tokens: config.T
 
       "OK {event}\n"
     }
-    :subscribe(search) => {
-      state = database.state()
-      subscribed = Feed(state, search) catch _ { fail Rejection.too_broad }
-      reply.whole_list("OK", subscribed, state)
-    }
+    :subscribe(search) => @buyer.subscribe(search)
+    :show => @buyer.show(edit connection)
+    :unsubscribe => @buyer.unsubscribe()
   }
 }
 

@@ -1,0 +1,69 @@
+// A buyer's side of a connection. Each connection follows the saved events by itself, so a slow
+// buyer holds up nobody else, and no buyer hears of a change before it's on disk.
+import tasks
+import server/listener
+import ./feed { Feed }
+import ./market { database, Market }
+import ./rejection { Rejection }
+import ./reply
+import ./search { Search }
+
+pub type Buyer { feed: Feed? = none }
+
+pub fn Buyer.new() -> Buyer { Buyer {} }
+
+// The last event that the buyer is up to date with, or none if they aren't subscribed.
+pub fn Buyer.last_event(self) -> Int? { @feed?.last_event }
+
+// Replaces any earlier subscription, unless this one is rejected.
+pub fn Buyer.subscribe(edit self, search: Search) -> Text {
+  @start_feed(search, "OK") catch _ { fail Rejection.too_broad }
+}
+
+pub fn Buyer.unsubscribe(edit self) -> Text {
+  if @feed.take() is none { fail Rejection.not_subscribed }
+  "OK\n"
+}
+
+pub fn Buyer.show(edit self, edit connection: listener.Connection) -> Text {
+  state = @catch_up(edit connection)
+  reply.whole_list("OK", @feed else fail Rejection.not_subscribed, state)
+}
+
+// Sends the notices for all that has been saved so far. Returns a market that remembers the
+// buyer's last event.
+pub fn Buyer.catch_up(edit self, edit connection: listener.Connection) -> Frozen<Market> {
+  goal = database.state().last_event
+  loop {
+    state = database.state()
+    last_event = @last_event() else return state
+    if last_event >= goal and state.remembers(last_event) { return state }
+
+    text = @take_step(state) catch _ {
+      @feed = none
+      reply.ended(:too_broad)
+    }
+
+    if not text.is_empty() { connection.send(text) }
+    if not tasks.yield_now() { fail listener.EndReason.aborted }
+  }
+}
+
+// Returns what to send for the next event. A buyer who is so far behind that the market has
+// forgotten it gets a fresh list instead.
+fn Buyer.take_step(edit self, state: Market) -> Text {
+  edit feed = @feed else panic("only a subscriber takes steps")
+  if not state.remembers(feed.last_event) { return @start_feed(copy feed.search, "RESET") }
+
+  notice = feed.next_notice(state)
+  feed.advance(notice)
+  reply.notice(notice, feed.search)
+}
+
+fn Buyer.start_feed(edit self, search: Search, word: Str) -> Text {
+  state = database.state()
+  feed = Feed(state, search)
+  text = reply.whole_list(word, feed, state)
+  @feed = feed
+  text
+}
