@@ -8,9 +8,9 @@ import ./rejection { Rejection }
 import ./reply
 import ./search { Search }
 
-pub type Buyer { feed: Feed? = none }
+pub type Buyer { feed: Feed? = none, max_list_size: Size }
 
-pub fn Buyer.new() -> Buyer { Buyer {} }
+pub fn Buyer.new(max_list_size: Size) -> Buyer { Buyer { max_list_size } }
 
 // The last event that the buyer is up to date with, or none if they aren't subscribed.
 pub fn Buyer.last_event(self) -> Int? { @feed?.last_event }
@@ -62,7 +62,7 @@ fn Buyer.take_step(edit self, state: Market) -> Text {
 
 fn Buyer.start_feed(edit self, search: Search, word: Str) -> Text {
   state = database.state()
-  feed = Feed(state, search)
+  feed = Feed(state, search, @max_list_size)
   text = reply.whole_list(word, feed, state)
   @feed = feed
   text

@@ -4,8 +4,6 @@ import ./home { Home, HomeId }
 import ./market { EndReason, EventNumber, Market }
 import ./search { Search }
 
-const max_list_size = 5_000
-
 pub type Feed {
   pub readonly search: Search,
   pub readonly last_event: EventNumber,
@@ -14,7 +12,7 @@ pub type Feed {
 }
 
 // Makes a fresh subscription.
-pub fn Feed.new(market: Market, search: Search, max_size: Size = max_list_size) -> Feed {
+pub fn Feed.new(market: Market, search: Search, max_size: Size) -> Feed {
   last_event = market.last_event
   entries = frontier.of(contenders(market, last_event, search), max_size)
   Feed { search, last_event, entries, max_size }

@@ -11,7 +11,7 @@ fn search_for(terms: Str) -> Search {
 fn news_of(terms: Str, changes: [Change]) -> List<News> {
   var market = Market.new()
   for change in changes[..changes.size - 1] { market.apply("ann", change) }
-  feed = Feed(market, search_for(terms))
+  feed = Feed(market, search_for(terms), 99)
   market.apply("ann", changes[changes.size - 1])
   feed.next_notice(market).news
 }

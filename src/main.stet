@@ -1,4 +1,4 @@
-// AGENTS=NAME:TOKEN,… unbeaten --listen HOST:PORT [--data DIR]
+// AGENTS=NAME:TOKEN,… unbeaten --listen HOST:PORT [--data DIR] [--max-list N] [--history N]
 //
 // A broker that tells home buyers about the listings that no other beats. README.md has its
 // protocol.
@@ -12,18 +12,23 @@ import server/saved_state
 import ./market { database }
 import ./talk
 
+type ListSize = Int where 1 <= it <= 10_000
+type HistorySize = Int where 1 <= it <= 100_000
+
 data Options is cli.Cli {
-  listen: net.Address,  // where agents and buyers connect
-  data: cli.File?,      // the folder that holds the listings (data by default)
+  listen: net.Address,            // where agents and buyers connect
+  data: cli.File?,                // the folder that holds the listings (data by default)
+  max_list: ListSize = 5_000,     // the most homes that one buyer's list may have
+  history: HistorySize = 10_000,  // how many events a buyer may fall behind without a reset
 }
 
-fn serve(address: net.Address, tokens: config.Tokens) {
+fn serve(address: net.Address, settings: talk.Settings) {
   has_listened = listener.serve(
     address.host,
     address.port,
     talk.options,
     port => Console.line("listening on {address.line_with_port(port)}"),
-    connection => talk.handle_connection(edit connection, tokens),
+    connection => talk.handle_connection(edit connection, settings),
     talk.send_goodbye,
   )
   if not has_listened { tasks.quit(1) }
@@ -34,9 +39,14 @@ fn serve(address: net.Address, tokens: config.Tokens) {
 fn main() {
   system.private_file_modes()
   options = cli.read<Options>("unbeaten")
-  tokens = config.tokens_from_env("AGENTS")
+  settings = talk.Settings {
+    tokens: config.tokens_from_env("AGENTS"),
+    market_limits: market.Limits { history: options.history },
+    max_list_size: options.max_list,
+  }
+
   data: Path = options.data?.path() else "data"
   with saved_state.Store = database.open_in(data) {
-    database.upkeep().run(() => serve(options.listen, tokens))
+    database.upkeep().run(() => serve(options.listen, settings))
   }
 }

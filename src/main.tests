@@ -8,9 +8,10 @@ import ./samples { described }
 
 with scenarios
 
-fn with_server(scenario: fn()) {
+fn with_server(flags: List<Text> = [], scenario: fn()) {
   agents = "AGENTS=ann:0123456789abcdef-ann,bob:0123456789abcdef-bob"
-  scenarios.run(main, settings: [agents, "--listen", "127.0.0.1:8090"], () => {
+  settings: List<Text> = [agents, "--listen", "127.0.0.1:8090"]
+  scenarios.run(main, settings: settings + flags, () => {
     sign_in("ann")
     scenario()
   })
@@ -207,5 +208,56 @@ test "a subscriber may stay silent for days, and another client may not" {
     reconnect("ann")
     _ = list("ann", "a", 500, 100)
     expect receive("cy") == ["NOTICE 1 1", "ARRIVED {described("a", 500, 100)}"]
+  })
+}
+
+test "a list that's too long is refused or ended, and is never cut short" {
+  with_server(flags: ["--max-list", "2"], () => {
+    for id in ["a", "b"] { _ = list("ann", id, 500, 100) }
+    expect send("cy", "SUBSCRIBE min:price")[0] == "OK 2 2"
+    _ = list("ann", "c", 500, 200)
+    expect receive("cy") is [line] and line.starts_with("ENDED too_broad ")
+    expect is_error(send("cy", "SHOW"), "not_subscribed")
+
+    expect send("cy", "SUBSCRIBE min:price max:area")[0] == "OK 3 1"
+    expect is_error(send("cy", "SUBSCRIBE min:price"), "too_broad")
+    expect send("cy", "SHOW") == ["OK 3 1", "HOME {described("c", 500, 200)}"]
+  })
+}
+
+// Has a buyer stop reading while a home's price is cut 400 times, and then a home that it hid is
+// sold. Returns what the buyer reads afterward. The network only holds about 250 of the notices.
+fn notices_after_stall() -> List<Text> {
+  _ = list("ann", "hidden", 2_000, 100)
+  long_home = described("a", 1_000, 100) + "x".repeat(190)
+  _ = send("ann", "LIST {long_home}")
+  expect send("cy", "SUBSCRIBE min:price")[0] == "OK 2 1"
+
+  cuts = List.filled_by(400, i => "PRICE a {999 - i}\n").join("")
+  replies = write_bytes("ann", cuts + "SOLD a\nPRICE hidden 1999\n", 10s)  // A save takes 4 ms.
+  expect replies.bytes().ends_with("OK 404\n")
+  receive("cy")
+}
+
+test "a buyer who stops reading holds up nobody, and later gets every notice as it was then" {
+  with_server(() => {
+    lines = notices_after_stall()
+    expect lines.count(line => line.starts_with("REPRICED a ")) == 400
+    expect lines.last_items(5) == [
+      "NOTICE 403 2",
+      "SOLD a",
+      "RESURFACED {described("hidden", 2_000, 100)}",
+      "NOTICE 404 1",
+      "REPRICED {described("hidden", 1_999, 100)}",
+    ]
+  })
+}
+
+test "a buyer who falls further behind than the history gets a fresh list" {
+  with_server(flags: ["--history", "20"], () => {
+    expect notices_after_stall().last_items(2)
+      == ["RESET 404 1", "HOME {described("hidden", 1_999, 100)}"]
+    _ = send("ann", "SOLD hidden")
+    expect receive("cy") == ["NOTICE 405 1", "SOLD hidden"]
   })
 }

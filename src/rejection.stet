@@ -11,7 +11,7 @@ pub table Rejection | explanation: Str {
   bad_address       | "an address is 1 to 200 bytes, with no control characters"
   bad_measure       | "a measure is price, area, beds, baths, year or distance(LATITUDE,LONGITUDE)"
   bad_search        | "a search has at most 16 limits, and 1 to 8 preferences on different measures"
-  too_broad         | "over 5000 homes are unbeaten, so add a limit or drop a preference"
+  too_broad         | "too many homes are unbeaten, so add a limit or drop a preference"
   not_subscribed    | "this connection has no subscription"
   exists            | "a home with that id is already available"
   missing           | "no available home has that id"

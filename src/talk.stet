@@ -20,15 +20,17 @@ pub const options: listener.Options = listener.Options {
   shutdown_timeout: 4s,
 }
 
-// What the broker knows about the client on a connection.
-type Session { agent: Text? = none, buyer: Buyer = Buyer.new() }
+pub data Settings { tokens: config.Tokens, market_limits: market.Limits, max_list_size: Size }
 
-pub fn handle_connection(edit connection: listener.Connection, tokens: config.Tokens) {
-  var session = Session {}
+// What the broker knows about the client on a connection.
+type Session { agent: Text? = none, buyer: Buyer }
+
+pub fn handle_connection(edit connection: listener.Connection, settings: Settings) {
+  var session = Session { buyer: Buyer(settings.max_list_size) }
   loop {
     _ = session.buyer.catch_up(edit connection)
     line = read_line_or_news(edit connection, session.buyer) else continue
-    answer = session.respond(request.parse(line), edit connection, tokens) catch e {
+    answer = session.respond(request.parse(line), edit connection, settings) catch e {
       match e {
         Rejection(reason) if reason.closes_connection() =>
           return connection.send(reply.error(reason))
@@ -39,6 +41,7 @@ pub fn handle_connection(edit connection: listener.Connection, tokens: config.To
     }
 
     connection.send(answer)
+    connection.flush()  // Or it would be held back while later requests wait for the disk.
   }
 }
 
@@ -63,18 +66,18 @@ fn Session.respond(
   edit self,
   asked: Request,
   edit connection: listener.Connection,
-  tokens: config.Tokens,
+  settings: Settings,
 ) -> Text {
   match asked {
     :sign_in(token) => {
-      name = agent_with_token(token, connection.socket, tokens)
+      name = agent_with_token(token, connection.socket, settings.tokens)
       @agent = name
       "OK {name}\n"
     }
     :change(change) => {
       agent = @agent else fail Rejection.not_agent
       event = database.change(rules.no_caller(), (state, _) => {
-        state.apply(agent, change)
+        state.apply(agent, change, settings.market_limits)
         state.last_event
       })
 
