@@ -1,4 +1,7 @@
-import ./market { Change }
+import random
+import ./market { Change, Limits }
+import ./model { Client, Step, Wish, World }
+import ./reply
 import ./request
 import ./samples { home }
 
@@ -42,4 +45,36 @@ test news_after {
 test "a price change is news even if price isn't a preference" {
   expect news_of("max:area", [:list(home("a", 5, 1)), :reprice("a", 6)])
     == [:repriced(home("a", 6, 1))]
+}
+
+// Takes a step in both the model and the market.
+fn take_step(edit world: World, edit market: Market, step: Step, history: Size) {
+  :change(change) = request.parse(world.take_step(step)) else panic("that's a change")
+  market.apply("ann", change, Limits { history })
+  expect market.last_event == world.last_event()
+}
+
+fn lines(text: Str) -> List<Text> { text.lines().map(line => copy line) }
+
+// Generated lists are short, so this takes 60 steps from a seed. The buyer stays up to `lag` events
+// behind, which is as far as the market remembers.
+test "the notices agree with the model, however far behind the buyer is" (seed: u32, wish: Wish) {
+  var rng = random.new(seed), world = World.new(), market = Market.new(), client = Client(wish)
+  lag = 1 + rng.below(8)
+  for _ in 0..rng.below(8) {
+    take_step(edit world, edit market, model.random_step(edit rng), lag)
+  }
+
+  var feed = Feed(market, search_for(wish.terms), 99)
+  client.read(lines(reply.whole_list("OK", feed, market)), world, feed.last_event)
+  for _ in 0..60 {
+    take_step(edit world, edit market, model.random_step(edit rng), lag)
+    if market.last_event - feed.last_event < lag { continue }
+    notice = feed.next_notice(market)
+    feed.advance(notice)
+    client.read(lines(reply.notice(notice, feed.search)), world, feed.last_event)
+  }
+
+  while feed.last_event < market.last_event { feed.advance(feed.next_notice(market)) }
+  expect feed.homes(market) == Feed(market, feed.search, 99).homes(market)
 }

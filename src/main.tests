@@ -4,6 +4,7 @@ import server/scenarios {
   checkpoint, close, count_writes_containing, power_loss, send_sigterm, set_disk_fault, start, wait,
   write_bytes,
 }
+import ./model { Client, Step, Wish, World }
 import ./samples { described }
 
 with scenarios
@@ -259,5 +260,36 @@ test "a buyer who falls further behind than the history gets a fresh list" {
       == ["RESET 404 1", "HOME {described("hidden", 1_999, 100)}"]
     _ = send("ann", "SOLD hidden")
     expect receive("cy") == ["NOTICE 405 1", "SOLD hidden"]
+  })
+}
+
+type Move = publish(Step) | publish_two(Step, Step) | resubscribe | crash
+type Moves = List<Move> where it.size <= 16
+
+test "the server agrees with the model, through restarts" (wish: Wish, moves: Moves) {
+  with_server(() => {
+    var world = World.new(), client = Client(wish)
+    subscribe = "SUBSCRIBE {wish.terms}"
+    client.read(send("cy", subscribe), world, 0)
+    for move in moves {
+      var request = ""
+      match move {
+        :publish(step) => _ = send("ann", world.take_step(step))
+        :publish_two(first, second) =>
+          _ = send("ann", "{world.take_step(first)}\n{world.take_step(second)}")
+        :resubscribe => request = "{subscribe}\n"
+        :crash => {
+          power_loss()
+          start([])
+          reconnect("ann")
+          close("cy")
+          request = "{subscribe}\n"
+        }
+      }
+
+      client.read(exchange("cy", request), world, world.last_event())
+    }
+
+    expect send("cy", "SHOW") == send("di", subscribe)
   })
 }
