@@ -293,3 +293,54 @@ test "the server agrees with the model, through restarts" (wish: Wish, moves: Mo
     expect send("cy", "SHOW") == send("di", subscribe)
   })
 }
+
+// The list that a buyer has after reading these lines.
+fn ids_after(lines: [Text]) -> List<Text> {
+  var ids = List<Text>()
+  for line in lines {
+    match line.words().list() {
+      ["OK" | "NOTICE", _, _] => {}
+      ["HOME" | "ARRIVED" | "RESURFACED", id, ..] => ids.push(id)
+      ["SOLD" | "DISPLACED", id, ..] => ids.remove(ids.find(copy id) else panic("it isn't listed"))
+      else => panic("an unexpected line")
+    }
+  }
+
+  ids.sorted()
+}
+
+test "buyers who subscribe while agents publish miss nothing, and hear nothing twice" {
+  with_server(() => {
+    sign_in("bob")
+    for (id, price) in [("best", 400), ("next", 500)] { _ = list("ann", id, price, 100) }
+    requests = [
+      ("ann", "SOLD best"),
+      ("bob", "LIST {described("tie", 500, 100)}"),
+      ("cy", "SUBSCRIBE min:price"),
+      ("di", "SUBSCRIBE min:price max:area"),
+    ]
+    replies = simulate(only: [], () => tasks.map(requests, ((who, request)) => send(who, request)))
+    expect (replies[0] + replies[1]).sorted() == ["OK 3", "OK 4"]
+    expect ids_after(replies[2] + receive("cy")) == ["next", "tie"]
+    expect ids_after(replies[3] + receive("di")) == ["next", "tie"]
+  })
+}
+
+// This runs many times, each with a crash, a power loss, a full disk or a failed sync at some step.
+test "whatever fails, a price change is whole, and is kept if anyone was told of it" {
+  with_server(() => {
+    _ = list("ann", "a", 500, 100)
+    expect send("cy", "SUBSCRIBE min:price")[0] == "OK 1 1"
+    (reply, notice) = simulate(() => (send("ann", "PRICE a 450"), receive("cy")))
+
+    power_loss()
+    start([])
+    fresh = send("di", "SUBSCRIBE min:price")
+    if fresh == ["OK 2 1", "HOME {described("a", 450, 100)}"] {
+      expect not is_error(reply, "down")
+    } else {
+      expect fresh == ["OK 1 1", "HOME {described("a", 500, 100)}"]
+      expect not reply.has("OK 2") and not notice.has("NOTICE 2 1")
+    }
+  })
+}
