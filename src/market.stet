@@ -28,8 +28,8 @@ pub data Offer { home: Home, agent: Text, end: End? = none }
 
 pub data OfferIndexes { available: store.Index<Text>, ended_by: store.Index<EventNumber> }
 
-pub OfferIndexes is store.Indexes<OfferNumber, Offer> {
-  fn add_keys(edit self, _number: OfferNumber, offer: Offer) {
+pub OfferIndexes is store.Indexes<OfferNumber, Frozen<Offer>> {
+  fn add_keys(edit self, _number: OfferNumber, offer: Frozen<Offer>) {
     match offer.end {
       none => @available.add_unique(offer.home.id)
       some(end) => @ended_by.add_unique(end.event)
@@ -37,11 +37,12 @@ pub OfferIndexes is store.Indexes<OfferNumber, Offer> {
   }
 }
 
+// The rows are Frozen so that the store doesn't pack them, which makes a scan several times slower.
 pub type Market {
   pub readonly last_event: EventNumber = 0,
   last_forgotten: EventNumber = 0,
   home_count: Size = 0,
-  offers: store.Table<OfferNumber, Offer, store.InMemory, OfferIndexes> = store.Table(),
+  offers: store.Table<OfferNumber, Frozen<Offer>, store.InMemory, OfferIndexes> = store.Table(),
 }
 
 pub Market is store.Tables
@@ -50,7 +51,7 @@ pub Market is saved_state.Stored {
   // This runs after every change, and nothing is saved if a rule is broken.
   fn rules(before: Market, after: Market, edit tx: saved_state.Tx) {
     is_past_kept = after.offers.all_changes(before.offers, (number, was, now) => match (was, now) {
-      (some(old_offer), some(offer)) => old_offer == Offer { ..offer, end: none }
+      (some(old_offer), some(offer)) => old_offer.value == Offer { ..offer.value, end: none }
       (some(old_offer), none) => old_offer.end is some(end) and end.event <= after.last_forgotten
       (none, _) => number > before.last_event
     })
@@ -88,20 +89,20 @@ pub fn Market.apply(edit self, agent: Str, change: Change, limits: Limits = Limi
   while @last_event - @last_forgotten > limits.history { @forget_oldest_event() }
 }
 
-fn Market.own_offer(self, agent: Str, id: HomeId) -> (OfferNumber, Offer) {
+fn Market.own_offer(self, agent: Str, id: HomeId) -> (OfferNumber, Frozen<Offer>) {
   (number, offer) = @offers.find(it => it.available, id) else fail Rejection.missing
   if offer.agent != agent { fail Rejection.not_yours }
   (number, offer)
 }
 
 fn Market.make_offer(edit self, number: OfferNumber, take offer: Offer) {
-  @offers.insert(number, offer)
+  @offers.insert(number, Frozen.of(offer))
   @home_count += 1
 }
 
 fn Market.end_offer(edit self, agent: Str, id: HomeId, end: End) {
   (number, offer) = @own_offer(agent, id)
-  @offers.put(number, Offer { ..offer, end })
+  @offers.put(number, Frozen.of(Offer { ..offer.value, end }))
   @home_count -= 1
 }
 
@@ -121,9 +122,9 @@ pub fn Market.home_of(self, offer: OfferNumber) -> Home {
   @offers.get(offer)?.home else panic("an offer stays while the event that ended it is remembered")
 }
 
-pub fn Market.offer_made_by(self, event: EventNumber) -> Offer? { @offers.get(event) }
+pub fn Market.offer_made_by(self, event: EventNumber) -> Frozen<Offer>? { @offers.get(event) }
 
-pub fn Market.offer_ended_by(self, event: EventNumber) -> (OfferNumber, Offer)? {
+pub fn Market.offer_ended_by(self, event: EventNumber) -> (OfferNumber, Frozen<Offer>)? {
   @offers.find(it => it.ended_by, event)
 }
 

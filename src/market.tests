@@ -63,16 +63,14 @@ fn is_allowed(make_edit: fn(edit Market) fails Rejection) -> Bool {
   tx.broken_rule is none
 }
 
+fn Market.tamper(edit self, number: OfferNumber, make_edit: fn(edit Offer)) {
+  _ = @offers.update(number, row => row.edit_value(offer => make_edit(edit offer)))
+}
+
 test "the store refuses a change that would rewrite the past" {
   expect is_allowed(market => market.apply("ann", :reprice("b", 9), Limits { history: 1 }))
   expect not is_allowed(market => market.offers.remove(each(2, 5)))
-  expect not is_allowed(market => {
-    _ = market.offers.update(5, it => { it.home.price = 9 })
-  })
-
-  expect not is_allowed(market => {
-    _ = market.offers.update(3, it => { it.end = none })
-  })
-
+  expect not is_allowed(market => market.tamper(5, offer => { offer.home.price = 9 }))
+  expect not is_allowed(market => market.tamper(3, offer => { offer.end = none }))
   expect not is_allowed(market => market.make_offer(4, Offer { home: home("c", 1, 1), agent: "" }))
 }
