@@ -3,6 +3,8 @@
 import tasks
 import server/listener
 import ./feed { Feed }
+import ./frontier { TooLong }
+import ./helpers
 import ./market { database, Market }
 import ./rejection { Rejection }
 import ./reply
@@ -16,8 +18,8 @@ pub fn Buyer.new(max_list_size: Size) -> Buyer { Buyer { max_list_size } }
 pub fn Buyer.last_event(self) -> Int? { @feed?.last_event }
 
 // Replaces any earlier subscription, unless this one is rejected.
-pub fn Buyer.subscribe(edit self, search: Search) -> Text {
-  @start_feed(search, "OK") catch _ { fail Rejection.too_broad }
+pub fn Buyer.subscribe(edit self, edit connection: listener.Connection, search: Search) -> Text {
+  @start_feed(edit connection, search, "OK") catch TooLong(_) { fail Rejection.too_broad }
 }
 
 pub fn Buyer.unsubscribe(edit self) -> Text {
@@ -27,7 +29,8 @@ pub fn Buyer.unsubscribe(edit self) -> Text {
 
 pub fn Buyer.show(edit self, edit connection: listener.Connection) -> Text {
   state = @catch_up(edit connection)
-  reply.whole_list("OK", @feed else fail Rejection.not_subscribed, state)
+  feed = @feed else fail Rejection.not_subscribed
+  helpers.run(edit connection, () => reply.whole_list("OK", feed, state))
 }
 
 // Sends the notices for all that has been saved so far. Returns a market that remembers the
@@ -39,7 +42,7 @@ pub fn Buyer.catch_up(edit self, edit connection: listener.Connection) -> Frozen
     last_event = @last_event() else return state
     if last_event >= goal and state.remembers(last_event) { return state }
 
-    text = @take_step(state) catch _ {
+    text = @take_step(edit connection, state) catch TooLong(_) {
       @feed = none
       reply.ended(:too_broad)
     }
@@ -51,19 +54,34 @@ pub fn Buyer.catch_up(edit self, edit connection: listener.Connection) -> Frozen
 
 // Returns what to send for the next event. A buyer who is so far behind that the market has
 // forgotten it gets a fresh list instead.
-fn Buyer.take_step(edit self, state: Market) -> Text {
+fn Buyer.take_step(edit self, edit connection: listener.Connection, state: Market) -> Text {
   edit feed = @feed else panic("only a subscriber takes steps")
-  if not state.remembers(feed.last_event) { return @start_feed(copy feed.search, "RESET") }
+  if not state.remembers(feed.last_event) {
+    return @start_feed(edit connection, copy feed.search, "RESET")
+  }
 
-  notice = feed.next_notice(state)
+  notice = if feed.may_need_scan(state) {
+    helpers.run(edit connection, () => feed.next_notice(state))
+  } else {
+    feed.next_notice(state)
+  }
+
   feed.advance(notice)
   reply.notice(notice, feed.search)
 }
 
-fn Buyer.start_feed(edit self, search: Search, word: Str) -> Text {
+fn Buyer.start_feed(
+  edit self,
+  edit connection: listener.Connection,
+  search: Search,
+  word: Str,
+) -> Text {
   state = database.state()
-  feed = Feed(state, search, @max_list_size)
-  text = reply.whole_list(word, feed, state)
+  (feed, text) = helpers.run(edit connection, () => {
+    fresh = Feed(state, search, @max_list_size)
+    (fresh, reply.whole_list(word, fresh, state))
+  })
+
   @feed = feed
   text
 }

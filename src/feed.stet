@@ -57,6 +57,12 @@ pub type Notice {
   difference: Difference,
 }
 
+// Whether the next event ends an offer that's on the list. If not, `next_notice` is quick.
+pub fn Feed.may_need_scan(self, market: Market) -> Bool {
+  (ended, _) = market.offer_ended_by(@last_event + 1) else return false
+  @entries.any(entry => entry.offer == ended)
+}
+
 // The market has to remember the feed's last event, and have a later one.
 pub fn Feed.next_notice(self, market: Market) -> Notice {
   require market.remembers(@last_event), @last_event < market.last_event

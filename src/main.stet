@@ -9,6 +9,7 @@ import tasks
 import server/config
 import server/listener
 import server/saved_state
+import ./helpers { Helpers }
 import ./market { database }
 import ./talk
 
@@ -46,7 +47,7 @@ fn main() {
   }
 
   data: Path = options.data?.path() else "data"
-  with saved_state.Store = database.open_in(data) {
+  with saved_state.Store = database.open_in(data), Helpers = helpers.new() {
     database.upkeep().run(() => serve(options.listen, settings))
   }
 }

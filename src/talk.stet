@@ -18,6 +18,7 @@ pub const options: listener.Options = listener.Options {
   read_timeout: 30s,
   request_read_timeout: 30s,
   shutdown_timeout: 4s,
+  memory_per_connection: 64 << 10,  // That leaves room for a list of about 1,000 homes.
 }
 
 pub data Settings { tokens: config.Tokens, market_limits: market.Limits, max_list_size: Size }
@@ -83,7 +84,7 @@ fn Session.respond(
 
       "OK {event}\n"
     }
-    :subscribe(search) => @buyer.subscribe(search)
+    :subscribe(search) => @buyer.subscribe(edit connection, search)
     :show => @buyer.show(edit connection)
     :unsubscribe => @buyer.unsubscribe()
   }
