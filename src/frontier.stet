@@ -10,29 +10,84 @@ pub data Entry { offer: Int, costs: Costs }
 // The frontier has more entries than its caller allows.
 pub data TooLong {}
 
+// The spec's words: at least as good on every preference, and better on one.
+pub spec fn dominates(a: Entry, b: Entry) -> Bool {
+  (every i in 0..max_preferences { a.costs[i] <= b.costs[i] })
+    and (any i in 0..max_preferences { a.costs[i] < b.costs[i] })
+}
+
+pub spec fn is_unbeaten(entry: Entry, all: [Entry]) -> Bool {
+  every other in all { not dominates(other, entry) }
+}
+
+// Nothing on a frontier is beaten, and whatever is left off is beaten by something that's on it.
+pub spec fn is_frontier(frontier: [Entry], all: [Entry]) -> Bool {
+  (every entry in frontier { all.has(entry) and is_unbeaten(entry, all) })
+    and (every entry in all {
+      frontier.has(entry) or any other in frontier { dominates(other, entry) }
+    })
+}
+
+// So the entries decide the frontier, however it was reached. Exact ties are both on it or both
+// off.
+pub proof fn has_just_the_unbeaten(frontier: [Entry], all: [Entry], entry: Entry) {
+  require is_frontier(frontier, all)
+  claim frontier.has(entry) == (all.has(entry) and is_unbeaten(entry, all))
+}
+
+pub proof fn ties_both_stay(frontier: [Entry], all: [Entry], entry: Entry, twin: Entry) {
+  require is_frontier(frontier, all), frontier.has(entry), all.has(twin), twin.costs == entry.costs
+  claim frontier.has(twin)
+}
+
 fn Entry.is_as_good_as(self, other: Entry) -> Bool {
   every i in 0..max_preferences { @costs[i] <= other.costs[i] }
 }
 
 pub fn Entry.beats(self, other: Entry) -> Bool {
+  claim result == dominates(self, other)
+
   @is_as_good_as(other) and not other.is_as_good_as(self)
 }
 
 // Goes from the last entry to the first, as in `of` that's the likeliest to beat the next one.
 fn Entry.is_beaten_in(self, entries: [Entry]) -> Bool {
+  claim result == any entry in entries { dominates(entry, self) }
+
   entries.find_last_where(entry => entry.beats(self)) is not none
 }
 
 fn Entry.total_cost(self) -> Int { @costs.sum(cost => Int(cost)) }
 
 // Finds a frontier from scratch.
-pub fn of(take entries: List<Entry>, max_size: Int) -> List<Entry> fails TooLong {
+pub fn of(take entries: List<Entry>, max_size: Size) -> List<Entry> fails TooLong {
+  spec given = (old entries)
+  spec unbeaten_count = given.count(entry => is_unbeaten(entry, given))
+
+  claim succeeds == (unbeaten_count <= max_size)
+  claim if succeeds { is_frontier(result, given) and result.size == unbeaten_count }
+
   // An entry can only be beaten by one with a lower total. So in this order nothing that's kept has
   // to be dropped again, and the work can stop as soon as there are too many.
   entries.sort_by_int(entry => entry.total_cost())
 
   var unbeaten = List<Entry>()
-  for entry in entries {
+  for at, entry in entries {
+    invariant unbeaten.size <= max_size
+    invariant unbeaten.size == entries[..at].count(it => is_unbeaten(it, given))
+    invariant is_frontier(unbeaten, entries[..at])
+
+    prove every kept in unbeaten { not dominates(entry, kept) } by {
+      winner_costs_less(entry, kept)
+    }
+
+    prove every other in entries {
+      if dominates(other, entry) { entries[..at].has(other) }
+    } by {
+      winner_costs_less(other, entry)
+    }
+
+    prove is_unbeaten(entry, given) == is_unbeaten(entry, unbeaten)
     if entry.is_beaten_in(unbeaten) { continue }
     if unbeaten.size >= max_size { fail TooLong {} }
     unbeaten.push(entry)
@@ -53,7 +108,7 @@ pub fn difference(
   gone: Entry?,
   come: Entry?,
   everyone: pure fn() -> List<Entry>,
-  max_size: Int,
+  max_size: Size,
 ) -> Difference fails TooLong {
   removed = frontier.filter(entry => entry.is_ousted(gone, come))
   var added = List<Entry>()
@@ -80,4 +135,8 @@ fn Entry.is_ousted(self, gone: Entry?, come: Entry?) -> Bool {
 pub fn Difference.apply_to(self, edit frontier: List<Entry>) {
   frontier.retain(entry => not @removed.has(entry))
   frontier.extend(@added)
+}
+
+proof fn winner_costs_less(a: Entry, b: Entry) {
+  claim if dominates(a, b) { a.total_cost() < b.total_cost() }
 }
