@@ -1,4 +1,5 @@
 // The Pareto frontier: the entries that no other entry beats.
+part frontier_lemmas
 
 pub const max_preferences = 8
 
@@ -12,6 +13,8 @@ pub data TooLong {}
 
 // The spec's words: at least as good on every preference, and better on one.
 pub spec fn dominates(a: Entry, b: Entry) -> Bool {
+  opaque
+
   (every i in 0..max_preferences { a.costs[i] <= b.costs[i] })
     and (any i in 0..max_preferences { a.costs[i] < b.costs[i] })
 }
@@ -100,6 +103,17 @@ pub fn of(take entries: List<Entry>, max_size: Size) -> List<Entry> fails TooLon
 
 pub data Difference { removed: List<Entry>, added: List<Entry> }
 
+pub spec fn Difference.applied_to(self, frontier: [Entry]) -> [Entry] {
+  frontier.filter(entry => not @removed.has(entry)) + @added
+}
+
+// `after` is `before` without what has gone, and with what has come, which is new.
+pub spec fn is_next(before: [Entry], gone: Entry?, come: Entry?, after: [Entry]) -> Bool {
+  (every entry in before { come != entry and after.has(entry) == (gone != entry) })
+    and (every entry in after { before.has(entry) or come == entry })
+    and (if come is some(newcomer) { after.has(newcomer) and gone != newcomer })
+}
+
 // Works out how a frontier changes when one entry has gone, one has come, or both at once, as in a
 // price change. `everyone` returns all the entries as they are afterward. That's slow, so it's only
 // called if what has gone may have been hiding others.
@@ -110,22 +124,65 @@ pub fn difference(
   everyone: pure fn() -> List<Entry>,
   max_size: Size,
 ) -> Difference fails TooLong {
+  // It leads to the frontier that `of` would find, and adds nothing that was there already.
+  claim every before: List<Entry> {
+    if succeeds and is_frontier(frontier, before) and is_next(before, gone, come, everyone()) {
+      is_frontier(result.applied_to(frontier), everyone())
+        and every entry in result.added { not frontier.has(entry) }
+    }
+  }
+
+  // Nothing is removed unless it has gone, or is beaten by what has come.
+  claim if succeeds {
+    every entry in result.removed {
+      frontier.has(entry) and (gone == entry or (come is some(winner) and dominates(winner, entry)))
+    }
+  }
+
   removed = frontier.filter(entry => entry.is_ousted(gone, come))
   var added = List<Entry>()
   if come is some(newcomer) and not newcomer.is_beaten_in(frontier) { added.push(newcomer) }
 
+  spec kept = frontier.filter(entry => not entry.is_ousted(gone, come)) + added
+  spec var resurfaced: List<Entry> = []
+  prove is_standing(kept, frontier, gone, come)
+
   if gone is some(leaver) and frontier.has(leaver) {
     standing = frontier.filter(entry => not entry.is_ousted(gone, come)) + added
+    best = best_hidden(leaver, standing, everyone, max_size)
+    spec resurfaced = best
+    added.append(best)
+  }
 
-    // After a price cut, or if a twin remains, whatever the leaver beat is still beaten.
-    if not standing.any(entry => entry.is_as_good_as(leaver)) {
-      uncovered = everyone().filter(it => leaver.beats(it) and not it.is_beaten_in(standing))
-      added.append(of(uncovered, max_size))
+  prove Difference { removed, added }.applied_to(frontier) == kept + resurfaced
+  prove every before: List<Entry> {
+    if is_frontier(frontier, before) and is_next(before, gone, come, everyone()) {
+      is_frontier(kept + resurfaced, everyone())
+        and every entry in added { not frontier.has(entry) }
     }
+  } by {
+    frontier_is_kept(frontier, before, gone, come, everyone(), kept, resurfaced)
   }
 
   if frontier.size - removed.size + added.size > max_size { fail TooLong {} }
   Difference { removed, added }
+}
+
+fn best_hidden(
+  leaver: Entry,
+  standing: [Entry],
+  everyone: pure fn() -> List<Entry>,
+  max_size: Size,
+) -> List<Entry> fails TooLong {
+  claim if succeeds { are_best_hidden(result, leaver, standing, everyone()) }
+
+  // After a price cut, or if a twin remains, whatever the leaver beat is still beaten.
+  if standing.any(entry => entry.is_as_good_as(leaver)) {
+    proof nothing_is_uncovered(leaver, standing, everyone())
+    return []
+  }
+
+  of(everyone().filter(entry => leaver.beats(entry) and not entry.is_beaten_in(standing)), max_size)
 }
 
 fn Entry.is_ousted(self, gone: Entry?, come: Entry?) -> Bool {
@@ -133,10 +190,8 @@ fn Entry.is_ousted(self, gone: Entry?, come: Entry?) -> Bool {
 }
 
 pub fn Difference.apply_to(self, edit frontier: List<Entry>) {
+  claim frontier == @applied_to(old frontier)
+
   frontier.retain(entry => not @removed.has(entry))
   frontier.extend(@added)
-}
-
-proof fn winner_costs_less(a: Entry, b: Entry) {
-  claim if dominates(a, b) { a.total_cost() < b.total_cost() }
 }

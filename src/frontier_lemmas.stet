@@ -1,0 +1,116 @@
+// Why the shortcuts in frontier.stet are right. None of this is built.
+part of frontier
+
+proof fn winner_costs_less(a: Entry, b: Entry) {
+  claim if dominates(a, b) { a.total_cost() < b.total_cost() }
+}
+
+proof fn beating_is_transitive(a: Entry, b: Entry, c: Entry) {
+  about dominates(a, b), dominates(b, c)
+  claim if dominates(a, b) and dominates(b, c) { dominates(a, c) }
+}
+
+proof fn nothing_beats_itself(a: Entry) {
+  about dominates(a, a)
+  claim not dominates(a, a)
+}
+
+// The standing entries are those of the old frontier that weren't ousted, and a newcomer that the
+// old frontier doesn't beat.
+spec fn is_standing(standing: [Entry], frontier: [Entry], gone: Entry?, come: Entry?) -> Bool {
+  (every entry in standing {
+    (frontier.has(entry) and not entry.is_ousted(gone, come))
+      or (come == entry and is_unbeaten(entry, frontier))
+  })
+    and (every entry in frontier { entry.is_ousted(gone, come) or standing.has(entry) })
+    and (if come is some(newcomer) and is_unbeaten(newcomer, frontier) { standing.has(newcomer) })
+}
+
+// `best` is the frontier of the entries that the leaver beats, and no standing entry does.
+spec fn are_best_hidden(best: [Entry], leaver: Entry, standing: [Entry], all: [Entry]) -> Bool {
+  (every entry in best {
+    all.has(entry)
+      and dominates(leaver, entry)
+      and is_unbeaten(entry, standing)
+      and every other in all {
+        if dominates(leaver, other) and is_unbeaten(other, standing) { not dominates(other, entry) }
+      }
+  })
+    and (every entry in all {
+      if dominates(leaver, entry) and is_unbeaten(entry, standing) {
+        best.has(entry) or not is_unbeaten(entry, best)
+      }
+    })
+}
+
+proof fn nothing_is_uncovered(leaver: Entry, standing: [Entry], all: [Entry]) {
+  require any entry in standing { entry.is_as_good_as(leaver) }
+  claim are_best_hidden([], leaver, standing, all)
+}
+
+proof fn standing_are_unbeaten(
+  frontier: [Entry],
+  before: [Entry],
+  gone: Entry?,
+  come: Entry?,
+  after: [Entry],
+  standing: [Entry],
+) {
+  require is_frontier(frontier, before), is_next(before, gone, come, after)
+  require is_standing(standing, frontier, gone, come)
+  claim every entry in standing { after.has(entry) and is_unbeaten(entry, after) }
+}
+
+// Only the leaver can have been hiding an entry that no standing entry beats.
+proof fn others_are_beaten(
+  frontier: [Entry],
+  before: [Entry],
+  gone: Entry?,
+  come: Entry?,
+  after: [Entry],
+  standing: [Entry],
+  entry: Entry,
+) {
+  require is_frontier(frontier, before), is_next(before, gone, come, after)
+  require is_standing(standing, frontier, gone, come)
+  require after.has(entry), not standing.has(entry), is_unbeaten(entry, standing)
+  claim gone is some(leaver) and frontier.has(leaver) and dominates(leaver, entry)
+}
+
+proof fn frontier_is_kept(
+  frontier: [Entry],
+  before: [Entry],
+  gone: Entry?,
+  come: Entry?,
+  after: [Entry],
+  standing: [Entry],
+  resurfaced: [Entry],
+) {
+  require is_frontier(frontier, before), is_next(before, gone, come, after)
+  require is_standing(standing, frontier, gone, come)
+  require if gone is some(leaver) and frontier.has(leaver) {
+    are_best_hidden(resurfaced, leaver, standing, after)
+  } else {
+    resurfaced.is_empty()
+  }
+
+  claim is_frontier(standing + resurfaced, after)
+  claim every entry in resurfaced { not frontier.has(entry) }
+
+  standing_are_unbeaten(frontier, before, gone, come, after, standing)
+  prove every entry in after {
+    if not standing.has(entry) and is_unbeaten(entry, standing) {
+      gone is some(leaver) and frontier.has(leaver) and dominates(leaver, entry)
+    }
+  } by {
+    others_are_beaten(frontier, before, gone, come, after, standing, entry)
+  }
+
+  prove every entry in resurfaced { after.has(entry) and is_unbeaten(entry, after) }
+  prove every entry in after {
+    standing.has(entry)
+      or resurfaced.has(entry)
+      or not is_unbeaten(entry, standing)
+      or not is_unbeaten(entry, resurfaced)
+  }
+}
