@@ -51,9 +51,44 @@ fn Preference.cost(self, home: Home) -> i32 {
 
 // Returns how an offer of this home competes, or none if it's outside the limits.
 pub fn Search.entry(self, offer: Int, home: Home) -> Entry? {
+  claim (result is not none) == every limit in @limits {
+    match limit {
+      :at_least(measure, amount) => amount <= measure.of_home(home)
+      :at_most(measure, amount) => measure.of_home(home) <= amount
+    }
+  }
+
+  claim if result is some(entry) {
+    entry.offer == offer and every i in 0..max_preferences {
+      entry.costs[i] == if i < @preferences.size { @preferences[i].cost(home) } else { 0 }
+    }
+  }
+
   if not @limits.all(limit => limit.admits(home)) { return none }
 
   var costs: Costs = [0; max_preferences]
   for i, preference in @preferences { costs[i] = preference.cost(home) }
   Entry { offer, costs }
+}
+
+spec fn Preference.favors(self, winner: Home, loser: Home) -> Bool {
+  match @direction {
+    :min => @measure.of_home(winner) < @measure.of_home(loser)
+    :max => @measure.of_home(winner) > @measure.of_home(loser)
+  }
+}
+
+// One home beats another just when it's worse on no preference, and better on one.
+pub proof fn entries_compare_as_homes_do(
+  search: Search,
+  a: Home,
+  a_offer: Int,
+  b: Home,
+  b_offer: Int,
+) {
+  claim if search.entry(a_offer, a) is some(first) and search.entry(b_offer, b) is some(second) {
+    frontier.dominates(first, second)
+      == ((every preference in search.preferences { not preference.favors(b, a) })
+        and (any preference in search.preferences { preference.favors(a, b) }))
+  }
 }
