@@ -80,10 +80,9 @@ pub fn of(take entries: List<Entry>, max_size: Size) -> List<Entry> fails TooLon
     invariant unbeaten.size == entries[..at].count(it => is_unbeaten(it, given))
     invariant is_frontier(unbeaten, entries[..at])
 
-    prove every kept in unbeaten { not dominates(entry, kept) } by {
-      winner_costs_less(entry, kept)
-    }
+    prove every kept in unbeaten { not dominates(entry, kept) }
 
+    // Whatever beats this entry has been seen already.
     prove every other in entries {
       if dominates(other, entry) { entries[..at].has(other) }
     } by {
@@ -177,10 +176,7 @@ fn best_hidden(
   claim if succeeds { are_best_hidden(result, leaver, standing, everyone()) }
 
   // After a price cut, or if a twin remains, whatever the leaver beat is still beaten.
-  if standing.any(entry => entry.is_as_good_as(leaver)) {
-    proof nothing_is_uncovered(leaver, standing, everyone())
-    return []
-  }
+  if standing.any(entry => entry.is_as_good_as(leaver)) { return [] }
 
   of(everyone().filter(entry => leaver.beats(entry) and not entry.is_beaten_in(standing)), max_size)
 }

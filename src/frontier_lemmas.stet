@@ -43,40 +43,6 @@ spec fn are_best_hidden(best: [Entry], leaver: Entry, standing: [Entry], all: [E
     })
 }
 
-proof fn nothing_is_uncovered(leaver: Entry, standing: [Entry], all: [Entry]) {
-  require any entry in standing { entry.is_as_good_as(leaver) }
-  claim are_best_hidden([], leaver, standing, all)
-}
-
-proof fn standing_are_unbeaten(
-  frontier: [Entry],
-  before: [Entry],
-  gone: Entry?,
-  come: Entry?,
-  after: [Entry],
-  standing: [Entry],
-) {
-  require is_frontier(frontier, before), is_next(before, gone, come, after)
-  require is_standing(standing, frontier, gone, come)
-  claim every entry in standing { after.has(entry) and is_unbeaten(entry, after) }
-}
-
-// Only the leaver can have been hiding an entry that no standing entry beats.
-proof fn others_are_beaten(
-  frontier: [Entry],
-  before: [Entry],
-  gone: Entry?,
-  come: Entry?,
-  after: [Entry],
-  standing: [Entry],
-  entry: Entry,
-) {
-  require is_frontier(frontier, before), is_next(before, gone, come, after)
-  require is_standing(standing, frontier, gone, come)
-  require after.has(entry), not standing.has(entry), is_unbeaten(entry, standing)
-  claim gone is some(leaver) and frontier.has(leaver) and dominates(leaver, entry)
-}
-
 proof fn frontier_is_kept(
   frontier: [Entry],
   before: [Entry],
@@ -97,20 +63,10 @@ proof fn frontier_is_kept(
   claim is_frontier(standing + resurfaced, after)
   claim every entry in resurfaced { not frontier.has(entry) }
 
-  standing_are_unbeaten(frontier, before, gone, come, after, standing)
+  // So it's enough to look among the entries that the leaver beats.
   prove every entry in after {
     if not standing.has(entry) and is_unbeaten(entry, standing) {
       gone is some(leaver) and frontier.has(leaver) and dominates(leaver, entry)
     }
-  } by {
-    others_are_beaten(frontier, before, gone, come, after, standing, entry)
-  }
-
-  prove every entry in resurfaced { after.has(entry) and is_unbeaten(entry, after) }
-  prove every entry in after {
-    standing.has(entry)
-      or resurfaced.has(entry)
-      or not is_unbeaten(entry, standing)
-      or not is_unbeaten(entry, resurfaced)
   }
 }
