@@ -344,3 +344,12 @@ test "whatever fails, a price change is whole, and is kept if anyone was told of
     }
   })
 }
+
+test "blank lines are ignored, and a request may arrive in parts with notices between" {
+  with_server(() => {
+    expect exchange("cy", "\r\n \nSUBSCRIBE min:price\r\nSH") == ["OK 0 0"]
+    _ = list("ann", "a", 500, 100)
+    expect receive("cy") == ["NOTICE 1 1", "ARRIVED {described("a", 500, 100)}"]
+    expect send("cy", "OW") == ["OK 1 1", "HOME {described("a", 500, 100)}"]
+  })
+}

@@ -31,6 +31,8 @@ pub fn handle_connection(edit connection: listener.Connection, settings: Setting
   loop {
     _ = session.buyer.catch_up(edit connection)
     line = read_line_or_news(edit connection, session.buyer) else continue
+    if line.trim().is_empty() { continue }
+
     answer = session.respond(request.parse(line), edit connection, settings) catch e {
       match e {
         Rejection(reason) if reason.closes_connection() =>
