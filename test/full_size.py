@@ -174,7 +174,6 @@ try:
         buyer.send(f"SUBSCRIBE {limits} price<={budget} {near_all}")
         assert 4900 < len(buyer.read_list()) <= 5000
 
-    print(*(line for line in open(f"/proc/{server.pid}/status") if "VmHWM" in line))
     server.kill()
     server.wait()
     with timed("start again after a kill"):
