@@ -4,11 +4,27 @@
 - **Who may publish?** The spec only says "agents". Here an agent signs in with a token, and only the agent who listed a home can change it. Buyers don't sign in.
 - **Does a home outside a buyer's limits count as beating one inside them?** Here it doesn't. Otherwise a home that the buyer can't afford could hide every home that they can.
 - **What survives a disconnect or a restart?** Here listings do, and subscriptions don't. A buyer subscribes again, and gets the list as it is by then.
+- **Which facts can a buyer care about?** The spec names price, space and distance as examples. Beds, baths and year are added here, and a listing has to have them all. They're whole numbers, so there are no half baths. Price and area are in whatever units the brokerage agrees on.
+- **How long may a list be?** The spec gives no limit, but a few distance preferences can leave nearly every home unbeaten. Here a list over `--max-list` is refused or ended.
 
 ## Rules that must always hold
 1. I'm only told about a home that's available, is within my limits, and isn't beaten by another such home.
 2. I never miss a home like that. Homes that tie exactly are both on my list.
 3. A home is only displaced by one that's at least as good on every preference of mine, and better on one.
 4. After a sale, or any other change, my list is the one that a fresh subscription would get.
-5. The notices tell me of every change to my list, once and in order, and of nothing else.
+5. The notices tell me of every change to my list, once and in order, and of nothing else. If I fall too far behind for that, I'm sent my whole list again.
 6. Once the broker has confirmed my listing, price change or sale, it isn't lost, and no one else can change my listing.
+
+## Other rules
+- Distances are rounded to a whole meter before they're compared, so two homes can tie on one. Places are rounded to six decimal places.
+- A list is in order of the first preference, then the second, and so on. Of exact ties, the one that has had its price longer comes first.
+- A notice names the event's own home first, then what it displaced, and then what resurfaced.
+- A notice describes the market just after its event. A buyer who is behind may hear of a home that has since sold, and then hears of the sale.
+- A price change for a home on the list is a notice even if price isn't a preference. Setting the price that a home already has isn't an event, and its reply has the latest event's number.
+- A connection has one subscription, which ends with it. Another `SUBSCRIBE` replaces it, unless that's rejected.
+- A search can't have two preferences on one measure. Limits that contradict each other give an empty list.
+- An id can be listed again, by any agent, once its home is sold or withdrawn. `WITHDRAW` and then `LIST` is how to correct anything but a price.
+- A listing belongs to its agent's name, and not their token. To take over the listings of an agent who has left, give that name a new token and restart.
+- An id is 1 to 32 letters, digits and hyphens, and its case matters. An address is up to 200 bytes. A price is 1 to 2,000,000,000, an area 1 to 1,000,000, beds and baths 0 to 1,000, and a year 1 to 9,999. A limit is 0 to 2,000,000,000.
+- Blank lines are ignored. An unknown command, a refused token or a failed save closes the connection.
+- A subscriber may stay silent for good, and anyone else for 10 minutes. A request has 30 seconds to arrive. A client that reads nothing for 60 seconds while the broker is waiting to send is disconnected.
