@@ -18,7 +18,8 @@
 ## Other rules
 - Distances are rounded to a whole meter before they're compared, so two homes can tie on one. Places are rounded to six decimal places.
 - A list is in order of the first preference, then the second, and so on. Of exact ties, the one that has had its price longer comes first.
-- A notice names the event's own home first, then what it displaced, and then what resurfaced.
+- A notice names the event's own home first, then what it displaced, and then what resurfaced. The displaced homes are in the list's order, and so are those that resurfaced.
+- When several homes beat one whose price has changed, `by=` names the first of them on the new list. Any other home is displaced by the event's own home.
 - A notice describes the market just after its event. A buyer who is behind may hear of a home that has since sold, and then hears of the sale.
 - A price change for a home on the list is a notice even if price isn't a preference. Setting the price that a home already has isn't an event, and its reply has the latest event's number.
 - A connection has one subscription, which ends with it. Another `SUBSCRIBE` replaces it, unless that's rejected.

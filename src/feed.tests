@@ -1,12 +1,12 @@
 import random
 import ./market { Change, Limits }
-import ./model { Client, Step, Wish, World }
+import ./model { Step, World }
 import ./reply
 import ./request
 import ./samples { home }
 
-fn search_for(terms: Str) -> Search {
-  :subscribe(search) = request.parse("SUBSCRIBE {terms}") else panic("that's a subscription")
+fn search_in(line: Str) -> Search {
+  :subscribe(search) = request.parse(line) else panic("that's a subscription")
   search
 }
 
@@ -14,7 +14,7 @@ fn search_for(terms: Str) -> Search {
 fn news_of(terms: Str, changes: [Change]) -> List<News> {
   var market = Market.new()
   for change in changes[..changes.size - 1] { market.apply("ann", change) }
-  feed = Feed(market, search_for(terms), 99)
+  feed = Feed(market, search_in("SUBSCRIBE {terms}"), 99)
   market.apply("ann", changes[changes.size - 1])
   feed.next_notice(market).news
 }
@@ -47,6 +47,23 @@ test "a price change is news even if price isn't a preference" {
     == [:repriced(home("a", 6, 1))]
 }
 
+test "the homes that are displaced or resurface together come in the list's order" {
+  (dear, cheap, twin) = (home("a", 700, 300), home("b", 500, 100), home("c", 500, 100))
+  best = home("best", 400, 400)
+  listings = [dear, cheap, twin, best].map(it => Change.list(it))
+  expect news_of("min:price max:area", listings)
+    == [:arrived(best), :displaced("b", "best"), :displaced("c", "best"), :displaced("a", "best")]
+  expect news_of("max:area min:price", listings + [:sell("best")])
+    == [:sold("best"), :resurfaced(dear), :resurfaced(cheap), :resurfaced(twin)]
+}
+
+test "of several homes that beat a repriced one, the first on the list is named" {
+  homes = [home("a", 600, 200), home("b", 700, 300), home("c", 500, 100)]
+  changes = homes.map(it => Change.list(it)) + [:reprice("c", 800)]
+  expect news_of("min:price max:area", changes) == [:displaced("c", "a")]
+  expect news_of("max:area min:price", changes) == [:displaced("c", "b")]
+}
+
 // Takes a step in both the model and the market.
 fn take_step(edit world: World, edit market: Market, step: Step, history: Size) {
   :change(change) = request.parse(world.take_step(step)) else panic("that's a change")
@@ -56,25 +73,32 @@ fn take_step(edit world: World, edit market: Market, step: Step, history: Size) 
 
 fn lines(text: Str) -> List<Text> { text.lines().map(line => copy line) }
 
-// Generated lists are short, so this takes 60 steps from a seed. The buyer stays up to `lag` events
-// behind, which is as far as the market remembers.
-test "the notices agree with the model, however far behind the buyer is" (seed: u32, wish: Wish) {
-  var rng = random.new(seed), world = World.new(), market = Market.new(), client = Client(wish)
+// Takes 60 steps. The buyer stays up to `lag` events behind, which is as far as the market
+// remembers.
+fn follow_random_market(edit rng: random.Rng) {
+  var world = World.new(), market = Market.new()
+  wish = model.random_wish(edit rng)
   lag = 1 + rng.below(8)
   for _ in 0..rng.below(8) {
     take_step(edit world, edit market, model.random_step(edit rng), lag)
   }
 
-  var feed = Feed(market, search_for(wish.terms), 99)
-  client.read(lines(reply.whole_list("OK", feed, market)), world, feed.last_event)
+  var feed = Feed(market, search_in(wish.request()), 99)
   for _ in 0..60 {
+    expect lines(reply.whole_list("OK", feed, market)) == wish.whole_list(world, feed.last_event)
     take_step(edit world, edit market, model.random_step(edit rng), lag)
     if market.last_event - feed.last_event < lag { continue }
     notice = feed.next_notice(market)
     feed.advance(notice)
-    client.read(lines(reply.notice(notice, feed.search)), world, feed.last_event)
+    expect lines(reply.notice(notice, feed.search)) == wish.notice(world, feed.last_event)
   }
 
   while feed.last_event < market.last_event { feed.advance(feed.next_notice(market)) }
   expect feed.homes(market) == Feed(market, feed.search, 99).homes(market)
+}
+
+// Generated lists are short, so the searches and the steps come from a seed.
+test "lists and notices are the model's, however far behind the buyer is" (seed: u32) {
+  var rng = random.new(seed)
+  for _ in 0..5 { follow_random_market(edit rng) }
 }

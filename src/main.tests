@@ -1,10 +1,11 @@
 // These tests run the real main on a simulated network, disk and clock.
+import random
 import tasks
 import server/scenarios {
   checkpoint, close, count_writes_containing, power_loss, send_sigterm, set_disk_fault, start, wait,
   write_bytes,
 }
-import ./model { Client, Step, Wish, World }
+import ./model { Step, World }
 import ./samples { described }
 
 with scenarios
@@ -266,31 +267,34 @@ test "a buyer who falls further behind than the history gets a fresh list" {
 type Move = publish(Step) | publish_two(Step, Step) | resubscribe | crash
 type Moves = List<Move> where it.size <= 16
 
-test "the server agrees with the model, through restarts" (wish: Wish, moves: Moves) {
+test "the server agrees with the model, through restarts" (seed: u32, moves: Moves) {
   with_server(() => {
-    var world = World.new(), client = Client(wish)
-    subscribe = "SUBSCRIBE {wish.terms}"
-    client.read(send("cy", subscribe), world, 0)
+    var rng = random.new(seed), world = World.new()
+    wish = model.random_wish(edit rng)
+    expect send("cy", wish.request()) == wish.whole_list(world, 0)
     for move in moves {
-      var request = ""
+      seen = world.last_event()
       match move {
         :publish(step) => _ = send("ann", world.take_step(step))
         :publish_two(first, second) =>
           _ = send("ann", "{world.take_step(first)}\n{world.take_step(second)}")
-        :resubscribe => request = "{subscribe}\n"
+        :resubscribe => expect send("cy", wish.request()) == wish.whole_list(world, seen)
         :crash => {
           power_loss()
           start([])
           reconnect("ann")
           close("cy")
-          request = "{subscribe}\n"
+          expect send("cy", wish.request()) == wish.whole_list(world, seen)
         }
       }
 
-      client.read(exchange("cy", request), world, world.last_event())
+      var notices = List<Text>()
+      for event in seen + 1..=world.last_event() { notices.append(wish.notice(world, event)) }
+      expect receive("cy") == notices
     }
 
-    expect send("cy", "SHOW") == send("di", subscribe)
+    expect send("cy", "SHOW") == wish.whole_list(world, world.last_event())
+    expect send("cy", "SHOW") == send("di", wish.request())
   })
 }
 

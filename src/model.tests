@@ -1,160 +1,245 @@
-// A slow, plain model of the spec, and a buyer's client that checks each line against it. It calls
-// none of the broker's code. There are few values, so that ties and collisions are common.
+// A slow, plain model of the spec, which says exactly what lines a buyer is sent. It calls none of
+// the broker's code. There are few values, so that ties and collisions are common.
 import random
 
-pub type Id = a | b | c | d | e | f
+pub type Id = a | b | c | d | e | f | g | h
 pub type Level = Int where 1 <= it <= 4
 
-// Homes are along one meridian, about 11 km apart for each step of `north`.
-pub data Facts { price: Level, area: Level, north: Level }
+// A point on a grid, with a tenth of a degree for each step.
+pub data Spot { north: Level, west: Level }
+pub data Facts { price: Level, area: Level, beds: Level, baths: Level, year: Level, spot: Spot }
+
+fn Spot.written(self) -> Text { "47.{@north},-122.{@west}" }
+
+// The point in space, on a globe whose radius is 1.
+fn Spot.vector(self) -> (F64, F64, F64) {
+  latitude = (47.0 + F64(@north) / 10.0).to_radians()
+  longitude = (-122.0 - F64(@west) / 10.0).to_radians()
+  (latitude.cos() * longitude.cos(), latitude.cos() * longitude.sin(), latitude.sin())
+}
+
+// This goes by the straight line through the Earth, which isn't the broker's formula.
+fn Spot.meters_to(self, other: Spot) -> Int {
+  (ours, theirs) = (@vector(), other.vector())
+  squared = (ours.0 - theirs.0).powi(2) + (ours.1 - theirs.1).powi(2) + (ours.2 - theirs.2).powi(2)
+  (2.0 * (squared.sqrt() / 2.0).asin() * 6_371_008.8).round().to_int() else panic("it's finite")
+}
+
+// ## The market
 
 // If the home isn't available, each step lists it with these facts.
 pub type Action = reprice | sell | withdraw
 pub data Step { id: Id, action: Action, facts: Facts }
 
-pub fn random_step(edit rng: random.Rng) -> Step {
-  facts = Facts { price: 1 + rng.below(4), area: 1 + rng.below(4), north: 1 + rng.below(4) }
-  actions: List<Action> = [:reprice, :reprice, :sell, :withdraw]
-  Step { id: Id.all[rng.below(6)], action: actions[rng.below(4)], facts }
-}
+// A home's offer dates from the event that listed it, or last changed its price.
+data Listing { id: Id, facts: Facts, since: Int }
 
-pub table Wish  | terms: Str {
-  cheap_and_big | "min:price max:area"
-  everything    | "min:price max:area min:distance(47.2,0)"
-  limited       | "price>=2 price<=3 distance(47.2,0)<=12000 max:area min:price"
-  ignores_price | "price<=3 max:area min:distance(47.2,0)"
-  dearest       | "max:price"
-}
-
-fn Wish.admits(self, home: Facts) -> Bool {
-  match self {
-    :cheap_and_big | :everything | :dearest => true
-    :limited => 2 <= home.price <= 3 and home.north <= 3
-    :ignores_price => home.price <= 3
-  }
-}
-
-// Here more is better.
-fn Wish.scores(self, home: Facts) -> List<Int> {
-  nearness = -(home.north - 2).abs()
-  match self {
-    :cheap_and_big | :limited => [-home.price, home.area]
-    :everything => [-home.price, home.area, nearness]
-    :ignores_price => [home.area, nearness]
-    :dearest => [home.price]
-  }
-}
-
-fn Wish.beats(self, winner: Facts, loser: Facts) -> Bool {
-  (ours, theirs) = (@scores(winner), @scores(loser))
-  @admits(winner)
-    and (every i, score in ours { score >= theirs[i] })
-    and (any i, score in ours { score > theirs[i] })
-}
-
-// The available homes.
-type Homes = Map<Text, Facts>
-
-// Each unbeaten home's price.
-fn Wish.list(self, homes: Homes) -> Map<Text, Int> {
-  var prices = Map<Text, Int>()
-  for id, home in homes {
-    if @admits(home) and not homes.any((_, other) => @beats(other, home)) {
-      prices[id] = home.price
-    }
-  }
-
-  prices
-}
-
-// The homes after each event, and the request that caused it.
-data Event { homes: Homes, request: Text }
-pub type World { events: List<Event> = [Event { homes: Map(), request: "" }] }
+// The available homes after an event, and the step that caused it.
+data Event { homes: List<Listing>, step: Step? }
+pub type World { events: List<Event> = [Event { homes: [], step: none }] }
 
 pub fn World.new() -> World { World {} }
 pub fn World.last_event(self) -> Int { @events.size - 1 }
 
 // Returns the agent's request.
 pub fn World.take_step(edit self, step: Step) -> Text {
-  var homes = copy @events[@last_event()].homes
-  (id, facts) = (step.id.name, step.facts)
-  request = match (homes.get(id), step.action) {
+  Step { id, action, facts } = step
+  homes = copy @events[@last_event()].homes
+  others = homes.filter(home => home.id != id)
+  since = @last_event() + 1
+  match (homes.first_where(home => home.id == id), action) {
     (none, _) => {
-      homes[id] = facts
-      "LIST {id} price={facts.price} area={facts.area} beds=1 baths=1 year=1"
-        + " at=47.{facts.north},0 address=x"
+      listing = Listing { id, facts, since }
+      @events.push(Event { homes: others + [listing], step })
+      "LIST {listing.written(distances: "")}"
     }
     (some(home), :reprice) => {
-      homes[id] = Facts { ..home, price: facts.price }
+      repriced = Listing { id, facts: Facts { ..home.facts, price: facts.price }, since }
+      if facts.price != home.facts.price {
+        @events.push(Event { homes: others + [repriced], step })
+      }
+
       "PRICE {id} {facts.price}"
     }
     (some(_), :sell | :withdraw) => {
-      homes.swap_remove(id)
-      if step.action is :sell { "SOLD {id}" } else { "WITHDRAW {id}" }
+      @events.push(Event { homes: others, step })
+      if action is :sell { "SOLD {id}" } else { "WITHDRAW {id}" }
     }
-  }
-
-  if homes != @events[@last_event()].homes { @events.push(Event { homes, request }) }
-  request
-}
-
-// What a buyer knows from the lines that they've been sent.
-pub type Client { pub readonly wish: Wish, event: Int = 0, prices: Map<Text, Int> = Map() }
-
-pub fn Client.new(wish: Wish) -> Client { Client { wish } }
-
-// Reads whole lists and notices, which have to bring the client up to the given event.
-pub fn Client.read(edit self, lines: [Text], world: World, up_to: Int) {
-  var at = 0
-  while at < lines.size {
-    [word, number, count] = lines[at].words().list() else panic("a bad header")
-    (event, size) = (whole(number), whole(count))
-    if word == "NOTICE" {
-      expect event > @event and size > 0
-      @pass_quiet_events(world, event - 1)
-    } else {
-      expect word == "OK" or word == "RESET"
-      @prices = Map()
-    }
-
-    @event = event
-    for line in lines[at + 1..at + 1 + size] { @read_line(line, world.events[event]) }
-    expect @prices == @wish.list(world.events[event].homes)
-    at += 1 + size
-  }
-
-  @pass_quiet_events(world, up_to)
-}
-
-fn Client.pass_quiet_events(edit self, world: World, through: Int) {
-  while @event < through {
-    @event += 1
-    expect @prices == @wish.list(world.events[@event].homes)
   }
 }
 
-fn Client.read_line(edit self, line: Str, event: Event) {
-  words = line.words().list()
-  (word, id) = (words[0], words[1])
-  is_subject = event.request.words().get(1) == id
-  expect @prices.has(id) == (word is not "HOME" | "ARRIVED" | "RESURFACED")
-  match word {
-    "HOME" | "ARRIVED" | "REPRICED" | "RESURFACED" => {
-      expect word == "HOME" or is_subject == (word != "RESURFACED")
-      @prices[id] = whole(words[2].trim_prefix("price="))
-      return
-    }
-    "DISPLACED" => {
-      winner = words[2].trim_prefix("by=")
-      expect @wish.list(event.homes).has(winner) and @wish.admits(event.homes[id])
-      expect @wish.beats(event.homes[winner], event.homes[id])
-    }
-    "SOLD" => expect event.request == "SOLD {id}"
-    "WITHDRAWN" => expect event.request == "WITHDRAW {id}"
-    else => expect word == "PRICED-OUT" and not @wish.admits(event.homes[id])
-  }
-
-  @prices.swap_remove(id)
+fn Listing.written(self, distances: Str) -> Text {
+  Facts { price, area, beds, baths, year, spot } = @facts
+  "{@id} price={price} area={area} beds={beds} baths={baths} year={year} at={spot.written()}"
+    + "{distances} address={@id} Street"
 }
 
-fn whole(digits: Str) -> Int { digits.to_int() else panic("not a number") }
+// ## Searches
+
+type Quality = price | area | beds | baths | year | distance(Spot)
+
+fn Quality.written(self) -> Text {
+  if self is :distance(spot) { "distance({spot.written()})" } else { "{self}" }
+}
+
+fn Quality.of(self, home: Listing) -> Int {
+  match self {
+    :price => home.facts.price
+    :area => home.facts.area
+    :beds => home.facts.beds
+    :baths => home.facts.baths
+    :year => home.facts.year
+    :distance(spot) => home.facts.spot.meters_to(spot)
+  }
+}
+
+type Term = at_least(Quality, Int) | at_most(Quality, Int) | least(Quality) | most(Quality)
+
+pub type Wish { terms: List<Term> }
+
+pub fn Wish.request(self) -> Text {
+  words = @terms.map(term => match term {
+    :at_least(quality, amount) => "{quality.written()}>={amount}"
+    :at_most(quality, amount) => "{quality.written()}<={amount}"
+    :least(quality) => "min:{quality.written()}"
+    :most(quality) => "max:{quality.written()}"
+  })
+
+  "SUBSCRIBE {words.join(" ")}"
+}
+
+fn Wish.admits(self, home: Listing) -> Bool {
+  @terms.all(term => match term {
+    :at_least(quality, amount) => quality.of(home) >= amount
+    :at_most(quality, amount) => quality.of(home) <= amount
+    :least(_) | :most(_) => true
+  })
+}
+
+// Here more is better.
+fn Wish.scores(self, home: Listing) -> List<Int> {
+  @terms.filter_map(term => match term {
+    :least(quality) => some(-quality.of(home))
+    :most(quality) => some(quality.of(home))
+    :at_least(_, _) | :at_most(_, _) => none
+  })
+}
+
+fn Wish.beats(self, winner: Listing, loser: Listing) -> Bool {
+  (ours, theirs) = (@scores(winner), @scores(loser))
+  (every i, score in ours { score >= theirs[i] }) and (any i, score in ours { score > theirs[i] })
+}
+
+// The unbeaten homes, best first.
+fn Wish.list(self, event: Event) -> List<Listing> {
+  admitted = event.homes.filter(home => @admits(home))
+  admitted
+    .filter(home => not admitted.any(other => @beats(other, home)))
+    .sorted_by(home => @scores(home).map(score => -score) + [home.since])
+}
+
+pub fn Wish.list_size(self, world: World, event: Int) -> Size { @list(world.events[event]).size }
+
+// ## What a buyer is sent
+
+fn Wish.describe(self, home: Listing) -> Text {
+  var distances = ""
+  for term in @terms {
+    if term is :least(quality) | :most(quality) and quality is :distance(_) {
+      distances.add(" {quality.written()}={quality.of(home)}")
+    }
+  }
+
+  home.written(distances)
+}
+
+pub fn Wish.whole_list(self, world: World, event: Int) -> List<Text> {
+  homes = @list(world.events[event])
+  ["OK {event} {homes.size}"] + homes.map(home => "HOME {@describe(home)}")
+}
+
+// This is empty if the event leaves the list as it was.
+pub fn Wish.notice(self, world: World, event: Int) -> List<Text> {
+  (was, now) = (@list(world.events[event - 1]), @list(world.events[event]))
+  Step { id, action, .. } = world.events[event].step else panic("each event has a step")
+  was_on_list = was.any(home => home.id == id)
+
+  var lines = List<Text>()
+  match world.events[event].homes.first_where(home => home.id == id) {
+    some(home) if now.has(home) =>
+      lines.push("{if was_on_list { "REPRICED" } else { "ARRIVED" }} {@describe(home)}")
+    _ if not was_on_list => {}
+    some(home) if @admits(home) => {
+      winner = now.first_where(other => @beats(other, home)) else panic("it's beaten")
+      lines.push("DISPLACED {id} by={winner.id}")
+    }
+    some(_) => lines.push("PRICED-OUT {id}")
+    none => lines.push(if action is :sell { "SOLD {id}" } else { "WITHDRAWN {id}" })
+  }
+
+  for home in was {
+    if home.id == id or now.has(home) { continue }
+    expect now.any(winner => winner.id == id and @beats(winner, home))
+    lines.push("DISPLACED {home.id} by={id}")
+  }
+
+  for home in now {
+    if home.id != id and not was.has(home) { lines.push("RESURFACED {@describe(home)}") }
+  }
+
+  if lines.is_empty() { [] } else { ["NOTICE {event} {lines.size}"] + lines }
+}
+
+// ## Random steps and searches
+
+// Half of the values are the same, or a home would seldom beat another on many preferences.
+fn random_level(edit rng: random.Rng) -> Level {
+  if rng.chance(0.4) { 2 } else { 1 + rng.below(4) }
+}
+
+fn random_spot(edit rng: random.Rng) -> Spot {
+  Spot { north: random_level(edit rng), west: random_level(edit rng) }
+}
+
+pub fn random_step(edit rng: random.Rng) -> Step {
+  facts = Facts {
+    price: 1 + rng.below(4),
+    area: random_level(edit rng),
+    beds: random_level(edit rng),
+    baths: random_level(edit rng),
+    year: random_level(edit rng),
+    spot: random_spot(edit rng),
+  }
+
+  actions: List<Action> = [:reprice, :reprice, :sell, :withdraw]
+  Step { id: Id.all[rng.below(8)], action: actions[rng.below(4)], facts }
+}
+
+fn random_quality(edit rng: random.Rng) -> Quality {
+  features: List<Quality> = [:price, :price, :area, :beds, :baths, :year]
+  features.get(rng.below(8)) else :distance(random_spot(edit rng))
+}
+
+// Most limits let every home in, or a search with many of them would have an empty list.
+fn random_limit(edit rng: random.Rng, is_tight: Bool) -> Term {
+  quality = random_quality(edit rng)
+  is_distance = quality is :distance(_)
+  if rng.chance(0.5) {
+    :at_least(quality, if not is_tight { 0 } else if is_distance { 11_120 } else { 2 })
+  } else {
+    :at_most(quality, if not is_tight { 99_000 } else if is_distance { 22_239 } else { 3 })
+  }
+}
+
+// Any search that the broker accepts: up to 16 limits and 1 to 8 preferences, in any order.
+pub fn random_wish(edit rng: random.Rng) -> Wish {
+  preference_count = rng.between(1, if rng.chance(0.5) { 3 } else { 8 })
+  var qualities = List<Quality>()
+  while qualities.size < preference_count { _ = qualities.push_unique(random_quality(edit rng)) }
+  var terms: List<Term> = qualities.map(it => if rng.chance(0.5) { :least(it) } else { :most(it) })
+
+  limit_count = rng.between(0, if rng.chance(0.7) { 2 } else { 16 })
+  for at in 0..limit_count { terms.push(random_limit(edit rng, is_tight: at < 2)) }
+  rng.shuffle(edit terms)
+  Wish { terms }
+}
