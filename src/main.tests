@@ -227,17 +227,41 @@ test "a list that's too long is refused or ended, and is never cut short" {
   })
 }
 
+test "a list that any change makes too long is ended, and one that just fits isn't" {
+  // Each change takes the list from two homes to three.
+  change = each("SOLD best", "WITHDRAW best", "PRICE best 600", "PRICE best 901", "PRICE out 900")
+  max_list = each(2, 3)
+  with_server(flags: ["--max-list", "{max_list}"], () => {
+    homes = [("best", 400, 100), ("a", 500, 100), ("b", 500, 100), ("big", 800, 200)]
+    for (id, price, area) in homes { _ = list("ann", id, price, area) }
+    _ = list("ann", "out", 950, 300)
+    subscribe = "SUBSCRIBE price<=900 min:price max:area"
+    expect send("cy", subscribe)[0] == "OK 5 2"
+
+    expect send("ann", change) == ["OK 6"]
+    if max_list == 3 {
+      expect receive("cy")[0].starts_with("NOTICE 6 ")
+      expect send("cy", "SHOW")[0] == "OK 6 3"
+    } else {
+      expect receive("cy") is [line] and line.starts_with("ENDED too_broad ")
+      expect is_error(send("cy", "SHOW"), "not_subscribed")
+      expect is_error(send("cy", subscribe), "too_broad")
+    }
+  })
+}
+
 // Has a buyer stop reading while a home's price is cut 400 times, and then a home that it hid is
 // sold. Returns what the buyer reads afterward. The network only holds about 250 of the notices.
-fn notices_after_stall() -> List<Text> {
+fn notices_after_stall(terms: Str = "min:price", meanwhile: [Text] = []) -> List<Text> {
   _ = list("ann", "hidden", 2_000, 100)
   long_home = described("a", 1_000, 100) + "x".repeat(190)
   _ = send("ann", "LIST {long_home}")
-  expect send("cy", "SUBSCRIBE min:price")[0] == "OK 2 1"
+  expect send("cy", "SUBSCRIBE {terms}")[0] == "OK 2 1"
 
   cuts = List.filled_by(400, i => "PRICE a {999 - i}\n").join("")
   replies = write_bytes("ann", cuts + "SOLD a\nPRICE hidden 1999\n", 10s)  // A save takes 4 ms.
   expect replies.bytes().ends_with("OK 404\n")
+  for request in meanwhile { expect send("ann", request)[0].starts_with("OK ") }
   receive("cy")
 }
 
@@ -261,6 +285,38 @@ test "a buyer who falls further behind than the history gets a fresh list" {
       == ["RESET 404 1", "HOME {described("hidden", 1_999, 100)}"]
     _ = send("ann", "SOLD hidden")
     expect receive("cy") == ["NOTICE 405 1", "SOLD hidden"]
+  })
+}
+
+test "a fresh list after a stall keeps the buyer's limits and preferences" {
+  with_server(flags: ["--history", "20"], () => {
+    (dear, tiny) = (described("dear", 3_001, 900), described("tiny", 5, 49))
+    (big, small) = (described("big", 3_000, 200), described("small", 900, 50))
+    listings = [dear, tiny, big, small].map(home => "LIST {home}")
+    lines = notices_after_stall("price<=3000 area>=50 max:area min:price", listings)
+    expect lines.last_items(4)
+      == ["RESET 408 3", "HOME {big}", "HOME {described("hidden", 1_999, 100)}", "HOME {small}"]
+
+    _ = list("ann", "mansion", 9_000, 999)
+    _ = send("ann", "SOLD big")
+    expect receive("cy") == ["NOTICE 410 1", "SOLD big"]
+  })
+}
+
+test "a list that has grown too long during a stall is ended, and isn't reset" {
+  with_server(flags: ["--history", "20", "--max-list", "1"], () => {
+    lines = notices_after_stall(meanwhile: ["LIST {described("twin", 1_999, 100)}"])
+    expect lines[lines.size - 1].starts_with("ENDED too_broad ")
+    expect not lines.any(line => line.starts_with("RESET"))
+    expect is_error(send("cy", "SHOW"), "not_subscribed")
+  })
+}
+
+test "a list that's been reset is still ended when it grows too long" {
+  with_server(flags: ["--history", "20", "--max-list", "1"], () => {
+    expect notices_after_stall().has("RESET 404 1")
+    _ = list("ann", "twin", 1_999, 100)
+    expect receive("cy") is [line] and line.starts_with("ENDED too_broad ")
   })
 }
 

@@ -138,8 +138,6 @@ fn Wish.list(self, event: Event) -> List<Listing> {
     .sorted_by(home => @scores(home).map(score => -score) + [home.since])
 }
 
-pub fn Wish.list_size(self, world: World, event: Int) -> Size { @list(world.events[event]).size }
-
 // ## What a buyer is sent
 
 fn Wish.describe(self, home: Listing) -> Text {

@@ -63,6 +63,16 @@ test "a search has limits and preferences, in any order" {
     })
 }
 
+test "a search keeps each of its terms, however many it has" {
+  (limit_count, preference_count) = (each(0..=16), each(1..=8))
+  floors = List.filled_by(limit_count, i => "beds>={i}").join(" ")
+  :subscribe(search) =
+    parse("SUBSCRIBE {floors} {distances(preference_count)}") else panic("that's a subscription")
+  expect search.limits == List.filled_by(limit_count, i => Limit.at_least(:feature(:beds), i))
+  expect search.preferences
+    == List.filled_by(preference_count, i => parse_preference("min:distance({i},0)"))
+}
+
 fn search_rejection(terms: Str) -> Rejection? {
   _ = parse("SUBSCRIBE {terms}") catch reason { return reason }
   none
