@@ -68,6 +68,16 @@ test "a listing that can't be saved isn't confirmed or announced" {
   })
 }
 
+test "a failed save says whether it may have been kept, and the lines after it aren't run" {
+  (fault, word) = each((scenarios.DiskFault.full, "down"), (:error, "unsure"))
+  with_server(() => {
+    set_disk_fault(fault)
+    reply = write_bytes("ann", "LIST {described("a", 500, 100)}\nSUBSCRIBE min:price\n", 1s)
+    expect reply.bytes().starts_with("ERR {word} ") and reply.is_closed()
+    expect not reply.bytes().contains("OK ")
+  })
+}
+
 test "a line that isn't a command closes the connection, and the lines after it aren't run" {
   with_server(() => {
     reply = write_bytes("ann", "HELLO\nLIST {described("a", 500, 100)}\n", 1s)
@@ -77,9 +87,21 @@ test "a line that isn't a command closes the connection, and the lines after it 
   })
 }
 
-test "a line that's too long closes the connection" {
+test "a line of over 4,096 bytes closes the connection" {
   with_server(() => {
     expect send("stranger", "x".repeat(5_000)) == ["BYE too_long"]
+    expect send("cy", "SUBSCRIBE min:price".pad_end(4_096)) == ["OK 0 0"]
+    expect send("cy", "SHOW".pad_end(4_097)) == ["BYE too_long"]
+  })
+}
+
+test "a request has 30 seconds to arrive, even from a subscriber" {
+  with_server(() => {
+    expect exchange("cy", "SUBSCRIBE min:price\nSH") == ["OK 0 0"]
+    wait(25s)
+    expect not write_bytes("cy", "", 1s).is_closed()
+    wait(5s)
+    expect write_bytes("cy", "", 1s).is_closed()
   })
 }
 
@@ -99,6 +121,30 @@ test "only an agent can list a home" {
     reply = write_bytes("stranger", "AGENT guess\nAGENT 0123456789abcdef-ann\n", 1s)
     expect reply.bytes() == "ERR bad_token no agent has that token\n" and reply.is_closed()
     expect list("ann", "a", 500, 100) == ["OK 1"]
+  })
+}
+
+test "a connection acts for the agent who signed in on it last" {
+  with_server(() => {
+    expect list("ann", "a", 500, 100) == ["OK 1"]
+    expect send("ann", "AGENT 0123456789abcdef-bob") == ["OK bob"]
+    expect is_error(send("ann", "SOLD a"), "not_yours")
+  })
+}
+
+test "a listing stays its agent's through a price change, a restart and a new token" {
+  with_server(() => {
+    expect list("ann", "a", 500, 100) == ["OK 1"]
+    expect send("ann", "PRICE a 450") == ["OK 2"]
+    power_loss()
+    start(["AGENTS=ann:fedcba9876543210-new,bob:0123456789abcdef-ann"])
+    expect send("old", "AGENT 0123456789abcdef-ann") == ["OK bob"]
+    for request in ["PRICE a 400", "SOLD a", "WITHDRAW a"] {
+      expect is_error(send("old", request), "not_yours")
+    }
+
+    expect is_error(list("old", "a", 400, 100), "exists")
+    expect exchange("new", "AGENT fedcba9876543210-new\nSOLD a\n") == ["OK ann", "OK 3"]
   })
 }
 
@@ -213,6 +259,16 @@ test "a subscriber may stay silent for days, and another client may not" {
   })
 }
 
+test "a buyer who unsubscribes has 10 minutes again" {
+  with_server(() => {
+    expect exchange("cy", "SUBSCRIBE min:price\nUNSUBSCRIBE\n") == ["OK 0 0", "OK"]
+    wait(9m)
+    expect receive("cy") == []
+    wait(2m)
+    expect receive("cy") == ["BYE idle"]
+  })
+}
+
 test "a list that's too long is refused or ended, and is never cut short" {
   with_server(flags: ["--max-list", "2"], () => {
     for id in ["a", "b"] { _ = list("ann", id, 500, 100) }
@@ -285,6 +341,13 @@ test "a buyer who falls further behind than the history gets a fresh list" {
       == ["RESET 404 1", "HOME {described("hidden", 1_999, 100)}"]
     _ = send("ann", "SOLD hidden")
     expect receive("cy") == ["NOTICE 405 1", "SOLD hidden"]
+  })
+}
+
+test "a buyer is only reset once they're further behind than --history" {
+  history = each(100, 200)  // The stall leaves them about 150 events behind.
+  with_server(flags: ["--history", "{history}"], () => {
+    expect notices_after_stall().has("RESET 404 1") == (history == 100)
   })
 }
 
@@ -383,6 +446,21 @@ test "buyers who subscribe while agents publish miss nothing, and hear nothing t
     expect (replies[0] + replies[1]).sorted() == ["OK 3", "OK 4"]
     expect ids_after(replies[2] + receive("cy")) == ["next", "tie"]
     expect ids_after(replies[3] + receive("di")) == ["next", "tie"]
+  })
+}
+
+test "a SHOW that races a sale has the list that the notices before it lead to" {
+  with_server(() => {
+    for (id, price) in [("best", 400), ("next", 500)] { _ = list("ann", id, price, 100) }
+    before = ["OK 2 1", "HOME {described("best", 400, 100)}"]
+    notice: List<Text> = ["NOTICE 3 2", "SOLD best", "RESURFACED {described("next", 500, 100)}"]
+    after = ["OK 3 1", "HOME {described("next", 500, 100)}"]
+    expect send("cy", "SUBSCRIBE min:price") == before
+
+    requests = [("ann", "SOLD best"), ("cy", "SHOW")]
+    replies = simulate(only: [], () => tasks.map(requests, ((who, request)) => send(who, request)))
+    lines = replies[1] + receive("cy")
+    expect lines == before + notice or lines == notice + after
   })
 }
 

@@ -12,11 +12,11 @@ fn Market.prices_after(self, event: EventNumber) -> Text {
   prices.join(" ")
 }
 
-test "a full market takes no more homes until one is sold" {
+test "a full market takes no more homes until one is sold or withdrawn" {
   limits = Limits { homes: 1 }
   var market = market_of([:list(home("a", 1, 1)), :reprice("a", 2)], limits)
   expect market.apply("ann", :list(home("b", 1, 1)), limits) fails :full
-  market.apply("ann", :sell("a"), limits)
+  market.apply("ann", each(Change.sell("a"), :withdraw("a")), limits)
   expect market.apply("ann", :list(home("b", 1, 1)), limits) succeeds
 }
 

@@ -18,3 +18,7 @@ test "a distance is the same in both directions" (a: Place, b: Place) {
 test "a place reads back as it was written" (place: Place) {
   expect Place.read(place.written()) == place
 }
+
+test "a place is rounded to the nearest millionth of a degree" {
+  expect Place.read("1.0000004,1.0000006") == Place { latitude: 1.0, longitude: 1.000001 }
+}

@@ -21,34 +21,45 @@ fn rejection_with(part: Str, replacement: Str) -> Rejection? {
 }
 
 test rejection_with {
-  "LIST", "list"                     => :unknown
-  "m-1", "m_1"                       => :bad_id
-  "m-1", "m".repeat(32)              => none
-  "m-1", "m".repeat(33)              => :bad_id
-  "450000", "0"                      => :bad_number
-  "450000", "-5"                     => :bad_number
-  "450000", "2000000000"             => none
-  "450000", "2000000001"             => :bad_number
-  "450000", "99999999999999999999"   => :bad_number
-  "baths=2", "baths=2.5"             => :bad_number
-  "beds=3 baths=2", "baths=2 beds=3" => :syntax
-  " year=1990", ""                   => :syntax
-  " address=12 Elm St", ""           => :syntax
-  "47.61", "47.610000000123"         => none
-  "47.61", "90.1"                    => :bad_place
-  "47.61", "nan"                     => :bad_place
-  "-122.33", "-180.1"                => :bad_place
-  ",-122.33", ""                     => :bad_place
-  "12 Elm St", " "                   => :bad_address
-  "12 Elm St", "12 Rue Molière"      => none
-  "12 Elm St", "x\rSOLD m-2"         => :bad_address
-  "12 Elm St", "x".repeat(201)       => :bad_address
+  "LIST", "list"                        => :unknown
+  "m-1", "m_1"                          => :bad_id
+  "m-1", "m".repeat(32)                 => none
+  "m-1", "m".repeat(33)                 => :bad_id
+  "450000", "0"                         => :bad_number
+  "450000", "-5"                        => :bad_number
+  "450000", "2000000000"                => none
+  "450000", "2000000001"                => :bad_number
+  "450000", "99999999999999999999"      => :bad_number
+  "area=1200", "area=0"                 => :bad_number
+  "area=1200", "area=1000000"           => none
+  "area=1200", "area=1000001"           => :bad_number
+  "beds=3 baths=2", "beds=0 baths=1000" => none
+  "beds=3", "beds=1001"                 => :bad_number
+  "baths=2", "baths=1001"               => :bad_number
+  "1990", "0"                           => :bad_number
+  "1990", "9999"                        => none
+  "1990", "10000"                       => :bad_number
+  "baths=2", "baths=2.5"                => :bad_number
+  "beds=3 baths=2", "baths=2 beds=3"    => :syntax
+  " year=1990", ""                      => :syntax
+  " address=12 Elm St", ""              => :syntax
+  "47.61", "47.610000000123"            => none
+  "47.61", "90.1"                       => :bad_place
+  "47.61", "nan"                        => :bad_place
+  "-122.33", "-180.1"                   => :bad_place
+  ",-122.33", ""                        => :bad_place
+  "12 Elm St", " "                      => :bad_address
+  "12 Elm St", "12 Rue Molière"         => none
+  "12 Elm St", "x\rSOLD m-2"            => :bad_address
+  "12 Elm St", "x".repeat(201)          => :bad_address
 }
 
 expect parse("PRICE m-1 440000") == :change(:reprice("m-1", 440_000))
 expect parse("SOLD m-1") == :change(:sell("m-1"))
+expect parse("SOLD M-1") == :change(:sell("M-1"))
 expect parse("WITHDRAW m-1") == :change(:withdraw("m-1"))
 expect parse("PRICE m-1 0") fails :bad_number
+expect parse(concat(["SOLD m-", [0xff]])) fails :unknown
 expect parse("SOLD m-1 m-2") fails :syntax
 
 test "a search has limits and preferences, in any order" {
