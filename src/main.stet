@@ -10,11 +10,10 @@ import server/config
 import server/listener
 import server/saved_state
 import ./helpers { Helpers }
-import ./market { database }
+import ./market { database, HistorySize }
 import ./talk
 
 type ListSize = Int where 1 <= it <= 10_000
-type HistorySize = Int where 1 <= it <= 100_000
 
 data Options is cli.Cli {
   listen: net.Address,            // where agents and buyers connect

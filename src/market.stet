@@ -7,9 +7,11 @@ import server/store
 import ./home { Home, HomeId, Price }
 import ./rejection { Rejection }
 
+pub type HistorySize = Int where 1 <= it <= 100_000
+
 pub data Limits {
-  homes: Size = 100_000,   // How many may be available at once.
-  history: Size = 10_000,  // How many of the latest events are remembered.
+  homes: Size = 100_000,          // How many may be available at once.
+  history: HistorySize = 10_000,  // How many of the latest events are remembered.
 }
 
 pub type Change = list(Home) | reprice(HomeId, Price) | sell(HomeId) | withdraw(HomeId)
@@ -40,6 +42,7 @@ pub OfferIndexes is store.Indexes<OfferNumber, Frozen<Offer>> {
 // The rows are Frozen so that the store doesn't pack them, which makes a scan several times slower.
 pub type Market {
   pub readonly last_event: EventNumber = 0,
+  last_agent: Text = "",  // Who made the last event, which the rules have no other way to know.
   last_forgotten: EventNumber = 0,
   home_count: Size = 0,
   offers: store.Table<OfferNumber, Frozen<Offer>, store.InMemory, OfferIndexes> = store.Table(),
@@ -48,7 +51,8 @@ pub type Market {
 pub Market is store.Tables
 
 pub Market is saved_state.Stored {
-  // This runs after every change, and nothing is saved if a rule is broken.
+  // This runs after every change, and nothing is saved if a rule is broken. Each rule is also
+  // proved of every change that the broker can make, including any that's added later.
   fn rules(before: Market, after: Market, edit tx: saved_state.Tx) {
     is_past_kept = after.offers.all_changes(before.offers, (number, was, now) => match (was, now) {
       (some(old_offer), some(offer)) => old_offer.value == Offer { ..offer.value, end: none }
@@ -56,7 +60,19 @@ pub Market is saved_state.Stored {
       (none, _) => number > before.last_event
     })
 
-    tx.guard_rule("an offer only changes by ending, and stays while it's remembered", is_past_kept)
+    kept_past = tx.keeps_rule(
+      "an offer only changes by ending, and stays while it's remembered",
+      is_past_kept,
+    )
+    proved require kept_past
+
+    is_by_its_agent = after.offers.all_changes(before.offers, (_, was, now) => match (was, now) {
+      (some(old_offer), _) => old_offer.end is not none or old_offer.agent == after.last_agent
+      (none, _) => now?.agent == after.last_agent
+    })
+
+    kept_agent = tx.keeps_rule("only its agent can make or end an offer", is_by_its_agent)
+    proved require kept_agent
   }
 }
 
@@ -86,7 +102,8 @@ pub fn Market.apply(edit self, agent: Str, change: Change, limits: Limits = Limi
   }
 
   @last_event = event
-  while @last_event - @last_forgotten > limits.history { @forget_oldest_event() }
+  @last_agent = agent
+  @forget_old_events(limits.history)
 }
 
 fn Market.own_offer(self, agent: Str, id: HomeId) -> (OfferNumber, Frozen<Offer>) {
@@ -106,9 +123,31 @@ fn Market.end_offer(edit self, agent: Str, id: HomeId, end: End) {
   @home_count -= 1
 }
 
-fn Market.forget_oldest_event(edit self) {
-  @last_forgotten += 1
-  if @offer_ended_by(@last_forgotten) is some((number, _)) { @offers.remove(number) }
+fn Market.forget_old_events(edit self, history: HistorySize) {
+  claim @last_forgotten == max(old @last_forgotten, @last_event - history)
+  claim @has_only_forgotten(old self)
+
+  while @last_event - @last_forgotten > history {
+    invariant old @last_forgotten
+      <= @last_forgotten
+      <= max(old @last_forgotten, @last_event - history)
+    invariant @has_only_forgotten(old self)
+
+    @last_forgotten += 1
+    if @offer_ended_by(@last_forgotten) is some((number, _)) { @offers.remove(number) }
+  }
+}
+
+// The offers are those of `before`, less the ones that were ended by the events forgotten since.
+spec fn Market.has_only_forgotten(self, before: Market) -> Bool {
+  every number: OfferNumber {
+    if before.offers.row(number)?.end is some(end)
+        and before.last_forgotten < end.event <= @last_forgotten {
+      @offers.row(number) is none
+    } else {
+      identical(@offers.row(number), before.offers.row(number))
+    }
+  }
 }
 
 // ## The past
@@ -125,6 +164,11 @@ pub fn Market.home_of(self, offer: OfferNumber) -> Home {
 pub fn Market.offer_made_by(self, event: EventNumber) -> Frozen<Offer>? { @offers.get(event) }
 
 pub fn Market.offer_ended_by(self, event: EventNumber) -> (OfferNumber, Frozen<Offer>)? {
+  claim if result is some((number, offer)) { identical(@offers.row(number), some(offer)) }
+  claim every number: OfferNumber {
+    (@offers.row(number)?.end?.event == event) == (result is some((found, _)) and found == number)
+  }
+
   @offers.find(it => it.ended_by, event)
 }
 

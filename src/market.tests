@@ -72,5 +72,23 @@ test "the store refuses a change that would rewrite the past" {
   expect not is_allowed(market => market.offers.remove(each(2, 5)))
   expect not is_allowed(market => market.tamper(5, offer => { offer.home.price = 9 }))
   expect not is_allowed(market => market.tamper(3, offer => { offer.end = none }))
-  expect not is_allowed(market => market.make_offer(4, Offer { home: home("c", 1, 1), agent: "" }))
+  expect not is_allowed(market => market.make_offer(4, Offer {
+    home: home("c", 1, 1),
+    agent: "ann",
+  }))
+}
+
+test "the store refuses a change to another agent's listing, or one in their name" {
+  agent = each("ann", "bob")
+  is_sale_allowed = is_allowed(market => {
+    market.apply("ann", :sell("b"))
+    market.last_agent = agent
+  })
+
+  is_listing_allowed = is_allowed(market => {
+    market.apply("ann", :list(home("c", 1, 1)))
+    market.last_agent = agent
+  })
+
+  expect is_sale_allowed == (agent == "ann") and is_listing_allowed == (agent == "ann")
 }

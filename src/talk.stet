@@ -5,8 +5,9 @@ import server/auth_throttle
 import server/config
 import server/listener
 import server/rules
+import server/saved_state
 import ./buyer { Buyer }
-import ./market { database }
+import ./market { Change, database, EventNumber }
 import ./rejection { Rejection }
 import ./reply
 import ./request { Request }
@@ -27,6 +28,10 @@ pub data Settings { tokens: config.Tokens, market_limits: market.Limits, max_lis
 type Session { agent: Text? = none, buyer: Buyer }
 
 pub fn handle_connection(edit connection: listener.Connection, settings: Settings) {
+  // A change is only made in the name of the agent whose token this connection gave last.
+  claim before save_change(agent: name) { last agent_with_token returned name }
+  claim never uses saved_state.Database.change except [save_change]
+
   var session = Session { buyer: Buyer(settings.max_list_size) }
   loop {
     _ = session.buyer.catch_up(edit connection)
@@ -79,17 +84,22 @@ fn Session.respond(
     }
     :change(change) => {
       agent = @agent else fail Rejection.not_agent
-      event = database.change(rules.no_caller(), (state, _) => {
-        state.apply(agent, change, settings.market_limits)
-        state.last_event
-      })
-
-      "OK {event}\n"
+      "OK {save_change(agent, change, settings.market_limits)}\n"
     }
     :subscribe(search) => @buyer.subscribe(edit connection, search)
     :show => @buyer.show(edit connection)
     :unsubscribe => @buyer.unsubscribe()
   }
+}
+
+// Returns the market's last event, once the change is on disk.
+fn save_change(agent: Str, change: Change, limits: market.Limits) -> EventNumber {
+  claim before market.Market.apply(_, name, made, _) { name == agent and made == change }
+
+  database.change(rules.no_caller(), (state, _) => {
+    state.apply(agent, change, limits)
+    state.last_event
+  })
 }
 
 fn agent_with_token(token: Str, socket: net.Conn, tokens: config.Tokens) -> Text {
