@@ -23,6 +23,10 @@ pub spec fn is_unbeaten(entry: Entry, all: [Entry]) -> Bool {
   every other in all { not dominates(other, entry) }
 }
 
+pub spec fn unbeaten_count(all: [Entry]) -> Int { all.count(entry => is_unbeaten(entry, all)) }
+
+pub spec fn has_no_repeats(entries: [Entry]) -> Bool { entries.all_distinct(entry => entry) }
+
 // Nothing on a frontier is beaten, and whatever is left off is beaten by something that's on it.
 pub spec fn is_frontier(frontier: [Entry], all: [Entry]) -> Bool {
   (every entry in frontier { all.has(entry) and is_unbeaten(entry, all) })
@@ -36,6 +40,15 @@ pub spec fn is_frontier(frontier: [Entry], all: [Entry]) -> Bool {
 pub proof fn has_just_the_unbeaten(frontier: [Entry], all: [Entry], entry: Entry) {
   require is_frontier(frontier, all)
   claim frontier.has(entry) == (all.has(entry) and is_unbeaten(entry, all))
+}
+
+pub proof fn size_is_decided(frontier: [Entry], all: [Entry]) {
+  require is_frontier(frontier, all), has_no_repeats(frontier), has_no_repeats(all)
+  claim frontier.size == unbeaten_count(all)
+
+  unbeaten = all.filter(entry => is_unbeaten(entry, all))
+  pigeonhole(frontier, entry => entry, unbeaten)
+  pigeonhole(unbeaten, entry => entry, frontier)
 }
 
 pub proof fn ties_both_stay(frontier: [Entry], all: [Entry], entry: Entry, twin: Entry) {
@@ -65,10 +78,13 @@ fn Entry.total_cost(self) -> Int { @costs.sum(cost => Int(cost)) }
 // Finds a frontier from scratch.
 pub fn of(take entries: List<Entry>, max_size: Size) -> List<Entry> fails TooLong {
   spec given = (old entries)
-  spec unbeaten_count = given.count(entry => is_unbeaten(entry, given))
 
-  claim succeeds == (unbeaten_count <= max_size)
-  claim if succeeds { is_frontier(result, given) and result.size == unbeaten_count }
+  claim succeeds == (unbeaten_count(given) <= max_size)
+  claim if succeeds {
+    is_frontier(result, given) and result.size == unbeaten_count(given)
+  }
+
+  claim if succeeds and has_no_repeats(given) { has_no_repeats(result) }
 
   // An entry can only be beaten by one with a lower total. So in this order nothing that's kept has
   // to be dropped again, and the work can stop as soon as there are too many.
@@ -79,6 +95,7 @@ pub fn of(take entries: List<Entry>, max_size: Size) -> List<Entry> fails TooLon
     invariant unbeaten.size <= max_size
     invariant unbeaten.size == entries[..at].count(it => is_unbeaten(it, given))
     invariant is_frontier(unbeaten, entries[..at])
+    invariant if has_no_repeats(entries) { has_no_repeats(unbeaten) }
 
     prove every kept in unbeaten { not dominates(entry, kept) }
 
@@ -113,30 +130,59 @@ pub spec fn is_next(before: [Entry], gone: Entry?, come: Entry?, after: [Entry])
     and (if come is some(newcomer) { after.has(newcomer) and gone != newcomer })
 }
 
+// `found` has each of the entries once, in any order.
+pub spec fn has_each_once(found: [Entry], all: [Entry]) -> Bool {
+  has_no_repeats(found)
+    and (every entry in found { all.has(entry) })
+    and (every entry in all { found.has(entry) })
+}
+
+// All the entries on each side of a change, which only the claims need.
+pub data AllEntries {
+  before: ProofOnly<List<Entry>> = proof_only([]),
+  after: ProofOnly<List<Entry>> = proof_only([]),
+}
+
 // Works out how a frontier changes when one entry has gone, one has come, or both at once, as in a
 // price change. `everyone` returns all the entries as they are afterward. That's slow, so it's only
-// called if what has gone may have been hiding others.
+// called if what has gone may have been hiding others. So the claims speak of `all` instead, and
+// hold whether or not a call of `everyone` would return.
 pub fn difference(
   frontier: [Entry],
   gone: Entry?,
   come: Entry?,
   everyone: pure fn() -> List<Entry>,
   max_size: Size,
+  all: AllEntries = AllEntries {},
 ) -> Difference fails TooLong {
+  spec before = all.before
+  spec after = all.after
+  spec is_update = is_frontier(frontier, before)
+    and has_no_repeats(frontier)
+    and is_next(before, gone, come, after)
+    and has_no_repeats(after)
+    and (if everyone() returns found { has_each_once(found, after) })
+
+  // It's refused just when `of` would be.
+  claim if is_update { succeeds == (unbeaten_count(after) <= max_size) }
+
   // It leads to the frontier that `of` would find, and adds nothing that was there already.
-  claim every before: List<Entry> {
-    if succeeds and is_frontier(frontier, before) and is_next(before, gone, come, everyone()) {
-      is_frontier(result.applied_to(frontier), everyone())
-        and every entry in result.added { not frontier.has(entry) }
+  claim if is_update and succeeds {
+    is_frontier(result.applied_to(frontier), after)
+      and has_no_repeats(result.applied_to(frontier))
+      and every entry in result.added { not frontier.has(entry) }
+  }
+
+  // It removes what has gone and what the newcomer beats, and nothing else.
+  claim if succeeds {
+    every entry: Entry {
+      result.removed.has(entry)
+        == (frontier.has(entry)
+          and (gone == entry or (come is some(winner) and dominates(winner, entry))))
     }
   }
 
-  // Nothing is removed unless it has gone, or is beaten by what has come.
-  claim if succeeds {
-    every entry in result.removed {
-      frontier.has(entry) and (gone == entry or (come is some(winner) and dominates(winner, entry)))
-    }
-  }
+  claim if succeeds and has_no_repeats(frontier) { has_no_repeats(result.removed) }
 
   removed = frontier.filter(entry => entry.is_ousted(gone, come))
   var added = List<Entry>()
@@ -145,40 +191,56 @@ pub fn difference(
   spec kept = frontier.filter(entry => not entry.is_ousted(gone, come)) + added
   spec var resurfaced: List<Entry> = []
   prove is_standing(kept, frontier, gone, come)
+  prove if is_update { has_no_repeats(kept) }
 
   if gone is some(leaver) and frontier.has(leaver) {
     standing = frontier.filter(entry => not entry.is_ousted(gone, come)) + added
-    best = best_hidden(leaver, standing, everyone, max_size)
+    hidden = hidden_by(leaver, standing, everyone, all.after)
+    prove if is_update {
+      has_no_repeats(hidden) and are_hidden(hidden, leaver, kept, after)
+    }
+
+    prove if is_update { unbeaten_count(hidden) <= unbeaten_count(after) } by {
+      best_hidden_are_unbeaten(frontier, before, leaver, come, after, kept, hidden)
+    }
+
+    best = of(hidden, max_size)
     spec resurfaced = best
     added.append(best)
+    prove if is_update { are_best_hidden(resurfaced, leaver, kept, after) }
   }
 
-  prove Difference { removed, added }.applied_to(frontier) == kept + resurfaced
-  prove every before: List<Entry> {
-    if is_frontier(frontier, before) and is_next(before, gone, come, everyone()) {
-      is_frontier(kept + resurfaced, everyone())
-        and every entry in added { not frontier.has(entry) }
-    }
+  spec next = kept + resurfaced
+  prove Difference { removed, added }.applied_to(frontier) == next
+  prove if is_update {
+    is_frontier(next, after)
+      and has_no_repeats(next)
+      and every entry in added { not frontier.has(entry) }
   } by {
-    frontier_is_kept(frontier, before, gone, come, everyone(), kept, resurfaced)
+    frontier_is_kept(frontier, before, gone, come, after, kept, resurfaced)
   }
+
+  prove if is_update { next.size == unbeaten_count(after) } by { size_is_decided(next, after) }
+  prove next.size == frontier.size - removed.size + added.size
 
   if frontier.size - removed.size + added.size > max_size { fail TooLong {} }
   Difference { removed, added }
 }
 
-fn best_hidden(
+fn hidden_by(
   leaver: Entry,
   standing: [Entry],
   everyone: pure fn() -> List<Entry>,
-  max_size: Size,
-) -> List<Entry> fails TooLong {
-  claim if succeeds { are_best_hidden(result, leaver, standing, everyone()) }
+  after: ProofOnly<List<Entry>>,
+) -> List<Entry> {
+  claim if (if everyone() returns found { has_each_once(found, after) }) {
+    has_no_repeats(result) and are_hidden(result, leaver, standing, after)
+  }
 
   // After a price cut, or if a twin remains, whatever the leaver beat is still beaten.
   if standing.any(entry => entry.is_as_good_as(leaver)) { return [] }
 
-  of(everyone().filter(entry => leaver.beats(entry) and not entry.is_beaten_in(standing)), max_size)
+  everyone().filter(entry => leaver.beats(entry) and not entry.is_beaten_in(standing))
 }
 
 fn Entry.is_ousted(self, gone: Entry?, come: Entry?) -> Bool {

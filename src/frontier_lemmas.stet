@@ -26,6 +26,16 @@ spec fn is_standing(standing: [Entry], frontier: [Entry], gone: Entry?, come: En
     and (if come is some(newcomer) and is_unbeaten(newcomer, frontier) { standing.has(newcomer) })
 }
 
+// `hidden` is the entries that the leaver beats, and no standing entry does.
+spec fn are_hidden(hidden: [Entry], leaver: Entry, standing: [Entry], all: [Entry]) -> Bool {
+  (every entry in hidden {
+    all.has(entry) and dominates(leaver, entry) and is_unbeaten(entry, standing)
+  })
+    and (every entry in all {
+      if dominates(leaver, entry) and is_unbeaten(entry, standing) { hidden.has(entry) }
+    })
+}
+
 // `best` is the frontier of the entries that the leaver beats, and no standing entry does.
 spec fn are_best_hidden(best: [Entry], leaver: Entry, standing: [Entry], all: [Entry]) -> Bool {
   (every entry in best {
@@ -61,7 +71,7 @@ proof fn frontier_is_kept(
   }
 
   claim is_frontier(standing + resurfaced, after)
-  claim every entry in resurfaced { not frontier.has(entry) }
+  claim every entry in resurfaced { not frontier.has(entry) and not standing.has(entry) }
 
   // So it's enough to look among the entries that the leaver beats.
   prove every entry in after {
@@ -69,4 +79,28 @@ proof fn frontier_is_kept(
       gone is some(leaver) and frontier.has(leaver) and dominates(leaver, entry)
     }
   }
+}
+
+// So if too many of the hidden entries would resurface, the whole frontier is too long.
+proof fn best_hidden_are_unbeaten(
+  frontier: [Entry],
+  before: [Entry],
+  leaver: Entry,
+  come: Entry?,
+  after: [Entry],
+  standing: [Entry],
+  hidden: [Entry],
+) {
+  require is_frontier(frontier, before), is_next(before, leaver, come, after), frontier.has(leaver)
+  require is_standing(standing, frontier, leaver, come)
+  require are_hidden(hidden, leaver, standing, after), has_no_repeats(hidden)
+  claim unbeaten_count(hidden) <= unbeaten_count(after)
+
+  prove every entry in after {
+    if not standing.has(entry) and is_unbeaten(entry, standing) { dominates(leaver, entry) }
+  }
+
+  best = hidden.filter(entry => is_unbeaten(entry, hidden))
+  prove every entry in best { is_unbeaten(entry, after) }
+  pigeonhole(best, entry => entry, after.filter(entry => is_unbeaten(entry, after)))
 }
