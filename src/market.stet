@@ -2,6 +2,8 @@
 //
 // A buyer's connection may be some events behind, and has to see the market as it was then. So an
 // offer is never overwritten. A sale marks it as ended, and a price change also makes a new one.
+part market_claims
+
 import server/saved_state
 import server/store
 import ./home { Home, HomeId, Price }
@@ -73,6 +75,11 @@ pub Market is saved_state.Stored {
 
     kept_agent = tx.keeps_rule("only its agent can make or end an offer", is_by_its_agent)
     proved require kept_agent
+
+    // These are too slow to check as the broker runs. A buyer's list relies on them.
+    if not tx.skips_proof {
+      proved require if before.is_valid() { after.is_valid() and after.keeps_past_of(before) }
+    }
   }
 }
 
@@ -84,6 +91,10 @@ pub fn Market.new() -> Market { Market {} }
 
 // Makes one event, unless the change is to the price that the home already has.
 pub fn Market.apply(edit self, agent: Str, change: Change, limits: Limits = Limits {}) {
+  spec was_valid = (old self).is_valid()
+  claim if was_valid { @is_valid() and @keeps_past_of(old self) }
+
+  spec before = self
   event = @last_event + 1
   match change {
     :list(home) => {
@@ -103,7 +114,13 @@ pub fn Market.apply(edit self, agent: Str, change: Change, limits: Limits = Limi
 
   @last_event = event
   @last_agent = agent
+  prove if was_valid { @is_valid() }
+  prove if was_valid { @keeps_past_of(before) }
+  spec changed = self
   @forget_old_events(limits.history)
+  prove if was_valid { @is_valid() and @keeps_past_of(changed) } by {
+    forgetting_is_safe(changed, self)
+  }
 }
 
 fn Market.own_offer(self, agent: Str, id: HomeId) -> (OfferNumber, Frozen<Offer>) {
@@ -135,18 +152,6 @@ fn Market.forget_old_events(edit self, history: HistorySize) {
 
     @last_forgotten += 1
     if @offer_ended_by(@last_forgotten) is some((number, _)) { @offers.remove(number) }
-  }
-}
-
-// The offers are those of `before`, less the ones that were ended by the events forgotten since.
-spec fn Market.has_only_forgotten(self, before: Market) -> Bool {
-  every number: OfferNumber {
-    if before.offers.row(number)?.end is some(end)
-        and before.last_forgotten < end.event <= @last_forgotten {
-      @offers.row(number) is none
-    } else {
-      identical(@offers.row(number), before.offers.row(number))
-    }
   }
 }
 

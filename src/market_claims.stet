@@ -1,0 +1,102 @@
+// The terms in which claims speak of the market. None of this is built.
+part of market
+
+// An offer's home, if it was available just after an event.
+pub spec fn Market.home_after(self, event: Int, number: OfferNumber) -> Home? {
+  offer = @offers.row(number) else return none
+  if number <= event and not (offer.end is some(end) and end.event <= event) {
+    offer.home
+  } else {
+    none
+  }
+}
+
+// Why an offer ended, if it was this event that ended it.
+pub spec fn Market.reason_ended_by(self, event: Int, number: OfferNumber) -> EndReason? {
+  if @offers.row(number)?.end is some(end) and end.event == event { end.reason } else { none }
+}
+
+pub spec fn Market.is_valid(self) -> Bool {
+  @last_forgotten <= @last_event
+    and @events_are_in_order()
+    and @offers_are_apart()
+    and @repricings_make_offers()
+}
+
+// Each offer was made by a past event, and any end came later and is still remembered.
+spec fn Market.events_are_in_order(self) -> Bool {
+  every number: OfferNumber {
+    if @offers.row(number) is some(offer) {
+      number <= @last_event
+        and if offer.end is some(end) { max(number, @last_forgotten) < end.event <= @last_event }
+    }
+  }
+}
+
+// An id never has two offers at once.
+spec fn Market.offers_are_apart(self) -> Bool {
+  every first: OfferNumber {
+    every second: OfferNumber {
+      if first < second
+          and @offers.row(first) is some(earlier)
+          and @offers.row(second) is some(later)
+          and earlier.home.id == later.home.id {
+        earlier.end is some(end) and end.event <= second
+      }
+    }
+  }
+}
+
+// An event that ends an offer also makes one just if it's a price change, of the same home.
+spec fn Market.repricings_make_offers(self) -> Bool {
+  every number: OfferNumber {
+    if @offers.row(number) is some(offer) and offer.end is some(end) {
+      if @offers.row(end.event) is some(next) {
+        end.reason is :repriced
+          and next.home.id == offer.home.id
+          and next.home.price != offer.home.price
+      } else {
+        end.reason is not :repriced
+      }
+    }
+  }
+}
+
+pub proof fn new_market_is_valid() { claim Market.new().is_valid() }
+
+// The same homes were available after each event that both markets remember.
+pub spec fn Market.keeps_past_of(self, earlier: Market) -> Bool {
+  earlier.last_event <= @last_event
+    and earlier.last_forgotten <= @last_forgotten
+    and every event: EventNumber {
+      every number: OfferNumber {
+        if @last_forgotten <= event <= earlier.last_event {
+          @home_after(event, number) == earlier.home_after(event, number)
+        }
+      }
+    }
+}
+
+// So it holds across any number of changes.
+pub proof fn past_stays_kept(first: Market, second: Market, third: Market) {
+  require second.keeps_past_of(first), third.keeps_past_of(second)
+  claim third.keeps_past_of(first)
+}
+
+// The offers are those of `before`, less the ones that were ended by the events forgotten since.
+spec fn Market.has_only_forgotten(self, before: Market) -> Bool {
+  every number: OfferNumber {
+    if before.offers.row(number)?.end is some(end)
+        and before.last_forgotten < end.event <= @last_forgotten {
+      @offers.row(number) is none
+    } else {
+      identical(@offers.row(number), before.offers.row(number))
+    }
+  }
+}
+
+proof fn forgetting_is_safe(before: Market, after: Market) {
+  require before.is_valid(), after.has_only_forgotten(before), after.last_event == before.last_event
+  require before.last_forgotten <= after.last_forgotten <= after.last_event
+  claim after.is_valid() and after.keeps_past_of(before)
+}
