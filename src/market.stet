@@ -91,10 +91,39 @@ pub fn Market.new() -> Market { Market {} }
 
 // Makes one event, unless the change is to the price that the home already has.
 pub fn Market.apply(edit self, agent: Str, change: Change, limits: Limits = Limits {}) {
-  spec was_valid = (old self).is_valid()
-  claim if was_valid { @is_valid() and @keeps_past_of(old self) }
+  spec before = (old self)
+  spec was_valid = before.is_valid()
+  claim if was_valid { @is_valid() and @keeps_past_of(before) }
 
-  spec before = self
+  // A listing is accepted if its id is free and there's room, and any other change if the home is
+  // available and is the agent's own.
+  claim if was_valid {
+    succeeds
+      == if change is :list(home) {
+        before.home_count < limits.homes
+          and every number: OfferNumber { before.open_offer(number)?.home.id != home.id }
+      } else {
+        any number: OfferNumber {
+          before.open_offer(number) is some(offer)
+            and offer.home.id == change.id()
+            and offer.agent == agent
+        }
+      }
+  }
+
+  claim if fails { identical(self, before) }
+
+  // No one can change or remove another agent's listing, or one that they didn't name.
+  claim every number: OfferNumber {
+    if before.open_offer(number) is some(offer)
+        and (offer.agent != agent or offer.home.id != change.id()) {
+      @open_offer(number) == offer
+    }
+  }
+
+  // The homes on the market are then as the agent asked.
+  claim if was_valid and succeeds { @shows(before, agent, change) }
+
   event = @last_event + 1
   match change {
     :list(home) => {
@@ -116,6 +145,7 @@ pub fn Market.apply(edit self, agent: Str, change: Change, limits: Limits = Limi
   @last_agent = agent
   prove if was_valid { @is_valid() }
   prove if was_valid { @keeps_past_of(before) }
+  prove if was_valid { @shows(before, agent, change) }
   spec changed = self
   @forget_old_events(limits.history)
   prove if was_valid { @is_valid() and @keeps_past_of(changed) } by {

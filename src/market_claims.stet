@@ -16,6 +16,53 @@ pub spec fn Market.reason_ended_by(self, event: Int, number: OfferNumber) -> End
   if @offers.row(number)?.end is some(end) and end.event == event { end.reason } else { none }
 }
 
+// ## What a change does
+
+spec fn Change.id(self) -> HomeId {
+  match self {
+    :list(home) => home.id
+    :reprice(id, _) | :sell(id) | :withdraw(id) => id
+  }
+}
+
+// An offer, if its home is available now.
+spec fn Market.open_offer(self, number: OfferNumber) -> Offer? {
+  if @offers.row(number) is some(offer) and offer.end is none { offer.value } else { none }
+}
+
+// The change has been made to `before`, and has added no other offer.
+spec fn Market.shows(self, before: Market, agent: Str, change: Change) -> Bool {
+  event = before.last_event + 1
+  (every number: OfferNumber {
+    if before.open_offer(number) is some(offer) and offer.home.id == change.id() {
+      match change {
+        :list(_) => false
+        :reprice(_, price) if price == offer.home.price => identical(self, before)
+        :reprice(_, price) => @last_event == event
+          and @reason_ended_by(event, number) == :repriced
+          and @open_offer(@last_event) is some(made)
+          and made.home == Home { ..offer.home, price }
+          and made.agent == agent
+        :sell(_) => @last_event == event and @reason_ended_by(event, number) == :sold
+        :withdraw(_) => @last_event == event and @reason_ended_by(event, number) == :withdrawn
+      }
+    }
+  })
+    and (if change is :list(home) {
+      @last_event == event
+        and @open_offer(@last_event) is some(made)
+        and made.home == home
+        and made.agent == agent
+    })
+    and (every number: OfferNumber {
+      if @open_offer(number) is some(offer) and before.open_offer(number) != offer {
+        number == event and change is :list(_) | :reprice(_, _)
+      }
+    })
+}
+
+// ## What every change keeps true
+
 pub spec fn Market.is_valid(self) -> Bool {
   @last_forgotten <= @last_event
     and @events_are_in_order()
