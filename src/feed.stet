@@ -1,7 +1,9 @@
 // One buyer's subscription: their list of unbeaten homes, as it was just after some event.
-import ./frontier { Difference, Entry }
+part feed_claims, feed_lemmas
+
+import ./frontier { AllEntries, Difference, dominates, Entry, has_no_repeats, is_frontier }
 import ./home { Home, HomeId }
-import ./market { EndReason, EventNumber, Market }
+import ./market { EndReason, EventNumber, Market, OfferNumber }
 import ./search { Search }
 
 pub type Feed {
@@ -9,29 +11,106 @@ pub type Feed {
   pub readonly last_event: EventNumber,
   entries: List<Entry>,
   max_size: Size,
+  rivals: ProofOnly<List<Entry>>,  // Every home that competes for the list, beaten or not.
 }
 
 // Makes a fresh subscription.
 pub fn Feed.new(market: Market, search: Search, max_size: Size) -> Feed {
+  // It's refused just when the list is too long.
+  claim every offers: List<OfferNumber> {
+    if is_list(offers, market, market.last_event, search) { succeeds == (offers.size <= max_size) }
+  }
+
+  claim if succeeds {
+    result.is_right_for(market)
+      and result.last_event == market.last_event
+      and result.search == search
+      and result.max_size == max_size
+  }
+
   last_event = market.last_event
-  entries = frontier.of(contenders(market, last_event, search), max_size)
-  Feed { search, last_event, entries, max_size }
+  found = contenders(market, last_event, search)
+  spec rivals = found
+  prove every offers: List<OfferNumber> {
+    if is_list(offers, market, last_event, search) { offers.size == frontier.unbeaten_count(found) }
+  } by {
+    sizes_agree(offers, found, market, last_event, search)
+  }
+
+  entries = frontier.of(found, max_size)
+  Feed { search, last_event, entries, max_size, rivals: proof_only(rivals) }
 }
 
 // The buyer's list. The market has to remember the feed's last event.
-pub fn Feed.homes(self, market: Market) -> List<Home> { in_order(market, @entries) }
+pub fn Feed.homes(self, market: Market) -> List<Home> {
+  claim if @is_right_for(market) {
+    every home: Home {
+      result.has(home) == is_on_list(home, market, @last_event, @search)
+    }
+  }
+
+  claim if @is_right_for(market) and market.is_valid() { result.all_distinct(home => home.id) }
+
+  prove every offer: OfferNumber {
+    if @is_right_for(market) {
+      has_offer(@entries, offer) == belongs(market, @last_event, @search, offer)
+    }
+  } by {
+    has_just_what_belongs(self, market, offer)
+  }
+
+  prove if @is_right_for(market) {
+    every entry in @entries {
+      market.home_after(@last_event, entry.offer) is some(home)
+        and market.home_in(entry.offer) == home
+    }
+  }
+
+  prove if @is_right_for(market) and market.is_valid() { have_different_ids(@entries, market) } by {
+    contenders_have_different_ids(@entries, market, @last_event, @search)
+  }
+
+  in_order(market, @entries)
+}
 
 // The homes that were available just after an event, and within the buyer's limits.
 fn contenders(market: Market, event: EventNumber, search: Search) -> List<Entry> {
+  claim are_contenders(result, market, event, search)
+
   var entries = List<Entry>()
-  market.each_home_after(event, (offer, home) => {
-    if search.entry(offer, home) is some(entry) { entries.push(entry) }
-  })
+  for row in market.offers_through(event) {
+    invariant has_no_repeats(entries)
+    invariant every entry in entries {
+      competes(entry, market, event, search) and not _rest.rows_left().has(entry.offer)
+    }
+
+    invariant every offer: OfferNumber {
+      if is_admitted(offer, market, event, search) and not _rest.rows_left().has(offer) {
+        has_offer(entries, offer)
+      }
+    }
+
+    row.read(offer => {
+      if not offer.had_ended_by(event) and search.entry(row.key(), offer.home) is some(entry) {
+        entries.push(entry)
+      }
+    })
+  }
 
   entries
 }
 
 fn in_order(market: Market, entries: [Entry]) -> List<Home> {
+  claim every home in result {
+    any entry in entries { market.home_in(entry.offer) == home }
+  }
+
+  claim every entry in entries {
+    market.home_in(entry.offer) is some(home) and result.has(home)
+  }
+
+  claim if have_different_ids(entries, market) { result.all_distinct(home => home.id) }
+
   entries.sorted_by(rank).map(entry => market.home_of(entry.offer))
 }
 

@@ -1,12 +1,14 @@
 // The Pareto frontier: the entries that no other entry beats.
 part frontier_lemmas
 
+import ./market { OfferNumber }
+
 pub const max_preferences = 8
 
 // How a home does on each of a buyer's preferences, where less is better. Unused ones are 0.
 pub type Costs = [i32; max_preferences]
 
-pub data Entry { offer: Int, costs: Costs }
+pub data Entry { offer: OfferNumber, costs: Costs }
 
 // The frontier has more entries than its caller allows.
 pub data TooLong {}

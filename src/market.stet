@@ -193,6 +193,8 @@ pub fn Market.remembers(self, event: EventNumber) -> Bool {
 }
 
 pub fn Market.home_of(self, offer: OfferNumber) -> Home {
+  claim @home_in(offer) == result
+
   @offers.get(offer)?.home else panic("an offer stays while the event that ended it is remembered")
 }
 
@@ -207,13 +209,17 @@ pub fn Market.offer_ended_by(self, event: EventNumber) -> (OfferNumber, Frozen<O
   @offers.find(it => it.ended_by, event)
 }
 
-// Visits each home that was available just after an event.
-pub fn Market.each_home_after(self, event: EventNumber, visit: fn(OfferNumber, Home)) {
+// The offers that had been made by an event. The homes that were available just after it are those
+// whose offers hadn't ended by then.
+pub inline fn Market.offers_through(
+  self,
+  event: EventNumber,
+) -> store.Iter<OfferNumber, Frozen<Offer>> {
   require @remembers(event)
 
-  for row in @offers.all().through(event) {
-    row.read(offer => {
-      if not (offer.end is some(end) and end.event <= event) { visit(row.key(), offer.home) }
-    })
-  }
+  @offers.all().through(event)
+}
+
+pub fn Offer.had_ended_by(self, event: EventNumber) -> Bool {
+  @end is some(end) and end.event <= event
 }

@@ -7,9 +7,8 @@ fn market_of(changes: [Change], limits: Limits = Limits {}) -> Market {
 }
 
 fn Market.prices_after(self, event: EventNumber) -> Text {
-  var prices = List<Text>()
-  @each_home_after(event, (_, found) => prices.push("{found.id}={found.price}"))
-  prices.join(" ")
+  open = @offers_through(event).values().filter(offer => not offer.had_ended_by(event))
+  open.map(offer => "{offer.home.id}={offer.home.price}").join(" ")
 }
 
 test "a full market takes no more homes until one is sold or withdrawn" {

@@ -1,6 +1,9 @@
 // The terms in which claims speak of the market. None of this is built.
 part of market
 
+// An offer's home, unless the offer has been forgotten.
+pub spec fn Market.home_in(self, number: OfferNumber) -> Home? { @offers.row(number)?.home }
+
 // An offer's home, if it was available just after an event.
 pub spec fn Market.home_after(self, event: Int, number: OfferNumber) -> Home? {
   offer = @offers.row(number) else return none
@@ -106,6 +109,20 @@ spec fn Market.repricings_make_offers(self) -> Bool {
         end.reason is not :repriced
       }
     }
+  }
+}
+
+// So no home is on the market twice.
+pub proof fn ids_differ(
+  market: Market,
+  event: EventNumber,
+  first: OfferNumber,
+  second: OfferNumber,
+) {
+  require market.is_valid()
+  claim if market.home_after(event, first) is some(a)
+      and market.home_after(event, second) is some(b) {
+    (a.id == b.id) == (first == second)
   }
 }
 

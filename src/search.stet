@@ -1,7 +1,8 @@
 // What a buyer is looking for: firm limits, and preferences among the homes that meet them.
 import ./frontier { Costs, Entry, max_preferences }
 import ./home { Home }
-import ./place { Place }
+import ./market { OfferNumber }
+import ./place { Meters, Place }
 
 const max_limits = 16
 
@@ -24,6 +25,8 @@ pub fn Search.of(take limits: List<Limit>, take preferences: List<Preference>) -
 }
 
 pub fn Measure.of_home(self, home: Home) -> Amount {
+  claim result == @amount(home)
+
   match self {
     :feature(:price) => home.price
     :feature(:area) => home.area
@@ -50,19 +53,9 @@ fn Preference.cost(self, home: Home) -> i32 {
 }
 
 // Returns how an offer of this home competes, or none if it's outside the limits.
-pub fn Search.entry(self, offer: Int, home: Home) -> Entry? {
-  claim (result is not none) == every limit in @limits {
-    match limit {
-      :at_least(measure, amount) => amount <= measure.of_home(home)
-      :at_most(measure, amount) => measure.of_home(home) <= amount
-    }
-  }
-
-  claim if result is some(entry) {
-    entry.offer == offer and every i in 0..max_preferences {
-      entry.costs[i] == if i < @preferences.size { @preferences[i].cost(home) } else { 0 }
-    }
-  }
+pub fn Search.entry(self, offer: OfferNumber, home: Home) -> Entry? {
+  claim (result is not none) == @admits(home)
+  claim if result is some(entry) { entry.offer == offer and @rates(home, entry) }
 
   if not @limits.all(limit => limit.admits(home)) { return none }
 
@@ -71,24 +64,74 @@ pub fn Search.entry(self, offer: Int, home: Home) -> Entry? {
   Entry { offer, costs }
 }
 
-spec fn Preference.favors(self, winner: Home, loser: Home) -> Bool {
-  match @direction {
-    :min => @measure.of_home(winner) < @measure.of_home(loser)
-    :max => @measure.of_home(winner) > @measure.of_home(loser)
+// ## The spec's words
+
+// A proof can't see that the formula for a distance always returns. It reads this as none if not.
+fn known_meters(from: Place, to: Place) -> Meters? { from.meters_to(to) }
+
+spec fn Measure.amount(self, home: Home) -> Amount {
+  match self {
+    :feature(:price) => home.price
+    :feature(:area) => home.area
+    :feature(:beds) => home.beds
+    :feature(:baths) => home.baths
+    :feature(:year) => home.year
+    :distance(place) => known_meters(home.place, place) else 0
+  }
+}
+
+pub spec fn Search.admits(self, home: Home) -> Bool {
+  every limit in @limits {
+    match limit {
+      :at_least(measure, amount) => amount <= measure.amount(home)
+      :at_most(measure, amount) => measure.amount(home) <= amount
+    }
   }
 }
 
 // One home beats another just when it's worse on no preference, and better on one.
+pub spec fn Search.beats(self, winner: Home, loser: Home) -> Bool {
+  opaque
+
+  (every preference in @preferences { not preference.favors(loser, winner) })
+    and (any preference in @preferences { preference.favors(winner, loser) })
+}
+
+spec fn Preference.favors(self, winner: Home, loser: Home) -> Bool {
+  match @direction {
+    :min => @measure.amount(winner) < @measure.amount(loser)
+    :max => @measure.amount(winner) > @measure.amount(loser)
+  }
+}
+
+// ## How entries stand for homes
+
+pub spec fn Search.rates(self, home: Home, entry: Entry) -> Bool {
+  opaque
+
+  every i in 0..max_preferences {
+    entry.costs[i] == match @preferences.get(i) {
+      some(Preference { direction: :min, measure }) => measure.amount(home)
+      some(Preference { direction: :max, measure }) => -measure.amount(home)
+      none => 0
+    }
+  }
+}
+
+pub proof fn home_has_one_rating(search: Search, home: Home, first: Entry, second: Entry) {
+  about search.rates(home, first), search.rates(home, second)
+  claim if search.rates(home, first) and search.rates(home, second) { first.costs == second.costs }
+}
+
 pub proof fn entries_compare_as_homes_do(
   search: Search,
   a: Home,
-  a_offer: Int,
+  first: Entry,
   b: Home,
-  b_offer: Int,
+  second: Entry,
 ) {
-  claim if search.entry(a_offer, a) is some(first) and search.entry(b_offer, b) is some(second) {
-    frontier.dominates(first, second)
-      == ((every preference in search.preferences { not preference.favors(b, a) })
-        and (any preference in search.preferences { preference.favors(a, b) }))
+  about search.rates(a, first), search.rates(b, second), frontier.dominates(first, second)
+  claim if search.rates(a, first) and search.rates(b, second) {
+    frontier.dominates(first, second) == search.beats(a, b)
   }
 }

@@ -1,0 +1,68 @@
+// What a buyer's list has to be, in the spec's words. None of this is built.
+part of feed
+
+// Just after the event, the offer's home was available, was within the buyer's limits, and wasn't
+// beaten by another such home.
+pub spec fn belongs(
+  market: Market,
+  event: EventNumber,
+  search: Search,
+  offer: OfferNumber,
+) -> Bool {
+  opaque
+
+  market.home_after(event, offer) is some(home)
+    and search.admits(home)
+    and every other: OfferNumber {
+      not (market.home_after(event, other) is some(rival)
+        and search.admits(rival)
+        and search.beats(rival, home))
+    }
+}
+
+// `offers` is the whole list, however long. It has each offer that belongs, once.
+pub spec fn is_list(
+  offers: [OfferNumber],
+  market: Market,
+  event: EventNumber,
+  search: Search,
+) -> Bool {
+  opaque
+
+  offers.all_distinct(offer => offer)
+    and every offer: OfferNumber { offers.has(offer) == belongs(market, event, search, offer) }
+}
+
+// The feed holds the frontier of the market as it was just after the feed's last event.
+pub spec fn Feed.is_right_for(self, market: Market) -> Bool {
+  are_contenders(@rivals, market, @last_event, @search)
+    and is_frontier(@entries, @rivals)
+    and has_no_repeats(@entries)
+}
+
+// Such a feed has each offer that belongs on the list, and no other.
+pub proof fn has_just_what_belongs(feed: Feed, market: Market, offer: OfferNumber) {
+  require feed.is_right_for(market)
+  claim has_offer(feed.entries, offer) == belongs(market, feed.last_event, feed.search, offer)
+
+  frontier_has_what_belongs(offer, feed.entries, feed.rivals, market, feed.last_event, feed.search)
+}
+
+// A buyer reads the market afresh for each event. The store's rules prove that a later one keeps
+// the past, and that's all that a feed needs in order to stay right.
+pub proof fn stays_right(feed: Feed, market: Market, later: Market) {
+  require feed.is_right_for(market), feed.last_event <= market.last_event
+  require later.keeps_past_of(market), later.remembers(feed.last_event)
+  claim feed.is_right_for(later)
+
+  prove every offer: OfferNumber {
+    later.home_after(feed.last_event, offer) == market.home_after(feed.last_event, offer)
+  }
+}
+
+// The home is on the list just after the event.
+pub spec fn is_on_list(home: Home, market: Market, event: EventNumber, search: Search) -> Bool {
+  any offer: OfferNumber {
+    belongs(market, event, search, offer) and market.home_after(event, offer) == home
+  }
+}

@@ -1,0 +1,138 @@
+// How the homes of the market correspond to the entries of frontier.stet. None of this is built.
+part of feed
+
+spec fn has_offer(entries: [Entry], offer: Int) -> Bool {
+  any entry in entries { entry.offer == offer }
+}
+
+spec fn is_admitted(
+  offer: OfferNumber,
+  market: Market,
+  event: EventNumber,
+  search: Search,
+) -> Bool {
+  market.home_after(event, offer) is some(home) and search.admits(home)
+}
+
+spec fn competes(entry: Entry, market: Market, event: EventNumber, search: Search) -> Bool {
+  market.home_after(event, entry.offer) is some(home)
+    and search.admits(home)
+    and search.rates(home, entry)
+}
+
+// There's one entry for each home that was available and within the limits.
+spec fn are_contenders(
+  entries: [Entry],
+  market: Market,
+  event: EventNumber,
+  search: Search,
+) -> Bool {
+  has_no_repeats(entries)
+    and (every entry in entries { competes(entry, market, event, search) })
+    and (every offer: OfferNumber {
+      if is_admitted(offer, market, event, search) { has_offer(entries, offer) }
+    })
+}
+
+proof fn unbeaten_entry_belongs(
+  entry: Entry,
+  all: [Entry],
+  market: Market,
+  event: EventNumber,
+  wanted: Search,
+) {
+  require are_contenders(all, market, event, wanted), all.has(entry)
+  claim belongs(market, event, wanted, entry.offer) == frontier.is_unbeaten(entry, all)
+
+  if market.home_after(event, entry.offer) is some(home) {
+    prove every other in all {
+      market.home_after(event, other.offer) is some(rival)
+        and dominates(other, entry) == wanted.beats(rival, home)
+    } by {
+      if market.home_after(event, other.offer) is some(rival) {
+        search.entries_compare_as_homes_do(wanted, rival, other, home, entry)
+      }
+    }
+  }
+}
+
+proof fn frontier_has_what_belongs(
+  offer: OfferNumber,
+  entries: [Entry],
+  all: [Entry],
+  market: Market,
+  event: EventNumber,
+  search: Search,
+) {
+  require are_contenders(all, market, event, search), is_frontier(entries, all)
+  claim has_offer(entries, offer) == belongs(market, event, search, offer)
+
+  if entries.first_where(entry => entry.offer == offer) is some(entry) {
+    unbeaten_entry_belongs(entry, all, market, event, search)
+  } else if all.first_where(entry => entry.offer == offer) is some(entry) {
+    unbeaten_entry_belongs(entry, all, market, event, search)
+    frontier.has_just_the_unbeaten(entries, all, entry)
+  } else {
+    prove not is_admitted(offer, market, event, search)
+  }
+}
+
+proof fn sizes_agree(
+  offers: [OfferNumber],
+  all: [Entry],
+  market: Market,
+  event: EventNumber,
+  search: Search,
+) {
+  require are_contenders(all, market, event, search), is_list(offers, market, event, search)
+  claim offers.size == frontier.unbeaten_count(all)
+
+  prove every entry in all { offers.has(entry.offer) == frontier.is_unbeaten(entry, all) } by {
+    unbeaten_entry_belongs(entry, all, market, event, search)
+  }
+
+  prove every offer in offers { has_offer(all, offer) } by {
+    prove belongs(market, event, search, offer)
+    prove is_admitted(offer, market, event, search)
+  }
+
+  prove all.all_distinct(entry => entry.offer)
+  prove offers.all_distinct(offer => offer)
+
+  unbeaten = all.filter(entry => frontier.is_unbeaten(entry, all))
+  same_offers_same_size(unbeaten, offers)
+}
+
+proof fn same_offers_same_size(entries: [Entry], offers: [OfferNumber]) {
+  require entries.all_distinct(entry => entry.offer), offers.all_distinct(offer => offer)
+  require every entry in entries { offers.has(entry.offer) }
+  require every offer in offers { has_offer(entries, offer) }
+  claim entries.size == offers.size
+
+  pigeonhole(entries, entry => entry.offer, offers)
+  pigeonhole(offers, offer => offer, entries.map(entry => entry.offer))
+}
+
+spec fn have_different_ids(entries: [Entry], market: Market) -> Bool {
+  entries.all_distinct(entry => market.home_in(entry.offer)?.id)
+}
+
+proof fn contenders_have_different_ids(
+  entries: [Entry],
+  state: Market,
+  event: EventNumber,
+  search: Search,
+) {
+  require state.is_valid(),
+    has_no_repeats(entries),
+    every entry in entries { competes(entry, state, event, search) }
+  claim have_different_ids(entries, state)
+
+  prove every i in 0..entries.size {
+    every j in 0..i {
+      state.home_in(entries[i].offer)?.id != state.home_in(entries[j].offer)?.id
+    }
+  } by {
+    market.ids_differ(state, event, entries[i].offer, entries[j].offer)
+  }
+}
