@@ -134,6 +134,7 @@ pub type Notice {
   pub readonly event: EventNumber,
   pub readonly news: List<News>,
   difference: Difference,
+  rivals: ProofOnly<List<Entry>>,
 }
 
 // Whether the next event ends an offer that's on the list. If not, `next_notice` is quick.
@@ -146,23 +147,88 @@ pub fn Feed.may_need_scan(self, market: Market) -> Bool {
 pub fn Feed.next_notice(self, market: Market) -> Notice {
   require market.remembers(@last_event), @last_event < market.last_event
 
-  event = @last_event + 1
-  ended = market.offer_ended_by(event)
-  gone = if ended is some((number, offer)) { @search.entry(number, offer.home) } else { none }
-  made = market.offer_made_by(event)
-  come = if made is some(offer) { @search.entry(event, offer.home) } else { none }
-  difference =
-    frontier.difference(@entries, gone, come, () => contenders(market, event, @search), @max_size)
+  spec is_in_step = market.is_valid() and @is_right_for(market)
+  claim if is_in_step and succeeds { result.keeps_right(self, market) }
 
-  // The home that the event is about comes first, and then what it did to the others.
+  // It's refused just when a fresh subscription would be.
+  claim every offers: List<OfferNumber> {
+    if is_in_step and is_list(offers, market, @last_event + 1, @search) {
+      succeeds == (offers.size <= @max_size)
+    }
+  }
+
+  event = @last_event + 1
+  gone = entry_gone(market, event, @search)
+  come = entry_come(market, event, @search)
+
+  spec rivals = rivals_after(@rivals, gone, come)
+  prove if is_in_step {
+    frontier.is_next(@rivals, gone, come, rivals) and are_contenders(rivals, market, event, @search)
+  } by {
+    contenders_follow_event(@rivals, gone, come, market, event, @search)
+  }
+
+  prove every found: List<Entry> {
+    if is_in_step and are_contenders(found, market, event, @search) {
+      frontier.has_each_once(found, rivals)
+    }
+  } by {
+    contenders_are_the_same(found, rivals, market, event, @search)
+  }
+
+  prove every offers: List<OfferNumber> {
+    if is_in_step and is_list(offers, market, event, @search) {
+      offers.size == frontier.unbeaten_count(rivals)
+    }
+  } by {
+    sizes_agree(offers, rivals, market, event, @search)
+  }
+
+  all = AllEntries { before: @rivals, after: proof_only(rivals) }
+  difference = frontier.difference(
+    @entries,
+    gone,
+    come,
+    () => contenders(market, event, @search),
+    @max_size,
+    all,
+  )
+  news = @news_of(market, event, gone, come, difference)
+  Notice { event, news, difference, rivals: all.after }
+}
+
+// The offer that the event ended, if it was within the buyer's limits.
+fn entry_gone(market: Market, event: EventNumber, search: Search) -> Entry? {
+  claim if market.is_valid() and event > 0 { is_gone(result, market, event, search) }
+
+  (number, offer) = try market.offer_ended_by(event)
+  search.entry(number, offer.home)
+}
+
+// The offer that the event made, if it's within the buyer's limits.
+fn entry_come(market: Market, event: EventNumber, search: Search) -> Entry? {
+  claim if market.is_valid() { is_come(result, market, event, search) }
+
+  search.entry(event, (try market.offer_made_by(event)).home)
+}
+
+// The home that the event is about comes first, and then what it did to the others.
+fn Feed.news_of(
+  self,
+  market: Market,
+  event: EventNumber,
+  gone: Entry?,
+  come: Entry?,
+  difference: Difference,
+) -> List<News> {
   var news = List<News>()
   was_on_list = difference.removed.any(entry => gone == entry)
-  if made is some(offer) and difference.added.any(entry => come == entry) {
+  if market.offer_made_by(event) is some(offer) and difference.added.any(entry => come == entry) {
     news.push(if was_on_list { :repriced(offer.home) } else { :arrived(offer.home) })
     for loser in in_order(market, difference.removed.filter(entry => gone != entry)) {
       news.push(:displaced(loser.id, by: offer.home.id))
     }
-  } else if was_on_list and ended is some((_, offer)) {
+  } else if was_on_list and market.offer_ended_by(event) is some((_, offer)) {
     winner = come.map(loser => market.home_of(@best_that_beats(loser, difference).offer).id)
     reason = offer.end?.reason else panic("the event ended this offer")
     news.push(departure(offer.home.id, reason, winner))
@@ -172,7 +238,7 @@ pub fn Feed.next_notice(self, market: Market) -> Notice {
     news.push(:resurfaced(home))
   }
 
-  Notice { event, news, difference }
+  news
 }
 
 // Why a home has left the list by an event of its own. If it's still within the buyer's limits,
@@ -195,7 +261,13 @@ fn Feed.best_that_beats(self, loser: Entry, difference: Difference) -> Entry {
 
 pub fn Feed.advance(edit self, notice: Notice) {
   require notice.event == @last_event + 1
+  claim every market: Market {
+    if notice.keeps_right(old self, market) { @is_right_for(market) }
+  }
+
+  claim @last_event == notice.event and @search == old @search and @max_size == old @max_size
 
   notice.difference.apply_to(edit @entries)
   @last_event = notice.event
+  @rivals = notice.rivals
 }

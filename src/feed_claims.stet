@@ -66,3 +66,14 @@ pub spec fn is_on_list(home: Home, market: Market, event: EventNumber, search: S
     belongs(market, event, search, offer) and market.home_after(event, offer) == home
   }
 }
+
+// ## Notices
+
+// Once the feed has advanced by this notice, it's right for the next event.
+pub spec fn Notice.keeps_right(self, feed: Feed, market: Market) -> Bool {
+  entries = @difference.applied_to(feed.entries)
+  @event == feed.last_event + 1
+    and are_contenders(@rivals, market, @event, feed.search)
+    and is_frontier(entries, @rivals)
+    and has_no_repeats(entries)
+}

@@ -136,3 +136,70 @@ proof fn contenders_have_different_ids(
     market.ids_differ(state, event, entries[i].offer, entries[j].offer)
   }
 }
+
+// ## From one event to the next
+
+spec fn is_gone(gone: Entry?, market: Market, event: EventNumber, search: Search) -> Bool {
+  event > 0
+    and (if gone is some(entry) {
+      competes(entry, market, event - 1, search)
+        and market.reason_ended_by(event, entry.offer) is not none
+    })
+    and every offer: OfferNumber {
+      if market.reason_ended_by(event, offer) is not none
+          and is_admitted(offer, market, event - 1, search) {
+        gone?.offer == offer
+      }
+    }
+}
+
+spec fn is_come(come: Entry?, market: Market, event: EventNumber, search: Search) -> Bool {
+  if come is some(entry) {
+    entry.offer == event and competes(entry, market, event, search)
+  } else {
+    not is_admitted(event, market, event, search)
+  }
+}
+
+spec fn rivals_after(rivals: [Entry], gone: Entry?, come: Entry?) -> [Entry] {
+  rivals.filter(entry => gone != entry) + if come is some(entry) { [entry] } else { [] }
+}
+
+proof fn contenders_follow_event(
+  before: [Entry],
+  gone: Entry?,
+  come: Entry?,
+  state: Market,
+  event: EventNumber,
+  search: Search,
+) {
+  require state.is_valid(), is_gone(gone, state, event, search), is_come(come, state, event, search)
+  require are_contenders(before, state, event - 1, search)
+
+  spec after = rivals_after(before, gone, come)
+  claim frontier.is_next(before, gone, come, after)
+  claim are_contenders(after, state, event, search)
+
+  market.what_an_event_changes(state, event)
+  prove every entry in before {
+    entry.offer < event
+      and (gone == entry) == (state.reason_ended_by(event, entry.offer) is not none)
+  }
+
+  prove has_no_repeats(after)
+  prove every entry in after { competes(entry, state, event, search) }
+}
+
+proof fn contenders_are_the_same(
+  found: [Entry],
+  all: [Entry],
+  market: Market,
+  event: EventNumber,
+  search: Search,
+) {
+  require are_contenders(found, market, event, search), are_contenders(all, market, event, search)
+  claim frontier.has_each_once(found, all)
+
+  prove every entry in found { has_offer(all, entry.offer) }
+  prove every entry in all { has_offer(found, entry.offer) }
+}

@@ -126,6 +126,23 @@ pub proof fn ids_differ(
   }
 }
 
+// An event adds the offer that it made, and removes the one that it ended.
+pub proof fn what_an_event_changes(market: Market, event: EventNumber) {
+  require market.is_valid()
+  claim every number: OfferNumber {
+    if number == event {
+      market.home_after(event - 1, number) is none
+        and market.home_after(event, number) == market.home_in(number)
+    } else if market.reason_ended_by(event, number) is not none {
+      number < event
+        and market.home_after(event - 1, number) == market.home_in(number)
+        and market.home_after(event, number) is none
+    } else {
+      market.home_after(event, number) == market.home_after(event - 1, number)
+    }
+  }
+}
+
 pub proof fn new_market_is_valid() { claim Market.new().is_valid() }
 
 // The same homes were available after each event that both markets remember.
