@@ -1,5 +1,5 @@
 // One buyer's subscription: their list of unbeaten homes, as it was just after some event.
-part feed_claims, feed_lemmas
+part feed_claims, feed_lemmas, notice_lemmas
 
 import ./frontier { AllEntries, Difference, dominates, Entry, has_no_repeats, is_frontier }
 import ./home { Home, HomeId }
@@ -101,15 +101,7 @@ fn contenders(market: Market, event: EventNumber, search: Search) -> List<Entry>
 }
 
 fn in_order(market: Market, entries: [Entry]) -> List<Home> {
-  claim every home in result {
-    any entry in entries { market.home_in(entry.offer) == home }
-  }
-
-  claim every entry in entries {
-    market.home_in(entry.offer) is some(home) and result.has(home)
-  }
-
-  claim if have_different_ids(entries, market) { result.all_distinct(home => home.id) }
+  claim are_homes_of(result, entries, market)
 
   entries.sorted_by(rank).map(entry => market.home_of(entry.offer))
 }
@@ -149,6 +141,7 @@ pub fn Feed.next_notice(self, market: Market) -> Notice {
 
   spec is_in_step = market.is_valid() and @is_right_for(market)
   claim if is_in_step and succeeds { result.keeps_right(self, market) }
+  claim if is_in_step and succeeds { tells_the_change(result.news, market, result.event, @search) }
 
   // It's refused just when a fresh subscription would be.
   claim every offers: List<OfferNumber> {
@@ -193,8 +186,15 @@ pub fn Feed.next_notice(self, market: Market) -> Notice {
     @max_size,
     all,
   )
-  news = @news_of(market, event, gone, come, difference)
-  Notice { event, news, difference, rivals: all.after }
+  effect = Effect { event, gone, come, difference }
+  prove if is_in_step {
+    effect.is_exact(market, @search) and effect.leads_to_list(@entries, market, @search)
+  } by {
+    effect_is_exact(effect, @entries, @rivals, rivals, market, @search)
+  }
+
+  news = @news_of(market, effect)
+  Notice { event, news, difference: effect.difference, rivals: all.after }
 }
 
 // The offer that the event ended, if it was within the buyer's limits.
@@ -212,30 +212,105 @@ fn entry_come(market: Market, event: EventNumber, search: Search) -> Entry? {
   search.entry(event, (try market.offer_made_by(event)).home)
 }
 
+// What an event does to a list. `gone` and `come` are the event's own offers, on the list or not.
+data Effect { event: EventNumber, gone: Entry?, come: Entry?, difference: Difference }
+
 // The home that the event is about comes first, and then what it did to the others.
-fn Feed.news_of(
-  self,
-  market: Market,
-  event: EventNumber,
-  gone: Entry?,
-  come: Entry?,
-  difference: Difference,
-) -> List<News> {
-  var news = List<News>()
-  was_on_list = difference.removed.any(entry => gone == entry)
-  if market.offer_made_by(event) is some(offer) and difference.added.any(entry => come == entry) {
-    news.push(if was_on_list { :repriced(offer.home) } else { :arrived(offer.home) })
-    for loser in in_order(market, difference.removed.filter(entry => gone != entry)) {
-      news.push(:displaced(loser.id, by: offer.home.id))
-    }
-  } else if was_on_list and market.offer_ended_by(event) is some((_, offer)) {
-    winner = come.map(loser => market.home_of(@best_that_beats(loser, difference).offer).id)
-    reason = offer.end?.reason else panic("the event ended this offer")
-    news.push(departure(offer.home.id, reason, winner))
+fn Feed.news_of(self, market: Market, effect: Effect) -> List<News> {
+  spec is_known =
+    effect.is_exact(market, @search) and effect.leads_to_list(@entries, market, @search)
+  claim if is_known { tells_the_change(result, market, effect.event, @search) }
+
+  var news = @own_news(market, effect)
+  displaced = @displaced_news(market, effect)
+  resurfaced = @resurfaced_news(market, effect)
+  spec first = news
+  spec second = displaced
+  spec third = resurfaced
+  news.append(displaced)
+  news.append(resurfaced)
+  prove if is_known { tells_the_change(news, market, effect.event, @search) } by {
+    parts_tell_the_change(news, first, second, third, effect, market, @search)
   }
 
-  for home in in_order(market, difference.added.filter(entry => come != entry)) {
-    news.push(:resurfaced(home))
+  news
+}
+
+// This has one line at most.
+fn Feed.own_news(self, market: Market, effect: Effect) -> List<News> {
+  spec is_known =
+    effect.is_exact(market, @search) and effect.leads_to_list(@entries, market, @search)
+  claim if is_known {
+    tells_of(result, effect.own_entries(), market, effect.event, @search)
+  }
+
+  Effect { event, gone, come, difference } = effect
+  was_on_list = difference.removed.any(entry => gone == entry)
+  if market.offer_made_by(event) is some(offer) and difference.added.any(entry => come == entry) {
+    line: News = if was_on_list { :repriced(offer.home) } else { :arrived(offer.home) }
+    prove if is_known {
+      tells_of([line], effect.own_entries(), market, event, @search)
+    } by {
+      arrival_is_news(line, offer.home, effect, market, @search)
+    }
+
+    return [line]
+  }
+
+  if not was_on_list { return [] }
+  (_, offer) = market.offer_ended_by(event) else panic("the event ended an offer")
+  winner = come.map(loser => market.home_of(@best_that_beats(loser, difference).offer).id)
+  reason = offer.end?.reason else panic("the event ended this offer")
+  line = departure(offer.home.id, reason, winner)
+  prove if is_known {
+    gone is some(leaver)
+      and market.home_in(leaver.offer) == offer.home
+      and market.reason_ended_by(effect.event, leaver.offer) == reason
+  }
+
+  prove if is_known and come is some(loser) {
+    winner is some(id) and is_beaten_by(id, loser.offer, market, event, @search)
+  }
+
+  prove if is_known {
+    tells_of([line], effect.own_entries(), market, event, @search)
+  } by {
+    departure_is_news(line, offer.home.id, reason, winner, effect, market, @search)
+  }
+
+  [line]
+}
+
+fn Feed.displaced_news(self, market: Market, effect: Effect) -> List<News> {
+  spec is_known = effect.is_exact(market, @search)
+  claim if is_known {
+    tells_of(result, effect.displaced(), market, effect.event, @search)
+  }
+
+  winner = market.offer_made_by(effect.event) else return []
+  losers = in_order(market, effect.difference.removed.filter(entry => effect.gone != entry))
+  news: List<News> = losers.map(loser => :displaced(loser.id, by: winner.home.id))
+  prove if is_known {
+    tells_of(news, effect.displaced(), market, effect.event, @search)
+  } by {
+    displacing_is_news(news, losers, winner.home, effect, market, @search)
+  }
+
+  news
+}
+
+fn Feed.resurfaced_news(self, market: Market, effect: Effect) -> List<News> {
+  spec is_known = effect.is_exact(market, @search)
+  claim if is_known {
+    tells_of(result, effect.resurfaced(), market, effect.event, @search)
+  }
+
+  homes = in_order(market, effect.difference.added.filter(entry => effect.come != entry))
+  news: List<News> = homes.map(home => :resurfaced(home))
+  prove if is_known {
+    tells_of(news, effect.resurfaced(), market, effect.event, @search)
+  } by {
+    resurfacing_is_news(news, homes, effect, market, @search)
   }
 
   news
@@ -253,6 +328,8 @@ fn departure(id: HomeId, reason: EndReason, winner: HomeId?) -> News {
 }
 
 fn Feed.best_that_beats(self, loser: Entry, difference: Difference) -> Entry {
+  claim difference.applied_to(@entries).has(result) and dominates(result, loser)
+
   var entries = copy @entries
   difference.apply_to(edit entries)
   entries.filter(entry => entry.beats(loser)).min_by(rank)

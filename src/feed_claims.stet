@@ -77,3 +77,98 @@ pub spec fn Notice.keeps_right(self, feed: Feed, market: Market) -> Bool {
     and is_frontier(entries, @rivals)
     and has_no_repeats(entries)
 }
+
+// Each line is true, each home that joined or left the list has a line, and no home has two.
+pub spec fn tells_the_change(
+  news: [News],
+  market: Market,
+  event: EventNumber,
+  search: Search,
+) -> Bool {
+  opaque
+
+  event > 0
+    and (every line in news { line.is_true(market, event, search) })
+    and (every offer: OfferNumber {
+      if belongs(market, event - 1, search, offer) != belongs(market, event, search, offer) {
+        any line in news { market.home_in(offer)?.id == line.id() }
+      }
+    })
+    and news.all_distinct(line => line.id())
+}
+
+spec fn News.id(self) -> HomeId {
+  match self {
+    :arrived(home) | :repriced(home) | :resurfaced(home) => home.id
+    :displaced(id, _) | :sold(id) | :withdrawn(id) | :priced_out(id) => id
+  }
+}
+
+// What each kind of line means, as README.md has it. Each is a change to the list.
+spec fn News.is_true(self, market: Market, event: EventNumber, search: Search) -> Bool {
+  opaque
+
+  made = market.home_after(event, event)
+  match self {
+    :arrived(home) => made == home
+      and belongs(market, event, search, event)
+      and not was_on_list(home.id, market, event, search)
+    :repriced(home) => made == home
+      and belongs(market, event, search, event)
+      and was_ended(home.id, :repriced, market, event, search)
+    :resurfaced(home) => not was_on_list(home.id, market, event, search)
+      and any offer: OfferNumber {
+        offer < event
+          and market.home_after(event, offer) == home
+          and belongs(market, event, search, offer)
+      }
+    :displaced(id, winner) => was_on_list(id, market, event, search) and any offer: OfferNumber {
+      market.home_in(offer)?.id == id and is_beaten_by(winner, offer, market, event, search)
+    }
+    :sold(id) => was_ended(id, :sold, market, event, search)
+    :withdrawn(id) => was_ended(id, :withdrawn, market, event, search)
+    :priced_out(id) => was_ended(id, :repriced, market, event, search)
+      and made is some(home)
+      and home.id == id
+      and not search.admits(home)
+  }
+}
+
+// The home was on the list just before the event.
+spec fn was_on_list(id: HomeId, market: Market, event: EventNumber, search: Search) -> Bool {
+  event > 0 and any offer: OfferNumber {
+    belongs(market, event - 1, search, offer) and market.home_in(offer)?.id == id
+  }
+}
+
+// It was, and the event ended its offer for this reason.
+spec fn was_ended(
+  id: HomeId,
+  reason: EndReason,
+  market: Market,
+  event: EventNumber,
+  search: Search,
+) -> Bool {
+  event > 0 and any offer: OfferNumber {
+    belongs(market, event - 1, search, offer)
+      and market.home_in(offer)?.id == id
+      and market.reason_ended_by(event, offer) == reason
+  }
+}
+
+// Just after the event, the offer is available and within the limits, and the winner is on the list
+// and beats it.
+spec fn is_beaten_by(
+  winner: HomeId,
+  offer: OfferNumber,
+  market: Market,
+  event: EventNumber,
+  search: Search,
+) -> Bool {
+  market.home_after(event, offer) is some(home) and search.admits(home) and any other: OfferNumber {
+    belongs(market, event, search, other)
+      and market.home_after(event, other) is some(rival)
+      and rival.id == winner
+      and search.beats(rival, home)
+  }
+}

@@ -117,6 +117,16 @@ spec fn have_different_ids(entries: [Entry], market: Market) -> Bool {
   entries.all_distinct(entry => market.home_in(entry.offer)?.id)
 }
 
+spec fn are_homes_of(homes: [Home], entries: [Entry], market: Market) -> Bool {
+  (every home in homes {
+    any entry in entries { market.home_in(entry.offer) == home }
+  })
+    and (every entry in entries {
+      market.home_in(entry.offer) is some(home) and homes.has(home)
+    })
+    and (if have_different_ids(entries, market) { homes.all_distinct(home => home.id) })
+}
+
 proof fn contenders_have_different_ids(
   entries: [Entry],
   state: Market,

@@ -132,6 +132,23 @@ pub spec fn is_next(before: [Entry], gone: Entry?, come: Entry?, after: [Entry])
     and (if come is some(newcomer) { after.has(newcomer) and gone != newcomer })
 }
 
+// A newcomer that beats an entry of the old frontier is on the new one.
+pub proof fn winner_joins(
+  winner: Entry,
+  loser: Entry,
+  frontier: [Entry],
+  before: [Entry],
+  gone: Entry?,
+  next: [Entry],
+  after: [Entry],
+) {
+  require is_frontier(frontier, before),
+    is_next(before, gone, winner, after),
+    is_frontier(next, after)
+  require frontier.has(loser), dominates(winner, loser)
+  claim next.has(winner) and not frontier.has(winner)
+}
+
 // `found` has each of the entries once, in any order.
 pub spec fn has_each_once(found: [Entry], all: [Entry]) -> Bool {
   has_no_repeats(found)

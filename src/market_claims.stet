@@ -143,6 +143,16 @@ pub proof fn what_an_event_changes(market: Market, event: EventNumber) {
   }
 }
 
+pub proof fn what_a_repricing_makes(market: Market, event: EventNumber) {
+  require market.is_valid()
+  claim every number: OfferNumber {
+    if market.reason_ended_by(event, number) is some(reason) {
+      market.home_in(event)?.id
+        == if reason is :repriced { market.home_in(number)?.id } else { none }
+    }
+  }
+}
+
 pub proof fn new_market_is_valid() { claim Market.new().is_valid() }
 
 // The same homes were available after each event that both markets remember.
