@@ -97,6 +97,45 @@ pub spec fn tells_the_change(
     and news.all_distinct(line => line.id())
 }
 
+// So a buyer who only reads notices never misses a home, and never keeps one that's gone or beaten.
+pub proof fn reader_has_the_list(
+  home: Home,
+  news: [News],
+  market: Market,
+  event: EventNumber,
+  search: Search,
+) {
+  require market.is_valid(), event > 0, tells_the_change(news, market, event, search)
+
+  spec is_added = any line in news { line.added_home() == home }
+  spec is_kept = is_on_list(home, market, event - 1, search)
+    and every line in news { line.id() != home.id }
+  claim is_on_list(home, market, event, search) == (is_added or is_kept)
+
+  prove every line in news {
+    if line.id() == home.id {
+      is_on_list(home, market, event, search) == (line.added_home() == home)
+    }
+  } by {
+    true_line_decides(line, home, market, event, search)
+  }
+
+  if every line in news { line.id() != home.id } {
+    prove every offer: OfferNumber {
+      if market.home_in(offer) == home {
+        belongs(market, event - 1, search, offer) == belongs(market, event, search, offer)
+      }
+    }
+
+    offers_on_list_are_available(market, event - 1, search)
+    offers_on_list_are_available(market, event, search)
+  }
+}
+
+spec fn News.added_home(self) -> Home? {
+  if self is :arrived(home) | :repriced(home) | :resurfaced(home) { home } else { none }
+}
+
 spec fn News.id(self) -> HomeId {
   match self {
     :arrived(home) | :repriced(home) | :resurfaced(home) => home.id

@@ -443,3 +443,58 @@ proof fn all_parts_suffice(
     prove has_offer(effect.difference.removed, offer) or has_offer(effect.difference.added, offer)
   }
 }
+
+// ## Reading a notice
+
+proof fn offers_on_list_are_available(market: Market, event: EventNumber, search: Search) {
+  claim every offer: OfferNumber {
+    if belongs(market, event, search, offer) {
+      is_admitted(offer, market, event, search)
+        and market.home_after(event, offer) == market.home_in(offer)
+    }
+  }
+}
+
+proof fn id_has_one_offer(id: HomeId, state: Market, event: EventNumber) {
+  require state.is_valid()
+  claim every first: OfferNumber {
+    every second: OfferNumber {
+      if state.home_after(event, first)?.id == id and state.home_after(event, second)?.id == id {
+        first == second
+      }
+    }
+  } by {
+    market.ids_differ(state, event, first, second)
+  }
+}
+
+// A true line says whether its home is on the list, and at what price.
+proof fn true_line_decides(
+  line: News,
+  home: Home,
+  state: Market,
+  event: EventNumber,
+  search: Search,
+) {
+  require state.is_valid(), event > 0, line.is_true(state, event, search), line.id() == home.id
+  claim is_on_list(home, state, event, search) == (line.added_home() == home)
+
+  offers_on_list_are_available(state, event - 1, search)
+  offers_on_list_are_available(state, event, search)
+  market.what_an_event_changes(state, event)
+  market.what_a_repricing_makes(state, event)
+  id_has_one_offer(home.id, state, event - 1)
+  id_has_one_offer(home.id, state, event)
+
+  match line {
+    :displaced(_, winner) => prove every offer: OfferNumber {
+      if is_beaten_by(winner, offer, state, event, search) {
+        not belongs(state, event, search, offer)
+      }
+    }
+    :sold(_) | :withdrawn(_) => prove every offer: OfferNumber {
+      state.home_after(event, offer)?.id != home.id
+    }
+    else => {}
+  }
+}
