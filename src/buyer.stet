@@ -2,7 +2,7 @@
 // buyer holds up nobody else, and no buyer hears of a change before it's on disk.
 import tasks
 import server/listener
-import ./feed { Feed }
+import ./feed { Feed, Notice, tells_the_change }
 import ./frontier { TooLong }
 import ./helpers
 import ./market { database, Market }
@@ -19,7 +19,9 @@ pub fn Buyer.last_event(self) -> Int? { @feed?.last_event }
 
 // Replaces any earlier subscription, unless this one is rejected.
 pub fn Buyer.subscribe(edit self, edit connection: listener.Connection, search: Search) -> Text {
-  @start_feed(edit connection, search, "OK") catch TooLong(_) { fail Rejection.too_broad }
+  @start_feed(edit connection, database.state(), search, "OK") catch TooLong(_) {
+    fail Rejection.too_broad
+  }
 }
 
 pub fn Buyer.unsubscribe(edit self) -> Text {
@@ -28,6 +30,9 @@ pub fn Buyer.unsubscribe(edit self) -> Text {
 }
 
 pub fn Buyer.show(edit self, edit connection: listener.Connection) -> Text {
+  // Or the list's homes might have been forgotten.
+  claim before reply.whole_list(_, shown, source) { source.remembers(shown.last_event) }
+
   state = @catch_up(edit connection)
   feed = @feed else fail Rejection.not_subscribed
   helpers.run(edit connection, () => reply.whole_list("OK", feed, state))
@@ -36,6 +41,8 @@ pub fn Buyer.show(edit self, edit connection: listener.Connection) -> Text {
 // Sends the notices for all that has been saved so far. Returns a market that remembers the
 // buyer's last event.
 pub fn Buyer.catch_up(edit self, edit connection: listener.Connection) -> Frozen<Market> {
+  claim if succeeds and @feed is some(feed) { result.remembers(feed.last_event) }
+
   goal = database.state().last_event
   loop {
     state = database.state()
@@ -55,28 +62,70 @@ pub fn Buyer.catch_up(edit self, edit connection: listener.Connection) -> Frozen
 // Returns what to send for the next event. A buyer who is so far behind that the market has
 // forgotten it gets a fresh list instead.
 fn Buyer.take_step(edit self, edit connection: listener.Connection, state: Market) -> Text {
+  // The subscription keeps its search, even through a reset, and stays right.
+  claim if succeeds and old @feed is some(was) {
+    @feed is some(now)
+      and now.search == was.search
+      and if state.remembers(was.last_event) {
+        now.last_event == was.last_event + 1
+          and now.max_size == was.max_size
+          and if state.is_valid() and was.is_right_for(state) { now.is_right_for(state) }
+      } else {
+        now.last_event == state.last_event
+          and now.max_size == @max_list_size
+          and now.is_right_for(state)
+      }
+  }
+
+  // The notice that's written out is the one for the next event.
+  claim before reply.notice(told, search) {
+    old @feed is some(was)
+      and search == was.search
+      and told.event == was.last_event + 1
+      and if state.is_valid() and was.is_right_for(state) {
+        tells_the_change(told.news, state, told.event, was.search)
+      }
+  }
+
   edit feed = @feed else panic("only a subscriber takes steps")
   if not state.remembers(feed.last_event) {
-    return @start_feed(edit connection, copy feed.search, "RESET")
+    return @start_feed(edit connection, state, copy feed.search, "RESET")
   }
 
-  notice = if feed.may_need_scan(state) {
-    helpers.run(edit connection, () => feed.next_notice(state))
-  } else {
-    feed.next_notice(state)
-  }
-
+  notice = next_notice(edit connection, feed, state)
   feed.advance(notice)
   reply.notice(notice, feed.search)
+}
+
+// Only a scan is slow enough to need a helper.
+fn next_notice(edit connection: listener.Connection, feed: Feed, state: Market) -> Notice {
+  claim if succeeds and state.is_valid() and feed.is_right_for(state) {
+    result.keeps_right(feed, state)
+  }
+
+  claim if succeeds and state.is_valid() and feed.is_right_for(state) {
+    tells_the_change(result.news, state, result.event, feed.search)
+  }
+
+  if not feed.may_need_scan(state) { return feed.next_notice(state) }
+  helpers.run(edit connection, () => feed.next_notice(state))
 }
 
 fn Buyer.start_feed(
   edit self,
   edit connection: listener.Connection,
+  state: Market,
   search: Search,
   word: Str,
 ) -> Text {
-  state = database.state()
+  claim if succeeds {
+    @feed is some(feed)
+      and feed.is_right_for(state)
+      and feed.last_event == state.last_event
+      and feed.search == search
+      and feed.max_size == @max_list_size
+  }
+
   (feed, text) = helpers.run(edit connection, () => {
     fresh = Feed(state, search, @max_list_size)
     (fresh, reply.whole_list(word, fresh, state))

@@ -10,7 +10,7 @@ pub type Feed {
   pub readonly search: Search,
   pub readonly last_event: EventNumber,
   entries: List<Entry>,
-  max_size: Size,
+  pub readonly max_size: Size,
   rivals: ProofOnly<List<Entry>>,  // Every home that competes for the list, beaten or not.
 }
 
@@ -140,6 +140,7 @@ pub fn Feed.next_notice(self, market: Market) -> Notice {
   require market.remembers(@last_event), @last_event < market.last_event
 
   spec is_in_step = market.is_valid() and @is_right_for(market)
+  claim if succeeds { result.event == @last_event + 1 }
   claim if is_in_step and succeeds { result.keeps_right(self, market) }
   claim if is_in_step and succeeds { tells_the_change(result.news, market, result.event, @search) }
 

@@ -15,6 +15,8 @@ pub fn run<R: Copy + Owned, E: Copy>(
   edit connection: listener.Connection,
   work: pure fn() -> R fails E,
 ) -> R {
+  claim if succeeds { identical(result, work()) }
+
   connection.flush()
 
   // An address has only a few places in the line, however many connections it has opened.
