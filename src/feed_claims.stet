@@ -54,10 +54,6 @@ pub proof fn stays_right(feed: Feed, market: Market, later: Market) {
   require feed.is_right_for(market), feed.last_event <= market.last_event
   require later.keeps_past_of(market), later.remembers(feed.last_event)
   claim feed.is_right_for(later)
-
-  prove every offer: OfferNumber {
-    later.home_after(feed.last_event, offer) == market.home_after(feed.last_event, offer)
-  }
 }
 
 // The home is on the list just after the event.
@@ -118,17 +114,6 @@ pub proof fn reader_has_the_list(
     }
   } by {
     true_line_decides(line, home, market, event, search)
-  }
-
-  if every line in news { line.id() != home.id } {
-    prove every offer: OfferNumber {
-      if market.home_in(offer) == home {
-        belongs(market, event - 1, search, offer) == belongs(market, event, search, offer)
-      }
-    }
-
-    offers_on_list_are_available(market, event - 1, search)
-    offers_on_list_are_available(market, event, search)
   }
 }
 

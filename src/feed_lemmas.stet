@@ -72,8 +72,6 @@ proof fn frontier_has_what_belongs(
   } else if all.first_where(entry => entry.offer == offer) is some(entry) {
     unbeaten_entry_belongs(entry, all, market, event, search)
     frontier.has_just_the_unbeaten(entries, all, entry)
-  } else {
-    prove not is_admitted(offer, market, event, search)
   }
 }
 
@@ -91,13 +89,9 @@ proof fn sizes_agree(
     unbeaten_entry_belongs(entry, all, market, event, search)
   }
 
-  prove every offer in offers { has_offer(all, offer) } by {
-    prove belongs(market, event, search, offer)
-    prove is_admitted(offer, market, event, search)
-  }
+  prove every offer in offers { has_offer(all, offer) }
 
   prove all.all_distinct(entry => entry.offer)
-  prove offers.all_distinct(offer => offer)
 
   unbeaten = all.filter(entry => frontier.is_unbeaten(entry, all))
   same_offers_same_size(unbeaten, offers)
@@ -137,14 +131,6 @@ proof fn contenders_have_different_ids(
     has_no_repeats(entries),
     every entry in entries { competes(entry, state, event, search) }
   claim have_different_ids(entries, state)
-
-  prove every i in 0..entries.size {
-    every j in 0..i {
-      state.home_in(entries[i].offer)?.id != state.home_in(entries[j].offer)?.id
-    }
-  } by {
-    market.ids_differ(state, event, entries[i].offer, entries[j].offer)
-  }
 }
 
 // ## From one event to the next
@@ -209,7 +195,4 @@ proof fn contenders_are_the_same(
 ) {
   require are_contenders(found, market, event, search), are_contenders(all, market, event, search)
   claim frontier.has_each_once(found, all)
-
-  prove every entry in found { has_offer(all, entry.offer) }
-  prove every entry in all { has_offer(found, entry.offer) }
 }

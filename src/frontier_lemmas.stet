@@ -101,6 +101,5 @@ proof fn best_hidden_are_unbeaten(
   }
 
   best = hidden.filter(entry => is_unbeaten(entry, hidden))
-  prove every entry in best { is_unbeaten(entry, after) }
   pigeonhole(best, entry => entry, after.filter(entry => is_unbeaten(entry, after)))
 }

@@ -175,6 +175,7 @@ fn Market.forget_old_events(edit self, history: HistorySize) {
   claim @has_only_forgotten(old self)
 
   while @last_event - @last_forgotten > history {
+    // An event ends at most one offer, so each pass removes all that its event ended.
     invariant old @last_forgotten
       <= @last_forgotten
       <= max(old @last_forgotten, @last_event - history)

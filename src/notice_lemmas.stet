@@ -268,20 +268,6 @@ proof fn resurfacing_is_news(
   claim tells_of(news, effect.resurfaced(), state, event, search)
 
   others_stay_available(effect, state, search)
-  prove every entry in effect.resurfaced() {
-    state.home_in(entry.offer) is some(home) and News.resurfaced(home).is_true(state, event, search)
-  } by {
-    prove belongs(state, event, search, entry.offer)
-      and not belongs(state, event - 1, search, entry.offer)
-    prove every offer: OfferNumber {
-      if belongs(state, event - 1, search, offer) {
-        state.home_in(offer)?.id != state.home_in(entry.offer)?.id
-      }
-    } by {
-      prove is_admitted(offer, state, event - 1, search)
-      market.ids_differ(state, event - 1, offer, entry.offer)
-    }
-  }
 
   lines_follow_homes(news, homes, effect.resurfaced(), state)
 }
@@ -405,6 +391,8 @@ proof fn parts_tell_the_change(
 
   ours = effect.own_entries() + effect.displaced()
   parts_share_no_id(effect, market, search)
+
+  // The parts are joined one at a time.
   parts_join(
     own + displaced,
     own,
@@ -434,7 +422,6 @@ proof fn all_parts_suffice(
 
   claim tells_the_change(news, market, event, search)
 
-  prove event > 0
   prove every offer: OfferNumber {
     if belongs(market, event - 1, search, offer) != belongs(market, event, search, offer) {
       has_offer(entries, offer)
@@ -463,8 +450,6 @@ proof fn id_has_one_offer(id: HomeId, state: Market, event: EventNumber) {
         first == second
       }
     }
-  } by {
-    market.ids_differ(state, event, first, second)
   }
 }
 
