@@ -335,6 +335,17 @@ test "a buyer who stops reading holds up nobody, and later gets every notice as 
   })
 }
 
+test "a buyer who reads nothing for a minute while there's more to send is disconnected" {
+  (pause, is_dropped) = each((40s, false), (70s, true))
+  with_server(() => {
+    _ = send("ann", "LIST {described("a", 1_000, 100)}{"x".repeat(190)}")
+    expect send("cy", "SUBSCRIBE min:price")[0] == "OK 1 1"
+    _ = write_bytes("ann", List.filled_by(400, i => "PRICE a {999 - i}\n").join(""), 10s)
+    wait(pause)
+    expect write_bytes("cy", "", 1s).is_closed() == is_dropped
+  })
+}
+
 test "a buyer who falls further behind than the history gets a fresh list" {
   with_server(flags: ["--history", "20"], () => {
     expect notices_after_stall().last_items(2)
