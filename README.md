@@ -65,18 +65,40 @@ The broker may also send these:
 - `BYE reason` comes before the broker closes a connection. The reason is `idle`, `too_long`, `full` or `draining`, which is a shutdown.
 
 ## What's proved, and what isn't
-These are proved of the functions that pick a list from the homes that they're given (src/frontier.stet and src/search.stet):
-- A home competes exactly when it meets every limit, and beats another exactly when it's worse on no preference and better on one.
-- A fresh list has every competing home that nothing beats, and no others, so exact ties both stay. It's refused only if there are more of those than the limit.
-- After a listing, a price change or a sale, the updated list has the same homes as a fresh one, unless the update is refused as too long. An update only removes the offer that ended, and homes that the new offer beats.
+A home *belongs* on a buyer's list if it's available, meets every limit, and isn't beaten by another such home. One home beats another if it's worse on no preference and better on one, so exact ties both belong.
 
-The store checks on every change that an id has at most one available home, and that an offer is only ever changed by ending it.
+### Proved
+Of a buyer's list and notices (src/feed.stet, in the words of src/feed_claims.stet):
+- A fresh list has each home that belongs, once, and no others. So does the list after each event, which makes it the one that a fresh subscription would get.
+- A list is refused or ended exactly when more homes belong on it than its limit.
+- Each line of a notice is true, as the table above has it. So a `DISPLACED` home is beaten by the one that's named, which is on the list.
+- Each home that joins the list, leaves it or changes price on it has one line, and no other home has any. A buyer who applies the lines to their list gets the new list.
+- A connection moves a subscription on by one event at a time, and writes the notice for that event. If the event has been forgotten, it makes a fresh list for the same search (src/buyer.stet).
 
-The rest is only tested:
-- That those functions are given the right homes for each event, that a feature or a distance is read correctly, and that an update is refused only when it is too long.
-- The notices. Random runs check each line against a plain model of the spec, with buyers who lag and a broker that restarts.
-- Parsing, sign-in, that only its agent can change a listing, and clients that act at once.
+Of the market (src/market.stet):
+- A listing, a price change, a sale or a withdrawal does what was asked to that home, and changes no other available home. One that's refused changes nothing.
+- A listing is accepted exactly when its id is free and the market's count of homes is under its limit. Any other change is accepted exactly when the home is available and is that agent's.
+- A connection only makes a change in the name that it last signed in with (src/talk.stet).
+- No change that the broker can make alters which homes were available after a remembered event, or puts an id on the market twice. So a buyer who is behind sees the market as it was.
+- An offer is only ever changed by ending it, and is only made or ended in its own agent's name.
+
+The store also checks that last rule on every change as the broker runs, and that an id has at most one available home.
+
+### Where the proofs stop
+- They're about one step: if a list was right before an event, it's right after it. That each step is given a later state of the same market is taken on trust from the store, as are its tables.
+- They suppose that the saved market is consistent. An empty one is, and every change keeps it so, but the data isn't checked for that when it's opened.
+- They cover the calls that return. A panic would close that client's connection, and isn't ruled out.
+- They go from a parsed request to the contents of a list or a notice, and take the distance between two places as given. Its formula is assumed to return.
+
+### Only tested
+- Parsing a request, the formula for a distance, the text of each line, and the order of the lines. Random runs compare every line with a plain model of the spec, for searches of every size, with buyers who lag and a broker that restarts.
+- Which home `by=` names, when several would be true.
+- That what's written is sent, once and in order, and that a waiting buyer is woken for each event.
+- That `--max-list` and `--history` reach the code that applies them, and that the count of homes is right.
+- That a token signs in the right agent, the time limits, and clients that act at once.
 - That a confirmed or announced change survives a crash, a power failure or a failing disk.
+
+Nothing here tests that repeated wrong tokens are slowed down. Stet's library does that, and only for public addresses.
 
 ## Size
 The market holds 100,000 available homes, and test/full_size.py runs the built broker with that many. Most events cost a buyer one pass over their list. If a home on the list sells or gets dearer, the broker scans the market for that buyer, which takes about 15 ms at full size. On four cores, a sale that was on every list reached 200 buyers in 1 s using 100 MB, and 2,000 in 10 s using 230 MB. Other clients are served meanwhile.
