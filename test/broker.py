@@ -1,0 +1,73 @@
+"""Starts the built broker and talks to it, for the scripts in this folder.
+
+The test runner sets PROGRAM and PORT, and starts each script in an empty folder.
+"""
+import os
+import socket
+import subprocess
+from concurrent.futures import ThreadPoolExecutor
+
+PORT = int(os.environ["PORT"])
+TOKEN = "0123456789abcdef0123456789abcdef"
+
+
+class Client:
+    def __init__(self):
+        self.socket = socket.create_connection(("127.0.0.1", PORT), timeout=120)
+        self.input = self.socket.makefile(encoding="utf-8")
+        self.prices = {}  # The buyer's list, as the notices have it.
+
+    def send(self, request):
+        self.socket.sendall(request.encode() + b"\n")
+
+    def line(self):
+        return self.input.readline().rstrip("\n")
+
+    def ask(self, request):
+        self.send(request)
+        return self.line()
+
+    def read_list(self):
+        """Applies any notices that come first, and returns the lines of the list."""
+        while True:
+            word, _, count = self.line().split()
+            lines = [self.line() for _ in range(int(count))]
+            if word == "OK":
+                return lines
+            assert word == "NOTICE", word
+            for line in lines:
+                if line.split()[0] in ("ARRIVED", "REPRICED", "RESURFACED"):
+                    self.prices.update(prices_in([line]))
+                else:
+                    del self.prices[line.split()[1]]
+
+
+def prices_in(lines):
+    return {words[1]: int(words[2].removeprefix("price=")) for words in map(str.split, lines)}
+
+
+def start_server():
+    command = [os.environ["PROGRAM"], "--listen", f"127.0.0.1:{PORT}"]
+    server = subprocess.Popen(command, env={**os.environ, "AGENTS": f"ann:{TOKEN}"}, stdout=subprocess.PIPE)
+    assert server.stdout.readline().startswith(b"listening")
+    return server
+
+
+def new_agent():
+    agent = Client()
+    assert agent.ask(f"AGENT {TOKEN}") == "OK ann"
+    return agent
+
+
+def publish(requests, connections=50):
+    def publish_share(first):
+        agent, share = new_agent(), requests[first::connections]
+        for at in range(0, len(share), 100):
+            batch = share[at : at + 100]
+            agent.send("\n".join(batch))
+            for _ in batch:
+                reply = agent.line()
+                assert reply.startswith("OK "), reply
+
+    with ThreadPoolExecutor(connections) as pool:
+        list(pool.map(publish_share, range(connections)))
