@@ -10,7 +10,7 @@ from concurrent.futures import ThreadPoolExecutor
 from broker import Client, new_agent, publish, start_server
 
 BUYERS = 400
-HOMES = 5_000  # Each is on every list in the crowd.
+HOMES = 4_999  # Each is on every list in the crowd, which leaves room for one more.
 
 # Every home is at one place, so the distances only make a line slower to write.
 SEARCH = "beds<=0 min:price max:area " + " ".join(f"min:distance({north},0)" for north in range(6))
@@ -37,22 +37,72 @@ def read_from_all(crowd, line_count):
                     selector.unregister(key.fileobj)
 
 
+class Bystander:
+    """An agent and a buyer, whose homes have a number of beds that no other buyer wants."""
+
+    def __init__(self, beds):
+        self.beds, self.price, self.agent, self.buyer = beds, 1_000_000, new_agent(), Client()
+        self.buyer.send(f"SUBSCRIBE beds>={beds} beds<={beds} min:price")
+        assert self.buyer.read_list() == []
+        self.hear_of_listing()
+
+    def best_id(self):
+        return f"own-{self.beds}-{self.price}"
+
+    def hear_of(self, change):
+        """Makes the change, and returns the first line of its notice."""
+        assert self.agent.ask(change).startswith("OK ")
+        word, _, count = self.buyer.line().split()
+        assert word == "NOTICE", word
+        return [self.buyer.line() for _ in range(int(count))][0]
+
+    def hear_of_listing(self):
+        self.price -= 1
+        line = self.hear_of(listing(self.best_id(), self.price, 1, self.beds))
+        assert line.startswith(f"ARRIVED {self.best_id()} ")
+
+
+def longest_wait(action, work):
+    """Repeats the action until the work is done."""
+    longest = 0
+    while not work.done():
+        time.sleep(0.05)
+        start = time.monotonic()
+        action()
+        longest = max(longest, time.monotonic() - start)
+    return longest
+
+
+def check_served(actions, crowd, senders, request, line_count):
+    """Has the senders make the request, and times the actions until the crowd has read its lines."""
+    start = time.monotonic()
+    for sender in senders:
+        sender.send(request)
+    with ThreadPoolExecutor(1 + len(actions)) as pool:
+        work = pool.submit(read_from_all, crowd, line_count)
+        waits = list(pool.map(lambda action: longest_wait(action, work), actions))
+        work.result()
+    total = time.monotonic() - start
+
+    # A client that's held up waits for nearly all of the crowd's time, however fast the machine is.
+    report = ", ".join(f"{action.__name__} {wait:.2f} s" for action, wait in zip(actions, waits))
+    print(f"{request[:20]:20} took {total:.1f} s. Longest waits: {report}", flush=True)
+    assert max(waits) < max(1.5, total / 2), "a client was held up"
+
+
 server = start_server()
 try:
     publish([listing(f"m{i}", 1000 + i, 1000 + i) for i in range(HOMES)])
     agent, crowd = new_agent(), [Client() for _ in range(BUYERS)]
-    for buyer in crowd:
-        buyer.send(f"SUBSCRIBE {SEARCH}")
-    read_from_all(crowd, 1 + HOMES)
+    actions = [Bystander(beds=1).hear_of_listing]
 
-    start = time.monotonic()
-    assert agent.ask(listing("best", 1, 9000)).startswith("OK ")
-    with ThreadPoolExecutor() as pool:
-        reading = pool.submit(read_from_all, crowd, 2 + HOMES)
-        assert agent.ask(listing("other", 1, 1, beds=1)).startswith("OK ")
-        wait = time.monotonic() - start
-        reading.result()
-    total = time.monotonic() - start
-    assert wait < max(1.5, total / 3), f"an agent waited {wait:.1f} s of the crowd's {total:.1f} s"
+    for request in [f"SUBSCRIBE {SEARCH}", "SHOW"]:
+        check_served(actions, crowd, crowd, request, 1 + HOMES)
+
+    # By turns, these displace all of the crowd's homes and bring them all back.
+    best = listing("best", 1, 9000)
+    for change in [best, "PRICE best 9000", "PRICE best 1", "SOLD best", best, "WITHDRAW best"]:
+        check_served(actions, crowd, [agent], change, 2 + HOMES)
+        assert agent.line().startswith("OK ")
 finally:
     server.kill()
