@@ -77,14 +77,9 @@ fn Buyer.take_step(edit self, edit connection: listener.Connection, state: Marke
       }
   }
 
-  // The notice that's written out is the one for the next event.
-  claim before reply.notice(told, search) {
-    old @feed is some(was)
-      and search == was.search
-      and told.event == was.last_event + 1
-      and if state.is_valid() and was.is_right_for(state) {
-        tells_the_change(told.news, state, told.event, was.search)
-      }
+  // The text is the notice for the next event.
+  claim if succeeds and old @feed is some(was) and state.remembers(was.last_event) {
+    if state.is_valid() and was.is_right_for(state) { is_next_notice(result, was, state) }
   }
 
   edit feed = @feed else panic("only a subscriber takes steps")
@@ -92,23 +87,43 @@ fn Buyer.take_step(edit self, edit connection: listener.Connection, state: Marke
     return @start_feed(edit connection, state, copy feed.search, "RESET")
   }
 
-  notice = next_notice(edit connection, feed, state)
+  if feed.is_next_quick(state) { return announce_next(edit feed, state) }
+
+  (advanced, text) = helpers.run(edit connection, () => {
+    var next = copy feed
+    written = announce_next(edit next, state)
+    (next, written)
+  })
+
+  feed = advanced
+  text
+}
+
+// Moves a feed on by one event, and writes the notice for it.
+fn announce_next(edit feed: Feed, state: Market) -> Text {
+  spec was = (old feed)
+  spec is_in_step = state.is_valid() and was.is_right_for(state)
+  claim if succeeds {
+    feed.last_event == was.last_event + 1
+      and feed.search == was.search
+      and feed.max_size == was.max_size
+      and if is_in_step {
+        feed.is_right_for(state) and is_next_notice(result, was, state)
+      }
+  }
+
+  notice = feed.next_notice(state)
   feed.advance(notice)
   reply.notice(notice, feed.search)
 }
 
-// Only a scan is slow enough to need a helper.
-fn next_notice(edit connection: listener.Connection, feed: Feed, state: Market) -> Notice {
-  claim if succeeds and state.is_valid() and feed.is_right_for(state) {
-    result.keeps_right(feed, state)
+// The text is written from a notice that tells just what the feed's next event did to its list.
+spec fn is_next_notice(text: Str, feed: Feed, state: Market) -> Bool {
+  any told: Notice {
+    told.event == feed.last_event + 1
+      and tells_the_change(told.news, state, told.event, feed.search)
+      and text == reply.notice(told, feed.search)
   }
-
-  claim if succeeds and state.is_valid() and feed.is_right_for(state) {
-    tells_the_change(result.news, state, result.event, feed.search)
-  }
-
-  if not feed.may_need_scan(state) { return feed.next_notice(state) }
-  helpers.run(edit connection, () => feed.next_notice(state))
 }
 
 fn Buyer.start_feed(

@@ -129,10 +129,14 @@ pub type Notice {
   rivals: ProofOnly<List<Entry>>,
 }
 
-// Whether the next event ends an offer that's on the list. If not, `next_notice` is quick.
-pub fn Feed.may_need_scan(self, market: Market) -> Bool {
-  (ended, _) = market.offer_ended_by(@last_event + 1) else return false
-  @entries.any(entry => entry.offer == ended)
+// Whether the next event needs no scan of the market, and has only a short notice.
+pub fn Feed.is_next_quick(self, market: Market) -> Bool {
+  event = @last_event + 1
+  frontier.is_quick(
+    @entries,
+    entry_gone(market, event, @search),
+    entry_come(market, event, @search),
+  )
 }
 
 // The market has to remember the feed's last event, and have a later one.

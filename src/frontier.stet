@@ -246,6 +246,15 @@ pub fn difference(
   Difference { removed, added }
 }
 
+const max_quick_removals = 16
+
+// Whether `difference` is sure not to call `everyone`, and to remove only a few entries.
+pub fn is_quick(frontier: [Entry], gone: Entry?, come: Entry?) -> Bool {
+  if gone is some(leaver) and frontier.has(leaver) { return false }
+  newcomer = come else return true
+  frontier.count(entry => newcomer.beats(entry)) <= max_quick_removals
+}
+
 fn hidden_by(
   leaver: Entry,
   standing: [Entry],

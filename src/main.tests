@@ -232,6 +232,21 @@ test "a buyer is told what arrived, what it displaced, and what resurfaced after
   })
 }
 
+test "a listing that displaces many homes names each, and the list goes on from there" {
+  count = each(16, 17)  // The longer notice is written on a helper thread.
+  with_server(() => {
+    ids = List.filled_by(count, i => "m{i}")
+    for id in ids { _ = list("ann", id, 500, 100) }
+    _ = send("cy", "SUBSCRIBE min:price")
+    _ = list("ann", "best", 400, 100)
+
+    best = described("best", 400, 100)
+    arrival: List<Text> = ["NOTICE {count + 1} {count + 1}", "ARRIVED {best}"]
+    expect receive("cy") == arrival + ids.map(id => "DISPLACED {id} by=best")
+    expect send("cy", "SHOW") == ["OK {count + 1} 1", "HOME {best}"]
+  })
+}
+
 test "a new subscription replaces the old one, unless it's rejected" {
   with_server(() => {
     expect send("cy", "SUBSCRIBE min:price") == ["OK 0 0"]
