@@ -61,6 +61,10 @@ class Bystander:
         line = self.hear_of(listing(self.best_id(), self.price, 1, self.beds))
         assert line.startswith(f"ARRIVED {self.best_id()} ")
 
+    def show(self):
+        self.buyer.send("SHOW")
+        assert len(self.buyer.read_list()) == 1
+
 
 def longest_wait(action, work):
     """Repeats the action until the work is done."""
@@ -95,6 +99,7 @@ try:
     publish([listing(f"m{i}", 1000 + i, 1000 + i) for i in range(HOMES)])
     agent, crowd = new_agent(), [Client() for _ in range(BUYERS)]
     actions = [Bystander(beds=1).hear_of_listing]
+    show = Bystander(beds=2).show
 
     for request in [f"SUBSCRIBE {SEARCH}", "SHOW"]:
         check_served(actions, crowd, crowd, request, 1 + HOMES)
@@ -102,7 +107,7 @@ try:
     # By turns, these displace all of the crowd's homes and bring them all back.
     best = listing("best", 1, 9000)
     for change in [best, "PRICE best 9000", "PRICE best 1", "SOLD best", best, "WITHDRAW best"]:
-        check_served(actions, crowd, [agent], change, 2 + HOMES)
+        check_served(actions + [show], crowd, [agent], change, 2 + HOMES)
         assert agent.line().startswith("OK ")
 finally:
     server.kill()
