@@ -12,8 +12,8 @@ TOKEN = "0123456789abcdef0123456789abcdef"
 
 
 class Client:
-    def __init__(self):
-        self.socket = socket.create_connection(("127.0.0.1", PORT), timeout=120)
+    def __init__(self, address="127.0.0.1"):
+        self.socket = socket.create_connection(("127.0.0.1", PORT), timeout=120, source_address=(address, 0))
         self.input = self.socket.makefile(encoding="utf-8")
         self.prices = {}  # The buyer's list, as the notices have it.
 

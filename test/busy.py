@@ -3,6 +3,7 @@
 
 A scene can't show this, since work takes no time there.
 """
+import itertools
 import selectors
 import time
 from concurrent.futures import ThreadPoolExecutor
@@ -40,11 +41,13 @@ def read_from_all(crowd, line_count):
 class Bystander:
     """An agent and a buyer, whose homes have a number of beds that no other buyer wants."""
 
-    def __init__(self, beds):
-        self.beds, self.price, self.agent, self.buyer = beds, 1_000_000, new_agent(), Client()
-        self.buyer.send(f"SUBSCRIBE beds>={beds} beds<={beds} min:price")
-        assert self.buyer.read_list() == []
-        self.hear_of_listing()
+    unused_beds = itertools.count(1)
+
+    def __init__(self, address="127.0.0.1"):
+        self.beds, self.price = next(self.unused_beds), 1_000_000
+        self.agent, self.buyer = new_agent(), Client(address)
+        assert self.agent.ask(listing(self.best_id(), self.price, 1, self.beds)).startswith("OK ")
+        self.subscribe()
 
     def best_id(self):
         return f"own-{self.beds}-{self.price}"
@@ -60,6 +63,15 @@ class Bystander:
         self.price -= 1
         line = self.hear_of(listing(self.best_id(), self.price, 1, self.beds))
         assert line.startswith(f"ARRIVED {self.best_id()} ")
+
+    def hear_of_sale(self):
+        self.hear_of_listing()
+        sale = f"SOLD {self.best_id()}"
+        assert self.hear_of(sale) == sale
+
+    def subscribe(self):
+        self.buyer.send(f"SUBSCRIBE beds>={self.beds} beds<={self.beds} min:price")
+        assert len(self.buyer.read_list()) == 1
 
     def show(self):
         self.buyer.send("SHOW")
@@ -98,16 +110,25 @@ server = start_server()
 try:
     publish([listing(f"m{i}", 1000 + i, 1000 + i) for i in range(HOMES)])
     agent, crowd = new_agent(), [Client() for _ in range(BUYERS)]
-    actions = [Bystander(beds=1).hear_of_listing]
-    show = Bystander(beds=2).show
+
+    # Only work of the crowd's own kind, from the crowd's own address, has to wait behind it.
+    elsewhere = "127.0.0.2"
+    actions = [
+        Bystander().hear_of_listing,
+        Bystander(elsewhere).hear_of_sale,
+        Bystander(elsewhere).subscribe,
+        Bystander(elsewhere).show,
+    ]
+    during_requests = actions + [Bystander().hear_of_sale]
+    during_notices = actions + [Bystander().subscribe, Bystander().show]
 
     for request in [f"SUBSCRIBE {SEARCH}", "SHOW"]:
-        check_served(actions, crowd, crowd, request, 1 + HOMES)
+        check_served(during_requests, crowd, crowd, request, 1 + HOMES)
 
     # By turns, these displace all of the crowd's homes and bring them all back.
     best = listing("best", 1, 9000)
     for change in [best, "PRICE best 9000", "PRICE best 1", "SOLD best", best, "WITHDRAW best"]:
-        check_served(actions + [show], crowd, [agent], change, 2 + HOMES)
+        check_served(during_notices, crowd, [agent], change, 2 + HOMES)
         assert agent.line().startswith("OK ")
 finally:
     server.kill()
