@@ -19,7 +19,7 @@ pub fn Buyer.last_event(self) -> Int? { @feed?.last_event }
 
 // Replaces any earlier subscription, unless this one is rejected.
 pub fn Buyer.subscribe(edit self, edit connection: listener.Connection, search: Search) -> Text {
-  @start_feed(edit connection, database.state(), search, "OK") catch TooLong(_) {
+  @start_feed(edit connection, :requests, database.state(), search, "OK") catch TooLong(_) {
     fail Rejection.too_broad
   }
 }
@@ -35,7 +35,7 @@ pub fn Buyer.show(edit self, edit connection: listener.Connection) -> Text {
 
   state = @catch_up(edit connection)
   feed = @feed else fail Rejection.not_subscribed
-  helpers.run(edit connection, () => reply.whole_list("OK", feed, state))
+  helpers.run(edit connection, :requests, () => reply.whole_list("OK", feed, state))
 }
 
 // Sends the notices for all that has been saved so far. Returns a market that remembers the
@@ -84,12 +84,12 @@ fn Buyer.take_step(edit self, edit connection: listener.Connection, state: Marke
 
   edit feed = @feed else panic("only a subscriber takes steps")
   if not state.remembers(feed.last_event) {
-    return @start_feed(edit connection, state, copy feed.search, "RESET")
+    return @start_feed(edit connection, :notices, state, copy feed.search, "RESET")
   }
 
   if feed.is_next_quick(state) { return announce_next(edit feed, state) }
 
-  (advanced, text) = helpers.run(edit connection, () => {
+  (advanced, text) = helpers.run(edit connection, :notices, () => {
     var next = copy feed
     written = announce_next(edit next, state)
     (next, written)
@@ -129,6 +129,7 @@ spec fn is_next_notice(text: Str, feed: Feed, state: Market) -> Bool {
 fn Buyer.start_feed(
   edit self,
   edit connection: listener.Connection,
+  queue: helpers.Queue,
   state: Market,
   search: Search,
   word: Str,
@@ -141,7 +142,7 @@ fn Buyer.start_feed(
       and feed.max_size == @max_list_size
   }
 
-  (feed, text) = helpers.run(edit connection, () => {
+  (feed, text) = helpers.run(edit connection, queue, () => {
     fresh = Feed(state, search, @max_list_size)
     (fresh, reply.whole_list(word, fresh, state))
   })

@@ -9,7 +9,6 @@ import tasks
 import server/config
 import server/listener
 import server/saved_state
-import ./helpers { Helpers }
 import ./market { database, HistorySize }
 import ./talk
 
@@ -46,7 +45,7 @@ fn main() {
   }
 
   data: Path = options.data?.path() else "data"
-  with saved_state.Store = database.open_in(data), Helpers = helpers.new() {
+  with saved_state.Store = database.open_in(data) {
     database.upkeep().run(() => serve(options.listen, settings))
   }
 }
