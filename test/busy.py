@@ -6,6 +6,7 @@ A scene can't show this, since work takes no time there.
 import itertools
 import selectors
 import time
+from collections import Counter
 from concurrent.futures import ThreadPoolExecutor
 
 from broker import Client, new_agent, publish, start_server
@@ -106,6 +107,18 @@ def check_served(actions, crowd, senders, request, line_count):
     assert max(waits) < max(1.5, total / 2), "a client was held up"
 
 
+def ending(buyer):
+    """Reads whole lists and notices until the connection ends, and returns what came after them."""
+    try:
+        received = b"".join(iter(lambda: buyer.socket.recv(1 << 20), b""))
+    except ConnectionResetError:
+        return "a reset"
+    lines, at = received.decode().splitlines(), 0
+    while at < len(lines) and lines[at].startswith(("OK ", "NOTICE ")):
+        at += 1 + int(lines[at].split()[2])
+    return "\n".join(lines[at:])
+
+
 server = start_server()
 try:
     publish([listing(f"m{i}", 1000 + i, 1000 + i) for i in range(HOMES)])
@@ -130,5 +143,15 @@ try:
     for change in [best, "PRICE best 9000", "PRICE best 1", "SOLD best", best, "WITHDRAW best"]:
         check_served(during_notices, crowd, [agent], change, 2 + HOMES)
         assert agent.line().startswith("OK ")
+
+    # A shutdown doesn't have time for all of this work, but still says goodbye to everyone.
+    publish([best, "SOLD best"] * 5, connections=1)
+    with ThreadPoolExecutor(len(crowd)) as pool:
+        reading = pool.map(ending, crowd)
+        time.sleep(1)
+        server.terminate()
+        endings = Counter(reading)
+    assert endings == {"BYE draining": len(crowd)}, endings
+    assert server.wait(20) == 0
 finally:
     server.kill()
