@@ -115,6 +115,20 @@ test "a shutdown doesn't wait for an idle agent or buyer" {
   })
 }
 
+test "a shutdown confirms each change that it saves, however many more an agent has sent" {
+  with_server(() => {
+    _ = list("ann", "a", 9_000, 100)
+    cuts = List.filled_by(2_000, i => "PRICE a {8_999 - i}\n").join("")  // They would take 8 s.
+    _ = write_bytes("ann", cuts, 10ms)
+    send_sigterm()
+    replies = receive("ann")
+
+    start([])
+    ["OK", event, _] = send("cy", "SUBSCRIBE min:price")[0].words().list() else panic("it's a list")
+    expect replies.last_items(2) == ["OK {event}", "BYE draining"]
+  })
+}
+
 test "only an agent can list a home" {
   with_server(() => {
     expect is_error(list("stranger", "a", 500, 100), "not_agent")

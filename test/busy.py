@@ -145,13 +145,18 @@ try:
         assert agent.line().startswith("OK ")
 
     # A shutdown doesn't have time for all of this work, but still says goodbye to everyone.
+    # Some are behind on notices, some have requests waiting, some have both, and one is idle.
+    askers = [Client() for _ in range(BUYERS // 2)]
     publish([best, "SOLD best"] * 5, connections=1)
-    with ThreadPoolExecutor(len(crowd)) as pool:
-        reading = pool.map(ending, crowd)
+    for buyer in askers + crowd[::2]:
+        buyer.send(f"SUBSCRIBE {SEARCH}\nSHOW\n" * 5)
+    clients = crowd + askers + [agent]
+    with ThreadPoolExecutor(len(clients)) as pool:
+        reading = pool.map(ending, clients)
         time.sleep(1)
         server.terminate()
         endings = Counter(reading)
-    assert endings == {"BYE draining": len(crowd)}, endings
+    assert endings == {"BYE draining": len(clients)}, endings
     assert server.wait(20) == 0
 finally:
     server.kill()
