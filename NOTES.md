@@ -29,3 +29,4 @@
 - An id is 1 to 32 letters, digits and hyphens, and its case matters. An address is up to 200 bytes. A price is 1 to 2,000,000,000, an area 1 to 1,000,000, beds and baths 0 to 1,000, and a year 1 to 9,999. A limit is 0 to 2,000,000,000.
 - Blank lines are ignored. An unknown command, a refused token or a failed save closes the connection.
 - A subscriber may stay silent for good, and anyone else for 10 minutes. A request has 30 seconds to arrive. A client that reads nothing for 60 seconds while the broker is waiting to send is disconnected.
+- A shutdown doesn't wait to work out the lists and notices that buyers are still owed. They get `BYE draining` in their place.

@@ -48,6 +48,7 @@ pub fn Buyer.catch_up(edit self, edit connection: listener.Connection) -> Frozen
     state = database.state()
     last_event = @last_event() else return state
     if last_event >= goal and state.remembers(last_event) { return state }
+    if listener.is_draining() { fail listener.EndReason.draining }
 
     text = @take_step(edit connection, state) catch TooLong(_) {
       @feed = none
@@ -55,6 +56,7 @@ pub fn Buyer.catch_up(edit self, edit connection: listener.Connection) -> Frozen
     }
 
     if not text.is_empty() { connection.send(text) }
+    connection.mark_idle()  // Or a shutdown would reset the connection.
     if not tasks.yield_now() { fail listener.EndReason.aborted }
   }
 }

@@ -16,11 +16,19 @@ pub fn run<R: Copy + Owned, E: Copy>(
 
   connection.flush()
 
-  // A scan takes megabytes while it runs, so a queue only runs as many at once as there are cores.
   // The clients' addresses take turns, however many connections each has opened.
-  outcome = slots.run_when_free(queue.name, () => cores.count(), forever, () => cores.compute(work))
+  outcome = slots.run_when_free(queue.name, slot_count, forever, () => cores.compute(work))
 
-  // With no time limit, the work only fails to run if the connection's task is canceled.
-  some(some(value)) = outcome else fail listener.EndReason.aborted
+  // With no time limit, the work only fails to run in a shutdown, or if this task is canceled.
+  some(some(value)) = outcome else {
+    fail if listener.is_draining() { listener.EndReason.draining } else { :aborted }
+  }
+
   value
+}
+
+// A scan takes megabytes while it runs, so a queue only runs as many at once as there are cores.
+// A shutdown may not have time for the work that's waiting, and none makes that give up.
+fn slot_count() -> Int? {
+  if listener.is_draining() { none } else { cores.count() }
 }
