@@ -46,9 +46,10 @@ def prices_in(lines):
     return {words[1]: int(words[2].removeprefix("price=")) for words in map(str.split, lines)}
 
 
-def start_server():
+def start_server(**options):
     command = [os.environ["PROGRAM"], "--listen", f"127.0.0.1:{PORT}"]
-    server = subprocess.Popen(command, env={**os.environ, "AGENTS": f"ann:{TOKEN}"}, stdout=subprocess.PIPE)
+    environment = {**os.environ, "AGENTS": f"ann:{TOKEN}"}
+    server = subprocess.Popen(command, env=environment, stdout=subprocess.PIPE, **options)
     assert server.stdout.readline().startswith(b"listening")
     return server
 

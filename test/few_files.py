@@ -1,0 +1,19 @@
+#!/usr/bin/env python3
+"""Fills the built broker with buyers, when it may only have 1,024 open files."""
+import resource
+
+from broker import Client, new_agent, start_server
+
+server = start_server(preexec_fn=lambda: resource.setrlimit(resource.RLIMIT_NOFILE, (1024, 1024)))
+try:
+    agent, buyers = new_agent(), []
+    while (reply := (buyer := Client()).ask("SUBSCRIBE min:price")) == "OK 0 0":
+        buyers.append(buyer)
+    assert reply == "BYE full", reply
+    assert len(buyers) > 1024 / 2, f"only {len(buyers)} buyers fit"  # Each needs just its socket.
+
+    # A full broker still saves changes, and serves the clients that it has.
+    assert agent.ask("LIST a price=5 area=1 beds=1 baths=1 year=1990 at=47,-122 address=1 Elm St") == "OK 1"
+    assert all(buyer.line() == "NOTICE 1 1" for buyer in buyers)
+finally:
+    server.kill()
