@@ -19,6 +19,7 @@ pub const options: listener.Options = listener.Options {
   read_timeout: 30s,
   request_read_timeout: 30s,
   shutdown_timeout: 4s,
+  files_per_connection: 0,
   memory_per_connection: 64 << 10,  // That leaves room for a list of about 1,000 homes.
 }
 
