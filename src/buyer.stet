@@ -19,6 +19,14 @@ pub fn Buyer.last_event(self) -> Int? { @feed?.last_event }
 
 // Replaces any earlier subscription, unless this one is rejected.
 pub fn Buyer.subscribe(edit self, edit connection: listener.Connection, search: Search) -> Text {
+  claim if fails { identical(self, old self) }
+  claim if succeeds {
+    @feed is some(feed)
+      and feed.search == search
+      and feed.max_size == @max_list_size
+      and any state: Market { is_fresh_list(result, "OK", feed, state) }
+  }
+
   @start_feed(edit connection, :requests, database.state(), search, "OK") catch TooLong(_) {
     fail Rejection.too_broad
   }
@@ -73,9 +81,7 @@ fn Buyer.take_step(edit self, edit connection: listener.Connection, state: Marke
           and now.max_size == was.max_size
           and if state.is_valid() and was.is_right_for(state) { now.is_right_for(state) }
       } else {
-        now.last_event == state.last_event
-          and now.max_size == @max_list_size
-          and now.is_right_for(state)
+        now.max_size == @max_list_size and is_fresh_list(result, "RESET", now, state)
       }
   }
 
@@ -136,19 +142,35 @@ fn Buyer.start_feed(
   search: Search,
   word: Str,
 ) -> Text {
+  claim if fails { identical(self, old self) }
   claim if succeeds {
     @feed is some(feed)
-      and feed.is_right_for(state)
-      and feed.last_event == state.last_event
+      and is_fresh_list(result, word, feed, state)
       and feed.search == search
       and feed.max_size == @max_list_size
   }
 
-  (feed, text) = helpers.run(edit connection, queue, () => {
-    fresh = Feed(state, search, @max_list_size)
-    (fresh, reply.whole_list(word, fresh, state))
-  })
-
+  (feed, text) =
+    helpers.run(edit connection, queue, () => fresh_list(state, search, @max_list_size, word))
   @feed = feed
   text
+}
+
+fn fresh_list(state: Market, search: Search, max_size: Size, word: Str) -> (Feed, Text) {
+  claim if succeeds {
+    is_fresh_list(result.1, word, result.0, state)
+      and result.0.search == search
+      and result.0.max_size == max_size
+  }
+
+  feed = Feed(state, search, max_size)
+  text = reply.whole_list(word, feed, state)
+  (feed, text)
+}
+
+// The feed is right for the market's latest event, and the text is written from it.
+spec fn is_fresh_list(text: Str, word: Str, feed: Feed, state: Market) -> Bool {
+  feed.last_event == state.last_event
+    and feed.is_right_for(state)
+    and text == reply.whole_list(word, feed, state)
 }

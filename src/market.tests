@@ -1,3 +1,4 @@
+import random
 import ./samples { home }
 
 fn market_of(changes: [Change], limits: Limits = Limits {}) -> Market {
@@ -17,6 +18,31 @@ test "a full market takes no more homes until one is sold or withdrawn" {
   expect market.apply("ann", :list(home("b", 1, 1)), limits) fails :full
   market.apply("ann", each(Change.sell("a"), :withdraw("a")), limits)
   expect market.apply("ann", :list(home("b", 1, 1)), limits) succeeds
+}
+
+// With four ids and two agents, many of the changes are refused.
+test "after any changes, a market is full just when it has its limit of homes" (seed: u32) {
+  var rng = random.new(seed), market = Market.new()
+  limits = Limits { homes: rng.between(1, 3), history: rng.between(1, 5) }
+  for _ in 0..60 {
+    (id, price) = ("m{rng.below(4)}", rng.between(1, 2))
+    changes: List<Change> = [
+      :list(home(id, price, 1)),
+      :reprice(id, price),
+      :sell(id),
+      :withdraw(id),
+    ]
+    agent = if rng.chance(0.5) { "ann" } else { "bob" }
+    market.apply(agent, changes[rng.below(4)], limits) catch Rejection(_) {}
+
+    available = market.offers.all().values().count(offer => offer.end is none)
+    var trial = copy market
+    if available < limits.homes {
+      expect trial.apply("ann", :list(home("new", 1, 1)), limits) succeeds
+    } else {
+      expect trial.apply("ann", :list(home("new", 1, 1)), limits) fails :full
+    }
+  }
 }
 
 test "only its agent can change a listing, and only while it's available" {

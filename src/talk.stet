@@ -104,6 +104,11 @@ fn save_change(agent: Str, change: Change, limits: market.Limits) -> EventNumber
 }
 
 fn agent_with_token(token: Str, socket: net.Conn, tokens: config.Tokens) -> Text {
+  // Nobody signs in unless the library has found that this token is theirs.
+  claim if succeeds {
+    auth_throttle.verify_token_text(_, token, _) returned :valid(result)
+  }
+
   match auth_throttle.verify_token_text(socket, token, tokens) {
     :valid(name) => name
     :invalid => fail Rejection.bad_token
