@@ -336,8 +336,8 @@ test "a list that any change makes too long is ended, and one that just fits isn
 }
 
 // Has a buyer stop reading while a home's price is cut 400 times, and then a home that it hid is
-// sold. Returns what the buyer reads afterward. The network only holds about 250 of the notices.
-fn notices_after_stall(terms: Str = "min:price", meanwhile: [Text] = []) -> List<Text> {
+// sold. The network only holds about 250 of the notices.
+fn stall(terms: Str) {
   _ = list("ann", "hidden", 2_000, 100)
   long_home = described("a", 1_000, 100) + "x".repeat(190)
   _ = send("ann", "LIST {long_home}")
@@ -346,6 +346,11 @@ fn notices_after_stall(terms: Str = "min:price", meanwhile: [Text] = []) -> List
   cuts = List.filled_by(400, i => "PRICE a {999 - i}\n").join("")
   replies = write_bytes("ann", cuts + "SOLD a\nPRICE hidden 1999\n", 10s)  // A save takes 4 ms.
   expect replies.bytes().ends_with("OK 404\n")
+}
+
+// Returns what the buyer reads afterward.
+fn notices_after_stall(terms: Str = "min:price", meanwhile: [Text] = []) -> List<Text> {
+  stall(terms)
   for request in meanwhile { expect send("ann", request)[0].starts_with("OK ") }
   receive("cy")
 }
@@ -361,6 +366,21 @@ test "a buyer who stops reading holds up nobody, and later gets every notice as 
       "NOTICE 404 1",
       "REPRICED {described("hidden", 1_999, 100)}",
     ]
+  })
+}
+
+test "a buyer who is catching up at a shutdown gets whole notices, and then a goodbye" {
+  with_server(() => {
+    stall("min:price")
+    (_, lines) = tasks.all(
+      () => send_sigterm(),
+      () => {
+        _ = tasks.sleep(100ms)
+        receive("cy")
+      },
+    )
+
+    expect lines.last_items(2) is [line, "BYE draining"] and line.starts_with("REPRICED a ")
   })
 }
 
