@@ -2,6 +2,8 @@
 
 ## Open questions about the spec
 - **Who may publish?** The spec only says "agents". Here an agent signs in with a token, and only the agent who listed a home can change it. Buyers don't sign in.
+- **Should buyers be able to crowd out agents?** Here they can, since both use one port and a buyer has no quota. Subscribers can hold every connection for good, and an agent who connects then gets `BYE full` and can't report a sale. Behind a proxy, a flood of new `SUBSCRIBE`s also delays or turns away an agent who is connecting. An agent who is already connected is still served. The alternatives are a port for agents with its own share of the connections, or to have buyers sign in.
+- **Should a short token be refused?** Here it's accepted, with a warning in the log. On a private network or behind a proxy, nothing limits how fast tokens can be guessed.
 - **Does a home outside a buyer's limits count as beating one inside them?** Here it doesn't. Otherwise a home that the buyer can't afford could hide every home that they can.
 - **What survives a disconnect or a restart?** Here listings do, and subscriptions don't. A buyer subscribes again, and gets the list as it is by then.
 - **Which facts can a buyer care about?** The spec names price, space and distance as examples. Beds, baths and year are added here, and a listing has to have them all. They're whole numbers, so there are no half baths. Price and area are in whatever units the brokerage agrees on.

@@ -7,7 +7,7 @@ A broker that tells a home buyer about a listing only when no other available ho
     stet build
     AGENTS=ann:0123456789abcdef0123456789abcdef tmp/main --listen 127.0.0.1:7000
 
-`AGENTS` has a `name:token` for each agent, with commas between them. Make each token from 16 random bytes. Listings are saved in `./data`, or the folder that `--data` names. There's no TLS, so keep the broker on a private network or behind a proxy that adds it.
+`AGENTS` has a `name:token` for each agent, with commas between them. Make each token from 16 random bytes, since the broker does almost nothing to slow a guesser. Listings are saved in `./data`, or the folder that `--data` names. There's no TLS, so keep the broker on a private network or behind a proxy that adds it.
 
 Open two connections, as with `nc 127.0.0.1 7000`. A buyer sends this on one:
 
@@ -62,7 +62,7 @@ The broker may also send these:
 - `ERR word explanation` rejects a request, which then changes nothing. src/rejection.stet lists the words. There are two more for a failed save: `down` if the change wasn't saved, and `unsure` if it may have been.
 - `RESET event count` and its `HOME` lines replace the list of a buyer who has fallen over 10,000 events behind (`--history`).
 - `ENDED too_broad …` ends a subscription whose list would pass 5,000 homes (`--max-list`). A list is never cut short.
-- `BYE reason` comes before the broker closes a connection. The reason is `idle`, `too_long`, `full` or `draining`, which is a shutdown.
+- `BYE reason` comes before the broker closes a connection. The reason is `idle`, `too_long`, `full` or `draining`, which is a shutdown. There's no `BYE` after an `ERR` that closes the connection, or if the client has stopped reading, or the broker has no memory left for their list.
 
 ## What's proved, and what isn't
 A home *belongs* on a buyer's list if it's available, meets every limit, and isn't beaten by another such home. One home beats another if it's worse on no preference and better on one, so exact ties both belong.
@@ -73,12 +73,13 @@ Of a buyer's list and notices (src/feed.stet, in the words of src/feed_claims.st
 - A list is refused or ended exactly when more homes belong on it than its limit.
 - Each line of a notice is true, as the table above has it. So a `DISPLACED` home is beaten by the one that's named, which is on the list.
 - Each home that joins the list, leaves it or changes price on it has one line, and no other home has any. A buyer who applies the lines to their list gets the new list.
-- A connection moves a subscription on by one event at a time, and writes the notice for that event. If the event has been forgotten, it makes a fresh list for the same search (src/buyer.stet).
+- A connection moves a subscription on by one event at a time, and writes the notice for that event. If the event has been forgotten, it writes a fresh list for the same search (src/buyer.stet).
+- Subscribing writes a fresh list for the search that was asked for, and if that's refused, the old subscription stays as it was.
 
 Of the market (src/market.stet):
 - A listing, a price change, a sale or a withdrawal does what was asked to that home, and changes no other available home. One that's refused changes nothing.
 - A listing is accepted exactly when its id is free and the market's count of homes is under its limit. Any other change is accepted exactly when the home is available and is that agent's.
-- A connection only makes a change in the name that it last signed in with (src/talk.stet).
+- A connection only makes a change in the name that it last signed in with, which is the one that Stet's library found for its token (src/talk.stet).
 - No change that the broker can make alters which homes were available after a remembered event, or puts an id on the market twice. So a buyer who is behind sees the market as it was.
 - An offer is only ever changed by ending it, and is only made or ended in its own agent's name.
 
@@ -86,19 +87,24 @@ The store also checks that last rule on every change as the broker runs, and tha
 
 ### Where the proofs stop
 - They're about one step: if a list was right before an event, it's right after it. That each step is given a later state of the same market is taken on trust from the store, as are its tables.
-- They suppose that the saved market is consistent. An empty one is, and every change keeps it so, but the data isn't checked for that when it's opened.
+- They suppose that the saved market is consistent. An empty one is, and every change keeps it so, but opening the data only checks it for damage.
 - They cover the calls that return. A panic would close that client's connection, and isn't ruled out.
-- They go from a parsed request to the contents of a list or a notice, and take the distance between two places as given. Its formula is assumed to return.
+- They go from a search or a change to the contents of a list or a notice, and take the distance between two places as given. Its formula is assumed to return.
 
 ### Only tested
 - Parsing a request, the formula for a distance, the text of each line, and the order of the lines. Random runs compare every line with a plain model of the spec, for searches of every size, with buyers who lag and a broker that restarts.
+- That each request reaches the code for it, what `SHOW` replies, and that a list which is too long gives `ERR too_broad` or `ENDED`.
 - Which home `by=` names, when several would be true.
 - That what's written is sent, once and in order, and that a waiting buyer is woken for each event.
 - That `--max-list` and `--history` reach the code that applies them, and that the count of homes is right.
-- That a token signs in the right agent, the time limits, and clients that act at once.
+- That a token signs in the right agent, the time limits, shutdowns, and clients that act at once or keep the broker busy.
 - That a confirmed or announced change survives a crash, a power failure or a failing disk.
 
-Nothing here tests that repeated wrong tokens are slowed down. Stet's library does that, and only for public addresses.
+Nothing here tests that repeated wrong tokens are slowed down. Stet's library only slows guesses of under 16 bytes, from public addresses.
 
 ## Size
-The market holds 100,000 available homes, and test/full_size.py runs the built broker with that many. Most events cost a buyer one pass over their list. If a home on the list sells or gets dearer, the broker scans the market for that buyer, which takes about 15 ms at full size. On four cores, a sale that was on every list reached 200 buyers in 1 s using 100 MB, and 2,000 in 10 s using 230 MB. Other clients are served meanwhile.
+The market holds 100,000 available homes, and test/full_size.py runs the built broker with that many. Most events cost a buyer a few passes over their list. If a home on the list sells or gets dearer, the broker scans the market for that buyer, which takes about 15 ms at full size. On four cores, a sale that was on every list reached 200 buyers in 1 s using 100 MB, and 2,000 in 10 s using 230 MB.
+
+Other clients are served meanwhile, which test/busy.py checks. Slow notices wait in one queue, and `SUBSCRIBE` and `SHOW` in another. In each, the clients' addresses take turns, so behind a proxy it's first come, first served.
+
+The longest list takes about 200 KB to keep, and 3 MB while it's being sent. About two thirds of the limit on open files (`ulimit -Hn`) can be connections, which buyers and agents share.
