@@ -64,7 +64,7 @@ pub fn Buyer.catch_up(edit self, edit connection: listener.Connection) -> Frozen
     }
 
     if not text.is_empty() { connection.send(text) }
-    connection.mark_idle()  // Or a shutdown would reset the connection.
+    connection.mark_idle()  // Each notice is complete, so a shutdown may come after it.
     if not tasks.yield_now() { fail listener.EndReason.aborted }
   }
 }

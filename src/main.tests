@@ -381,6 +381,7 @@ test "a buyer who is catching up at a shutdown gets whole notices, and then a go
     )
 
     expect lines.last_items(2) is [line, "BYE draining"] and line.starts_with("REPRICED a ")
+    expect not lines.has("NOTICE 402 1")  // The shutdown didn't wait for the last price cut.
   })
 }
 
