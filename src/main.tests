@@ -369,19 +369,36 @@ test "a buyer who stops reading holds up nobody, and later gets every notice as 
   })
 }
 
+fn receive_during_shutdown(connection: Str) -> List<Text> {
+  (_, lines) = tasks.all(
+    () => send_sigterm(),
+    () => {
+      _ = tasks.sleep(100ms)
+      receive(connection)
+    },
+  )
+
+  lines
+}
+
 test "a buyer who is catching up at a shutdown gets whole notices, and then a goodbye" {
   with_server(() => {
     stall("min:price")
-    (_, lines) = tasks.all(
-      () => send_sigterm(),
-      () => {
-        _ = tasks.sleep(100ms)
-        receive("cy")
-      },
-    )
-
+    lines = receive_during_shutdown("cy")
     expect lines.last_items(2) is [line, "BYE draining"] and line.starts_with("REPRICED a ")
     expect not lines.has("NOTICE 402 1")  // The shutdown didn't wait for the last price cut.
+  })
+}
+
+test "a shutdown doesn't wait for notices that need no scan either" {
+  with_server(() => {
+    _ = list("ann", "a", 500, 100)
+    _ = send("cy", "SUBSCRIBE min:price")
+    _ = write_bytes("cy", "SHOW\n".repeat(1_000), 0s)  // The unread replies fill the network.
+    wait(1s)
+    _ = list("ann", "twin", 500, 100)
+    lines = receive_during_shutdown("cy")
+    expect lines.last_items(3) == ["OK 1 1", "HOME {described("a", 500, 100)}", "BYE draining"]
   })
 }
 
