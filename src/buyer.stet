@@ -56,6 +56,9 @@ pub fn Buyer.catch_up(edit self, edit connection: listener.Connection) -> Frozen
     state = database.state()
     last_event = @last_event() else return state
     if last_event >= goal and state.remembers(last_event) { return state }
+
+    // All that's been sent is complete, so a shutdown can say goodbye here.
+    connection.mark_idle()
     if listener.is_draining() { fail listener.EndReason.draining }
 
     text = @take_step(edit connection, state) catch TooLong(_) {
@@ -64,7 +67,6 @@ pub fn Buyer.catch_up(edit self, edit connection: listener.Connection) -> Frozen
     }
 
     if not text.is_empty() { connection.send(text) }
-    connection.mark_idle()  // Each notice is complete, so a shutdown may come after it.
     if not tasks.yield_now() { fail listener.EndReason.aborted }
   }
 }
