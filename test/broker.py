@@ -3,17 +3,19 @@
 The test runner sets PROGRAM and PORT, and starts each script in an empty folder.
 """
 import os
+import resource
 import socket
 import subprocess
 from concurrent.futures import ThreadPoolExecutor
 
 PORT = int(os.environ["PORT"])
+AGENT_PORT = PORT + 1
 TOKEN = "0123456789abcdef0123456789abcdef"
 
 
 class Client:
-    def __init__(self, address="127.0.0.1"):
-        self.socket = socket.create_connection(("127.0.0.1", PORT), timeout=120, source_address=(address, 0))
+    def __init__(self, address="127.0.0.1", port=PORT):
+        self.socket = socket.create_connection(("127.0.0.1", port), timeout=120, source_address=(address, 0))
         self.input = self.socket.makefile(encoding="utf-8")
         self.prices = {}  # The buyer's list, as the notices have it.
 
@@ -46,23 +48,28 @@ def prices_in(lines):
     return {words[1]: int(words[2].removeprefix("price=")) for words in map(str.split, lines)}
 
 
-def start_server(**options):
-    command = [os.environ["PROGRAM"], "--listen", f"127.0.0.1:{PORT}"]
+def allow_few_files():
+    resource.setrlimit(resource.RLIMIT_NOFILE, (1024, 1024))
+
+
+def start_server(*flags, **options):
+    command = [os.environ["PROGRAM"], "--listen", f"127.0.0.1:{PORT}", *flags]
     environment = {**os.environ, "AGENTS": f"ann:{TOKEN}"}
     server = subprocess.Popen(command, env=environment, stdout=subprocess.PIPE, **options)
     assert server.stdout.readline().startswith(b"listening")
     return server
 
 
-def new_agent():
-    agent = Client()
-    assert agent.ask(f"AGENT {TOKEN}") == "OK ann"
+def new_agent(port=PORT):
+    agent = Client(port=port)
+    reply = agent.ask(f"AGENT {TOKEN}")
+    assert reply == "OK ann", reply
     return agent
 
 
-def publish(requests, connections=50):
+def publish(requests, connections=50, port=PORT):
     def publish_share(first):
-        agent, share = new_agent(), requests[first::connections]
+        agent, share = new_agent(port), requests[first::connections]
         for at in range(0, len(share), 100):
             batch = share[at : at + 100]
             agent.send("\n".join(batch))

@@ -1,10 +1,8 @@
 #!/usr/bin/env python3
 """Fills the built broker with buyers, when it may only have 1,024 open files."""
-import resource
+from broker import Client, allow_few_files, new_agent, start_server
 
-from broker import Client, new_agent, start_server
-
-server = start_server(preexec_fn=lambda: resource.setrlimit(resource.RLIMIT_NOFILE, (1024, 1024)))
+server = start_server(preexec_fn=allow_few_files)
 try:
     agent, buyers = new_agent(), []
     while (reply := (buyer := Client()).ask("SUBSCRIBE min:price")) == "OK 0 0":
