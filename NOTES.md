@@ -2,7 +2,6 @@
 
 ## Open questions about the spec
 - **Who may publish?** The spec only says "agents". Here an agent signs in with a token, and only the agent who listed a home can change it. Buyers don't sign in.
-- **Should buyers be able to crowd out agents?** Here they can, since both use one port and a buyer has no quota. Subscribers can hold every connection for good, and an agent who connects then gets `BYE full` and can't report a sale. Behind a proxy, a flood of new `SUBSCRIBE`s also delays or turns away an agent who is connecting. An agent who is already connected is still served. The alternatives are a port for agents with its own share of the connections, or to have buyers sign in.
 - **Should a short token be refused?** Here it's accepted, with a warning in the log. On a private network or behind a proxy, nothing limits how fast tokens can be guessed.
 - **Does a home outside a buyer's limits count as beating one inside them?** Here it doesn't. Otherwise a home that the buyer can't afford could hide every home that they can.
 - **What survives a disconnect or a restart?** Here listings do, and subscriptions don't. A buyer subscribes again, and gets the list as it is by then.
@@ -16,6 +15,8 @@
 4. After a sale, or any other change, my list is the one that a fresh subscription would get.
 5. The notices tell me of every change to my list, once and in order, and of nothing else. If I fall too far behind for that, I'm sent my whole list again.
 6. Once the broker has confirmed my listing, price change or sale, it isn't lost, and no one else can change my listing.
+7. When agents have their own port, no crowd of buyers stops me from connecting, signing in and reporting a sale.
+8. When agents have their own port, nothing sent to the buyers' port signs anyone in or changes a listing.
 
 ## Other rules
 - Distances are rounded to a whole meter before they're compared, so two homes can tie on one. Places are rounded to six decimal places.
@@ -30,5 +31,7 @@
 - A listing belongs to its agent's name, and not their token. To take over the listings of an agent who has left, give that name a new token and restart.
 - An id is 1 to 32 letters, digits and hyphens, and its case matters. An address is up to 200 bytes. A price is 1 to 2,000,000,000, an area 1 to 1,000,000, beds and baths 0 to 1,000, and a year 1 to 9,999. A limit is 0 to 2,000,000,000.
 - Blank lines are ignored. An unknown command, a refused token or a failed save closes the connection.
+- A malformed request gets its usual error on either port, and not `wrong_port`.
+- Neither port borrows the other's room, so a client of a full one gets `BYE full` even if the other is empty.
 - A subscriber may stay silent for good, and anyone else for 10 minutes. A request has 30 seconds to arrive. A client that reads nothing for 60 seconds while the broker is waiting to send is disconnected.
 - A shutdown doesn't wait to work out the lists and notices that buyers are still owed. They get `BYE draining` in their place.

@@ -5,15 +5,19 @@ A broker that tells a home buyer about a listing only when no other available ho
 ## Running it
 
     stet build
-    AGENTS=ann:0123456789abcdef0123456789abcdef tmp/main --listen 127.0.0.1:7000
+    AGENTS=ann:0123456789abcdef0123456789abcdef tmp/main --listen 127.0.0.1:7000 --agent-listen 127.0.0.1:7001
 
 `AGENTS` has a `name:token` for each agent, with commas between them. Make each token from 16 random bytes, since the broker does almost nothing to slow a guesser. Listings are saved in `./data`, or the folder that `--data` names. There's no TLS, so keep the broker on a private network or behind a proxy that adds it.
 
-Open two connections, as with `nc 127.0.0.1 7000`. A buyer sends this on one:
+Buyers connect to `--listen`, and agents to `--agent-listen`. Once both are open, the broker prints `listening on HOST:PORT` and then `agents on HOST:PORT`. Port 0 picks a free one. If either can't be opened, it exits with code 1.
+
+**Keep the agents' port out of buyers' reach,** by a firewall or a private address. Anyone who can reach it can fill it, even without a token. If you leave out `--agent-listen`, one port serves everyone. Buyers can then try tokens there, and can take every connection, so that an agent gets `BYE full` and a home that has sold stays on their lists.
+
+A buyer connects, as with `nc 127.0.0.1 7000`, and sends this:
 
     SUBSCRIBE price<=600000 beds>=2 min:price max:area min:distance(47.61,-122.33)
 
-An agent sends this on the other:
+An agent sends this to port 7001:
 
     AGENT 0123456789abcdef0123456789abcdef
     LIST elm price=550000 area=1200 beds=3 baths=1 year=1962 at=47.66,-122.35 address=12 Elm St
@@ -44,6 +48,8 @@ A request is one line of UTF-8, of up to 4,096 bytes. Each change to the market 
 | `SUBSCRIBE term …` | `OK event count`, and then that many `HOME home` lines |
 | `SHOW` | The same, for the subscription's list as it is now |
 | `UNSUBSCRIBE` | `OK` |
+
+With two ports, the agents' serves `AGENT`, `LIST`, `PRICE`, `SOLD` and `WITHDRAW`, and the buyers' serves the rest. A well-formed request on the wrong one gets `ERR wrong_port`, and the connection closes.
 
 A term is a limit (`measure<=N` or `measure>=N`) or a preference (`min:measure` or `max:measure`). A measure is `price`, `area`, `beds`, `baths`, `year` or `distance(LAT,LON)`, which is in meters as the crow flies. A search has up to 16 limits, and 1 to 8 preferences.
 
@@ -85,6 +91,9 @@ Of the market (src/market.stet):
 
 The store also checks that last rule on every change as the broker runs, and that an id has at most one available home.
 
+Of signing in (src/talk.stet):
+- A connection that's handled as one to the buyers' port never has a token checked, and never makes a change.
+
 ### Where the proofs stop
 - They're about one step: if a list was right before an event, it's right after it. That each step is given a later state of the same market is taken on trust from the store, as are its tables.
 - They suppose that the saved market is consistent. An empty one is, and every change keeps it so, but opening the data only checks it for damage.
@@ -98,6 +107,8 @@ The store also checks that last rule on every change as the broker runs, and tha
 - That what's written is sent, once and in order, and that a waiting buyer is woken for each event.
 - That `--max-list` and `--history` reach the code that applies them, and that the count of homes is right.
 - That a token signs in the right agent, the time limits, shutdowns, and clients that act at once or keep the broker busy.
+- That each port's connections are handled as that port's, that it serves its own requests, and that the others get `ERR wrong_port`.
+- That no crowd of buyers keeps an agent from connecting to their own port and reporting a sale (test/crowds.py and test/agent_room.py).
 - That a confirmed or announced change survives a crash, a power failure or a failing disk.
 
 Nothing here tests that repeated wrong tokens are slowed down. Stet's library only slows guesses of under 16 bytes, from public addresses.
@@ -107,4 +118,4 @@ The market holds 100,000 available homes, and test/full_size.py runs the built b
 
 Other clients are served meanwhile, which test/busy.py checks. Slow notices wait in one queue, and `SUBSCRIBE` and `SHOW` in another. In each, the clients' addresses take turns, so behind a proxy it's first come, first served.
 
-The longest list takes about 200 KB to keep, and 3 MB while it's being sent. About two thirds of the limit on open files (`ulimit -Hn`) can be connections, which buyers and agents share.
+The longest list takes about 200 KB to keep, and 3 MB while it's being sent. About two thirds of the limit on open files (`ulimit -Hn`) can be connections. The agents' port gets an eighth of those, or 64 if that's more, but never over half. So 1,024 files make room for 88 agents and 616 buyers.

@@ -1,17 +1,19 @@
 // These tests run the real main on a simulated network, disk and clock.
+import net
 import random
 import tasks
 import server/scenarios {
-  checkpoint, close, count_writes_containing, power_loss, send_sigterm, set_disk_fault, start, wait,
-  write_bytes,
+  checkpoint, close, connect_to, count_writes_containing, power_loss, run_command, send_sigterm,
+  set_disk_fault, start, start_command, wait, write_bytes,
 }
 import ./model { Step, World }
 import ./samples { described }
 
 with scenarios
 
+const agents = "AGENTS=ann:0123456789abcdef-ann,bob:0123456789abcdef-bob"
+
 fn with_server(flags: List<Text> = [], scenario: fn()) {
-  agents = "AGENTS=ann:0123456789abcdef-ann,bob:0123456789abcdef-bob"
   settings: List<Text> = [agents, "--listen", "127.0.0.1:8090"]
   scenarios.run(main, settings: settings + flags, () => {
     sign_in("ann")
@@ -567,5 +569,155 @@ test "blank lines are ignored, and a request may arrive in parts with notices be
     _ = list("ann", "a", 500, 100)
     expect receive("cy") == ["NOTICE 1 1", "ARRIVED {described("a", 500, 100)}"]
     expect send("cy", "OW") == ["OK 1 1", "HOME {described("a", 500, 100)}"]
+  })
+}
+
+// ## A port for agents
+
+// The connections named ann and bob go to the agents' port, and the rest to the buyers'.
+fn with_two_ports(scenario: fn()) {
+  settings = [agents, "--listen", "127.0.0.1:8090", "--agent-listen", "127.0.0.1:7001"]
+  scenarios.run(main, settings: settings, () => {
+    for agent in ["ann", "bob"] { connect_to(agent, 7001) }
+    sign_in("ann")
+    scenario()
+  })
+}
+
+fn expect_wrong_port(connection: Str, requests: Str) {
+  reply = write_bytes(connection, requests, 1s)
+  expect reply.is_closed()
+  expect reply.bytes()
+    == "ERR wrong_port agents and buyers each have a port, and that request is for the other one\n"
+}
+
+test "the buyers' port refuses each of an agent's requests alike, and runs nothing after it" {
+  tokens = ["0123456789abcdef-ann", "0123456789abcdef-eve", "guess"]
+  changes: List<Text> = ["LIST {described("b", 400, 100)}", "PRICE a 450", "SOLD a", "WITHDRAW a"]
+  with_two_ports(() => {
+    expect list("ann", "a", 500, 100) == ["OK 1"]
+    for request in tokens.map(token => "AGENT {token}") + changes {
+      expect_wrong_port("cy", "{request}\nSOLD a\nSUBSCRIBE min:price\n")
+      expect send("di", "SUBSCRIBE min:price") == ["OK 1 1", "HOME {described("a", 500, 100)}"]
+      expect_wrong_port("di", "{request}\nSHOW\n")
+      for buyer in ["cy", "di"] { close(buyer) }
+    }
+
+    expect send("ann", "SOLD a") == ["OK 2"]
+  })
+}
+
+test "the agents' port refuses each of a buyer's requests, and runs nothing after it" {
+  request = each("SUBSCRIBE min:price", "SHOW", "UNSUBSCRIBE")
+  with_two_ports(() => {
+    expect_wrong_port("bob", "{request}\nAGENT 0123456789abcdef-bob\n")
+    expect_wrong_port("ann", "{request}\nLIST {described("a", 500, 100)}\n")
+    expect send("cy", "SUBSCRIBE min:price") == ["OK 0 0"]
+  })
+}
+
+test "each port serves its own requests, and an agent still has to sign in" {
+  with_two_ports(() => {
+    expect send("cy", "SUBSCRIBE min:price") == ["OK 0 0"]
+    expect list("ann", "a", 500, 100) == ["OK 1"]
+    expect receive("cy") == ["NOTICE 1 1", "ARRIVED {described("a", 500, 100)}"]
+    expect exchange("cy", "SHOW\nUNSUBSCRIBE\n")
+      == ["OK 1 1", "HOME {described("a", 500, 100)}", "OK"]
+
+    expect is_error(send("bob", "SOLD a"), "not_agent")
+    sign_in("bob")
+    expect is_error(send("bob", "AGENT 0123456789abcdef-eve"), "bad_token")
+    expect exchange("ann", "PRICE a 450\nWITHDRAW a\n") == ["OK 2", "OK 3"]
+  })
+}
+
+test "a malformed request gets its usual error on the wrong port" {
+  with_two_ports(() => {
+    expect is_error(send("cy", "AGENT"), "syntax")
+    expect is_error(send("cy", "PRICE a free"), "bad_number")
+    expect is_error(send("ann", "SUBSCRIBE min:pool"), "bad_measure")
+    expect list("ann", "a", 500, 100) == ["OK 1"]
+  })
+}
+
+test "both ports have the time limits" {
+  with_two_ports(() => {
+    expect send("subscriber", "SUBSCRIBE min:price") == ["OK 0 0"]
+    expect is_error(send("cy", "SHOW"), "not_subscribed")
+    for slow in ["bob", "di"] { expect exchange(slow, "S") == [] }
+    wait(24s)
+    for slow in ["bob", "di"] { expect receive(slow) == [] }
+    wait(6s)
+    for slow in ["bob", "di"] { expect receive(slow) == ["BYE idle"] }
+
+    wait(9m)
+    for silent in ["ann", "cy"] { expect receive(silent) == [] }
+    wait(1m)
+    for silent in ["ann", "cy"] { expect receive(silent) == ["BYE idle"] }
+    expect send("subscriber", "SHOW") == ["OK 0 0"]
+  })
+}
+
+test "a shutdown says goodbye on both ports, and one port can then serve everyone" {
+  with_two_ports(() => {
+    expect list("ann", "a", 500, 100) == ["OK 1"]
+    expect send("cy", "SUBSCRIBE min:price")[0] == "OK 1 1"
+    since = checkpoint()
+    send_sigterm()
+    expect since.exit_codes() == [0] and checkpoint().at - since.at < 1000
+    expect receive("ann") == ["BYE draining"] and receive("cy") == ["BYE draining"]
+
+    start(["--listen", "127.0.0.1:8090"])
+    expect since.output() == "listening on 127.0.0.1:8090\n"
+    expect send("di", "SUBSCRIBE min:price")[0] == "OK 1 1"
+    expect exchange("di", "AGENT 0123456789abcdef-ann\nSOLD a\n")
+      == ["OK ann", "OK 2", "NOTICE 2 1", "SOLD a"]
+  })
+}
+
+fn port_flags(buyers_port: Int, agents_port: Int) -> Text {
+  "--listen 127.0.0.1:{buyers_port} --agent-listen 127.0.0.1:{agents_port}"
+}
+
+test "the broker prints the buyers' port and then the agents', even if the system chose them" {
+  (buyers_port, agents_port) = (each(0, 8090), each(0, 7001))
+  scenarios.run(main, autostart: false, settings: [agents], () => {
+    broker = start_command(port_flags(buyers_port, agents_port))
+    wait(1s)
+    output = broker.stdout()
+    [first, second] = output.lines() else panic("it prints two lines")
+    connect_to("cy", port_after("listening on 127.0.0.1:", first))
+    connect_to("ann", port_after("agents on 127.0.0.1:", second))
+    sign_in("ann")
+    expect send("cy", "SUBSCRIBE min:price") == ["OK 0 0"]
+  })
+}
+
+fn port_after(prefix: Str, line: Str) -> net.Port {
+  number = line.strip_prefix(prefix)?.to_int() else panic("the line is the prefix and a number")
+  net.Port.of(number) else panic("the number is a port")
+}
+
+test "if either port can't be opened, the broker exits with 1 and announces neither" {
+  // The scene's own broker has 8090.
+  (buyers_port, agents_port) = each((8090, 9000), (9000, 8090), (9000, 9000))
+  with_server(() => {
+    outcome = run_command("{port_flags(buyers_port, agents_port)} --data other")
+    expect outcome.exit_code == 1 and outcome.stdout == ""
+    expect outcome.stderr.contains("already in use")
+  })
+}
+
+test "buyers who try an agent's token while that agent sells change nothing" {
+  with_two_ports(() => {
+    for (id, price) in [("best", 400), ("next", 500)] { _ = list("ann", id, price, 100) }
+    requests = [
+      ("ann", "SOLD best"),
+      ("eve", "AGENT 0123456789abcdef-ann\nSOLD next"),
+      ("cy", "SUBSCRIBE min:price"),
+    ]
+    replies = simulate(only: [], () => tasks.map(requests, ((who, request)) => send(who, request)))
+    expect replies[0] == ["OK 3"] and is_error(replies[1], "wrong_port")
+    expect ids_after(replies[2] + receive("cy")) == ["next"]
   })
 }

@@ -2,6 +2,7 @@
 pub table Rejection | explanation: Str {
   unknown           | "there's no such command"
   syntax            | "the command has the wrong words, or has them in the wrong order"
+  wrong_port        | "agents and buyers each have a port, and that request is for the other one"
   bad_token         | "no agent has that token"
   try_later         | "this address has tried too many tokens"
   not_agent         | "sign in with AGENT first"
@@ -19,5 +20,8 @@ pub table Rejection | explanation: Str {
   full              | "the broker has no room for more homes"
 }
 
-// A client that's speaking another protocol, or guessing tokens, mustn't have its later lines run.
-pub fn Rejection.closes_connection(self) -> Bool { self is :unknown | :bad_token | :try_later }
+// A client that's speaking another protocol, is on the wrong port or is guessing tokens mustn't
+// have its later lines run.
+pub fn Rejection.closes_connection(self) -> Bool {
+  self is :unknown | :wrong_port | :bad_token | :try_later
+}

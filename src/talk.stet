@@ -13,8 +13,9 @@ import ./reply
 import ./request { Request }
 
 const max_line_size = 4_096
+const min_agent_connections = 64
 
-pub const options: listener.Options = listener.Options {
+const options: listener.Options = listener.Options {
   idle_timeout: 10m,
   read_timeout: 30s,
   request_read_timeout: 30s,
@@ -23,23 +24,56 @@ pub const options: listener.Options = listener.Options {
   memory_per_connection: 64 << 10,  // That leaves room for a list of about 1,000 homes.
 }
 
+// Who a port is for.
+pub type Audience = everyone | agents | buyers
+
+fn Audience.may_ask(self, asked: Request) -> Bool {
+  match asked {
+    :sign_in(_) | :change(_) => self is :everyone | :agents
+    :subscribe(_) | :show | :unsubscribe => self is :everyone | :buyers
+  }
+}
+
+pub fn Audience.listener_options(self) -> listener.Options {
+  if self is not :agents { return options }
+  listener.Options {
+    ..options,
+    // The buyers' listener gets the connections that this leaves.
+    max_connections: max(min_agent_connections, options.effective_max_connections() / 8),
+    // Buyers can keep the core busy, which is no reason to hold an agent back or turn them away.
+    queues_new_callers: false,
+    accept_queue_timeout: forever,
+  }
+}
+
 pub data Settings { tokens: config.Tokens, market_limits: market.Limits, max_list_size: Size }
 
 // What the broker knows about the client on a connection.
 type Session { agent: Text? = none, buyer: Buyer }
 
-pub fn handle_connection(edit connection: listener.Connection, settings: Settings) {
+pub fn handle_connection(
+  edit connection: listener.Connection,
+  audience: Audience,
+  settings: Settings,
+) {
   // A change is only made in the name of the agent whose token this connection gave last.
   claim before save_change(agent: name) { last agent_with_token returned name }
   claim never uses saved_state.Database.change except [save_change]
 
+  // Nothing that's sent to the buyers' port has a token checked, or makes a change.
+  claim if audience is :buyers {
+    auth_throttle.verify_token_text never called and save_change never called
+  }
+
   var session = Session { buyer: Buyer(settings.max_list_size) }
   loop {
+    invariant if session.agent is some(name) { last agent_with_token returned name }
+
     _ = session.buyer.catch_up(edit connection)
     line = read_line_or_news(edit connection, session.buyer) else continue
     if line.trim().is_empty() { continue }
 
-    answer = session.respond(request.parse(line), edit connection, settings) catch e {
+    answer = session.respond(request.parse(line), edit connection, audience, settings) catch e {
       match e {
         Rejection(reason) if reason.closes_connection() =>
           return connection.send(reply.error(reason))
@@ -75,8 +109,10 @@ fn Session.respond(
   edit self,
   asked: Request,
   edit connection: listener.Connection,
+  audience: Audience,
   settings: Settings,
 ) -> Text {
+  if not audience.may_ask(asked) { fail Rejection.wrong_port }
   match asked {
     :sign_in(token) => {
       name = agent_with_token(token, connection.socket, settings.tokens)
