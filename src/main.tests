@@ -1,4 +1,5 @@
 // These tests run the real main on a simulated network, disk and clock.
+import io
 import net
 import random
 import tasks
@@ -719,5 +720,39 @@ test "buyers who try an agent's token while that agent sells change nothing" {
     replies = simulate(only: [], () => tasks.map(requests, ((who, request)) => send(who, request)))
     expect replies[0] == ["OK 3"] and is_error(replies[1], "wrong_port")
     expect ids_after(replies[2] + receive("cy")) == ["next"]
+  })
+}
+
+// ## Short tokens
+
+// Starts the broker with this value of AGENTS, and a data folder that doesn't exist yet.
+fn with_agents(value: Str, scenario: fn(scenarios.HostProcess)) {
+  scenarios.run(main, autostart: false, settings: ["AGENTS={value}"], () => {
+    broker = start_command("{port_flags(7000, 8090)} --data listings")
+    wait(1s)
+    scenario(broker)
+  })
+}
+
+// The message is all that it prints, so no part of the setting is shown.
+fn expect_refused_start(broker: scenarios.HostProcess) {
+  expect broker.exit_code() == 2 and broker.stdout() == ""
+  expect broker.stderr() == "error: AGENTS: each token has to be at least 16 bytes\n"
+  expect not has_data_folder()
+}
+
+fn has_data_folder() -> Bool {
+  scenarios.main_host().run_function(() => io.exists("listings"))
+}
+
+test "a token of 15 bytes stops the broker from starting" {
+  with_agents("ann:0123456789abcdef,bob:fedcba987654321", broker => expect_refused_start(broker))
+}
+
+test "tokens of 16 bytes sign in" {
+  with_agents("ann:0123456789abcdef,bob:fedcba9876543210", _ => {
+    expect send("ann", "AGENT 0123456789abcdef") == ["OK ann"]
+    expect send("bob", "AGENT fedcba9876543210") == ["OK bob"]
+    expect has_data_folder()
   })
 }
