@@ -1,5 +1,6 @@
 // These tests run the real main on a simulated network, disk and clock.
 import io
+import json
 import net
 import random
 import tasks
@@ -755,4 +756,61 @@ test "tokens of 16 bytes sign in" {
     expect send("bob", "AGENT fedcba9876543210") == ["OK bob"]
     expect has_data_folder()
   })
+}
+
+type Form = pairs | json | escaped_json
+
+// Writes a value of AGENTS from each agent's name and token.
+fn agents_setting(form: Form, entries: [(Text, Text)]) -> Text {
+  if form is :pairs {
+    return entries.map(((name, token)) => "{name}:{token}").join(",")
+  }
+
+  members = entries.map(((name, token)) => {
+    escapes = token.char_list().map(c => `\u` + Int(c).hex(4)).join("")
+    key = if form is :json { json.quote(token) } else { "\"{escapes}\"" }
+    "{key}: {json.quote(name)}"
+  })
+
+  " \{{members.join(", ")}}"
+}
+
+table Filler | text: Str {
+  letter     | "x"
+  colon      | ":"
+  brace      | "\{"
+  backslash  | "\\"
+  wide       | "é"
+  comma      | ","
+  quote      | "\""
+}
+
+type DrawnSize = Int where 1 <= it <= 20
+data DrawnAgent { name_size: DrawnSize, token_size: DrawnSize?, filler: Filler }
+type DrawnAgents = List<DrawnAgent> where 1 <= it.size <= 3
+
+// The index makes the token unique. Unless a size was drawn, it has the least that's allowed.
+fn DrawnAgent.token(self, index: Int) -> Text {
+  size = @token_size else 16
+  filled = ("{index}" + @filler.text.repeat(size)).first_bytes(size)
+  "{filled}{"x".repeat(size - filled.size)}"
+}
+
+test "the broker starts just if every token has 16 bytes, and each then signs in" (
+  form: Form,
+  drawn: DrawnAgents,
+) {
+  entries = List.filled_by(drawn.size, i => ("n".repeat(drawn[i].name_size), drawn[i].token(i)))
+  needs_json = drawn.any(agent => agent.filler is :comma | :quote)
+  setting = agents_setting(if form is :pairs and needs_json { :json } else { form }, entries)
+  with_agents(setting, broker => {
+    if entries.any(((_, token)) => token.size < 16) { return expect_refused_start(broker) }
+    for (name, token) in entries { expect send("agent", "AGENT {token}") == ["OK {name}"] }
+  })
+}
+
+test "AGENTS may list no tokens, but a malformed value is refused" {
+  (value, exit_code) =
+    each(("\{}", none), ("", some(2)), ("ann", some(2)), ("\{\"x\":\"ann\"", some(2)))
+  with_agents(value, broker => { expect broker.exit_code() == exit_code })
 }

@@ -145,6 +145,9 @@ fn agent_with_token(token: Str, socket: net.Conn, tokens: config.Tokens) -> Text
     auth_throttle.verify_token_text(_, token, _) returned :valid(result)
   }
 
+  // No token of under 16 bytes signs anyone in, whatever the setting held.
+  claim if succeeds { token.size >= 16 }
+
   match auth_throttle.verify_token_text(socket, token, tokens) {
     :valid(name) => name
     :invalid => fail Rejection.bad_token
