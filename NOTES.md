@@ -2,7 +2,6 @@
 
 ## Open questions about the spec
 - **Who may publish?** The spec only says "agents". Here an agent signs in with a token, and only the agent who listed a home can change it. Buyers don't sign in.
-- **Should a short token be refused?** Here it's accepted, with a warning in the log. On a private network or behind a proxy, nothing limits how fast tokens can be guessed.
 - **Does a home outside a buyer's limits count as beating one inside them?** Here it doesn't. Otherwise a home that the buyer can't afford could hide every home that they can.
 - **What survives a disconnect or a restart?** Here listings do, and subscriptions don't. A buyer subscribes again, and gets the list as it is by then.
 - **Which facts can a buyer care about?** The spec names price, space and distance as examples. Beds, baths and year are added here, and a listing has to have them all. They're whole numbers, so there are no half baths. Price and area are in whatever units the brokerage agrees on.
@@ -17,6 +16,7 @@
 6. Once the broker has confirmed my listing, price change or sale, it isn't lost, and no one else can change my listing.
 7. When agents have their own port, no crowd of buyers stops me from connecting, signing in and reporting a sale.
 8. When agents have their own port, nothing sent to the buyers' port signs anyone in or changes a listing.
+9. No token of under 16 bytes ever signs anyone in.
 
 ## Other rules
 - Distances are rounded to a whole meter before they're compared, so two homes can tie on one. Places are rounded to six decimal places.
@@ -29,6 +29,8 @@
 - A search can't have two preferences on one measure. Limits that contradict each other give an empty list.
 - An id can be listed again, by any agent, once its home is sold or withdrawn. `WITHDRAW` and then `LIST` is how to correct anything but a price.
 - A listing belongs to its agent's name, and not their token. To take over the listings of an agent who has left, give that name a new token and restart.
+- `AGENTS` may also be a JSON object from tokens to names, or `{}` for no agents. A token's length is that of the bytes that its agent sends, after any JSON escapes are decoded.
+- A short token is refused before a port or the data is opened, and the message shows no part of `AGENTS`, not even whose token it is.
 - An id is 1 to 32 letters, digits and hyphens, and its case matters. An address is up to 200 bytes. A price is 1 to 2,000,000,000, an area 1 to 1,000,000, beds and baths 0 to 1,000, and a year 1 to 9,999. A limit is 0 to 2,000,000,000.
 - Blank lines are ignored. An unknown command, a refused token or a failed save closes the connection.
 - A malformed request gets its usual error on either port, and not `wrong_port`.

@@ -7,7 +7,7 @@ A broker that tells a home buyer about a listing only when no other available ho
     stet build
     AGENTS=ann:0123456789abcdef0123456789abcdef tmp/main --listen 127.0.0.1:7000 --agent-listen 127.0.0.1:7001
 
-`AGENTS` has a `name:token` for each agent, with commas between them. Make each token from 16 random bytes, since the broker does almost nothing to slow a guesser. Listings are saved in `./data`, or the folder that `--data` names. There's no TLS, so keep the broker on a private network or behind a proxy that adds it.
+`AGENTS` has a `name:token` for each agent, with commas between them. If any token is under 16 bytes, the broker refuses to start, with exit code 2. Make each from 16 random bytes, since nothing slows a guesser of long tokens. Listings are saved in `./data`, or the folder that `--data` names. There's no TLS, so keep the broker on a private network or behind a proxy that adds it.
 
 Buyers connect to `--listen`, and agents to `--agent-listen`. Once both are open, the broker prints `listening on HOST:PORT` and then `agents on HOST:PORT`. Port 0 picks a free one. If either can't be opened, it exits with code 1.
 
@@ -93,6 +93,7 @@ The store also checks that last rule on every change as the broker runs, and tha
 
 Of signing in (src/talk.stet):
 - A connection that's handled as one to the buyers' port never has a token checked, and never makes a change.
+- No token of under 16 bytes signs anyone in, since its length is checked at every sign-in.
 
 ### Where the proofs stop
 - They're about one step: if a list was right before an event, it's right after it. That each step is given a later state of the same market is taken on trust from the store, as are its tables.
@@ -109,9 +110,10 @@ Of signing in (src/talk.stet):
 - That a token signs in the right agent, the time limits, shutdowns, and clients that act at once or keep the broker busy.
 - That each port's connections are handled as that port's, that it serves its own requests, and that the others get `ERR wrong_port`.
 - That no crowd of buyers keeps an agent from connecting to their own port and reporting a sale (test/crowds.py and test/agent_room.py).
+- That a short token in `AGENTS` stops the broker from starting.
 - That a confirmed or announced change survives a crash, a power failure or a failing disk.
 
-Nothing here tests that repeated wrong tokens are slowed down. Stet's library only slows guesses of under 16 bytes, from public addresses.
+Stet's library only slows guesses of under 16 bytes, which can't be right, and nothing here tests that it does.
 
 ## Size
 The market holds 100,000 available homes, and test/full_size.py runs the built broker with that many. Most events cost a buyer a few passes over their list. If a home on the list sells or gets dearer, the broker scans the market for that buyer, which takes about 15 ms at full size. On four cores, a sale that was on every list reached 200 buyers in 1 s using 100 MB, and 2,000 in 10 s using 230 MB.

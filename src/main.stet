@@ -7,11 +7,11 @@ import cli
 import net
 import system
 import tasks
-import server/config
 import server/listener
 import server/saved_state
 import ./market { database, HistorySize }
 import ./talk { Audience }
+import ./tokens
 
 type ListSize = Int where 1 <= it <= 10_000
 
@@ -76,7 +76,7 @@ fn main() {
   system.private_file_modes()
   options = cli.read<Options>("unbeaten")
   settings = talk.Settings {
-    tokens: config.tokens_from_env("AGENTS"),
+    tokens: tokens.from_env(),
     market_limits: market.Limits { history: options.history },
     max_list_size: options.max_list,
   }

@@ -11,6 +11,7 @@ import ./market { Change, database, EventNumber }
 import ./rejection { Rejection }
 import ./reply
 import ./request { Request }
+import ./tokens
 
 const max_line_size = 4_096
 const min_agent_connections = 64
@@ -139,7 +140,7 @@ fn save_change(agent: Str, change: Change, limits: market.Limits) -> EventNumber
   })
 }
 
-fn agent_with_token(token: Str, socket: net.Conn, tokens: config.Tokens) -> Text {
+fn agent_with_token(token: Str, socket: net.Conn, known: config.Tokens) -> Text {
   // Nobody signs in unless the library has found that this token is theirs.
   claim if succeeds {
     auth_throttle.verify_token_text(_, token, _) returned :valid(result)
@@ -148,9 +149,10 @@ fn agent_with_token(token: Str, socket: net.Conn, tokens: config.Tokens) -> Text
   // No token of under 16 bytes signs anyone in, whatever the setting held.
   claim if succeeds { token.size >= 16 }
 
-  match auth_throttle.verify_token_text(socket, token, tokens) {
-    :valid(name) => name
-    :invalid => fail Rejection.bad_token
+  match auth_throttle.verify_token_text(socket, token, known) {
+    // The check at startup would miss a token if the library split AGENTS differently.
+    :valid(name) if not tokens.is_short(token) => name
+    :valid(_) | :invalid => fail Rejection.bad_token
     :try_later => fail Rejection.try_later
   }
 }
