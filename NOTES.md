@@ -1,11 +1,7 @@
 # Notes
 
 ## Open questions about the spec
-- **Who may publish?** The spec only says "agents". Here an agent signs in with a token, and only the agent who listed a home can change it. Buyers don't sign in.
-- **Does a home outside a buyer's limits count as beating one inside them?** Here it doesn't. Otherwise a home that the buyer can't afford could hide every home that they can.
-- **What survives a disconnect or a restart?** Here listings do, and subscriptions don't. A buyer subscribes again, and gets the list as it is by then.
-- **Which facts can a buyer care about?** The spec names price, space and distance as examples. Beds, baths and year are added here, and a listing has to have them all. They're whole numbers, so there are no half baths. Price and area are in whatever units the brokerage agrees on.
-- **How long may a list be?** The spec gives no limit, but a few distance preferences can leave nearly every home unbeaten. Here a list over `--max-list` is refused or ended.
+None.
 
 ## Rules that must always hold
 1. I'm only told about a home that's available, is within my limits, and isn't beaten by another such home.
@@ -19,13 +15,21 @@
 9. No token of under 16 bytes ever signs anyone in.
 
 ## Other rules
+The owner has settled these:
+- Only the agent who listed a home can change it, whether by `PRICE`, `SOLD` or `WITHDRAW`. Buyers don't sign in.
+- A home outside a buyer's limits beats nothing.
+- A list over `--max-list`, which is 5,000 by default, is refused or ended, and never cut short. The memory that a list takes while it's being sent is acceptable.
+- For now, a subscription ends with its connection. A buyer subscribes again, and gets the list as it is by then.
+- For now, a listing's facts are its price, area, beds, baths, year, place and address, and it has to have them all. The first five are whole numbers, so there are no half baths. Price and area are in whatever units the brokerage agrees on.
+
+These hold too:
 - Distances are rounded to a whole meter before they're compared, so two homes can tie on one. Places are rounded to six decimal places.
 - A list is in order of the first preference, then the second, and so on. Of exact ties, the one that has had its price longer comes first.
 - A notice names the event's own home first, then what it displaced, and then what resurfaced. The displaced homes are in the list's order, and so are those that resurfaced.
 - When several homes beat one whose price has changed, `by=` names the first of them on the new list. Any other home is displaced by the event's own home.
 - A notice describes the market just after its event. A buyer who is behind may hear of a home that has since sold, and then hears of the sale.
 - A price change for a home on the list is a notice even if price isn't a preference. Setting the price that a home already has isn't an event, and its reply has the latest event's number.
-- A connection has one subscription, which ends with it. Another `SUBSCRIBE` replaces it, unless that's rejected.
+- A connection has one subscription. Another `SUBSCRIBE` replaces it, unless that's rejected.
 - A search can't have two preferences on one measure. Limits that contradict each other give an empty list.
 - An id can be listed again, by any agent, once its home is sold or withdrawn. `WITHDRAW` and then `LIST` is how to correct anything but a price.
 - A listing belongs to its agent's name, and not their token. To take over the listings of an agent who has left, give that name a new token and restart.
