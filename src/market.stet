@@ -179,6 +179,8 @@ fn Market.forget_old_events(edit self, history: HistorySize) {
     invariant old @last_forgotten
       <= @last_forgotten
       <= max(old @last_forgotten, @last_event - history)
+
+    // No pass touches an offer that a remembered event still needs.
     invariant @has_only_forgotten(old self)
 
     @last_forgotten += 1
