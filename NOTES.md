@@ -1,7 +1,8 @@
 # Notes
 
 ## Open questions about the spec
-None.
+- Should one client be able to use up `--max-saved`? Buyers don't sign in and the ticket gives no quota, so for now one can, and everyone else then gets `ERR too_many` until those searches expire.
+- Should a new `--keep-saved` apply to searches that are already saved? For now it does, so a shorter span can end them at once. A longer one brings back none that had expired by the time of the restart.
 
 ## Rules that must always hold
 1. I'm only told about a home that's available, is within my limits, and isn't beaten by another such home.
@@ -13,23 +14,26 @@ None.
 7. When agents have their own port, no crowd of buyers stops me from connecting, signing in and reporting a sale.
 8. When agents have their own port, nothing sent to the buyers' port signs anyone in or changes a listing.
 9. No token of under 16 bytes ever signs anyone in.
+10. When I resume, the reply turns the list at my mark into the one that a fresh subscription would get, and each of its lines is true.
+11. My confirmed search and mark survive any restart or crash, until I forget the search or it expires.
+12. Nobody without my key can read, move or delete my saved search.
 
 ## Other rules
 The owner has settled these:
 - Only the agent who listed a home can change it, whether by `PRICE`, `SOLD` or `WITHDRAW`. Buyers don't sign in.
 - A home outside a buyer's limits beats nothing.
 - A list over `--max-list`, which is 5,000 by default, is refused or ended, and never cut short. The memory that a list takes while it's being sent is acceptable.
-- For now, a subscription ends with its connection. A buyer subscribes again, and gets the list as it is by then.
+- A subscription ends with its connection. A buyer who saved its search can resume it, and any other subscribes again.
 - For now, a listing's facts are its price, area, beds, baths, year, place and address, and it has to have them all. The first five are whole numbers, so there are no half baths. Price and area are in whatever units the brokerage agrees on.
 
 These hold too:
 - Distances are rounded to a whole meter before they're compared, so two homes can tie on one. Places are rounded to six decimal places.
 - A list is in order of the first preference, then the second, and so on. Of exact ties, the one that has had its price longer comes first.
 - A notice names the event's own home first, then what it displaced, and then what resurfaced. The displaced homes are in the list's order, and so are those that resurfaced.
-- When several homes beat one whose price has changed, `by=` names the first of them on the new list. Any other home is displaced by the event's own home.
+- In a notice, when several homes beat one whose price has changed, `by=` names the first of them on the new list. Any other home is displaced by the event's own home.
 - A notice describes the market just after its event. A buyer who is behind may hear of a home that has since sold, and then hears of the sale.
 - A price change for a home on the list is a notice even if price isn't a preference. Setting the price that a home already has isn't an event, and its reply has the latest event's number.
-- A connection has one subscription. Another `SUBSCRIBE` replaces it, unless that's rejected.
+- A connection has one subscription. A `SUBSCRIBE`, `SAVE` or `RESUME` replaces it, unless that's rejected.
 - A search can't have two preferences on one measure. Limits that contradict each other give an empty list.
 - An id can be listed again, by any agent, once its home is sold or withdrawn. `WITHDRAW` and then `LIST` is how to correct anything but a price.
 - A listing belongs to its agent's name, and not their token. To take over the listings of an agent who has left, give that name a new token and restart.
@@ -41,3 +45,12 @@ These hold too:
 - Neither port borrows the other's room, so a client of a full one gets `BYE full` even if the other is empty.
 - A subscriber may stay silent for good, and anyone else for 10 minutes. A request has 30 seconds to arrive. A client that reads nothing for 60 seconds while the broker is waiting to send is disconnected.
 - A shutdown doesn't wait to work out the lists and notices that buyers are still owed. They get `BYE draining` in their place.
+
+Of saved searches:
+- A `SAVE` that's both too broad and over `--max-saved` gets `too_broad`. A `SEEN` of too late an event gets `not_saved` if the search has been forgotten or has expired.
+- The replies that name an event for `SEEN` are those to `SAVE`, `RESUME`, `SHOW` and `SEEN` itself. An event that this subscription hasn't reached that way is `bad_event`, even if another connection has moved the mark past it.
+- A malformed key makes a malformed request, so it's `bad_key` on either port. An event that isn't a whole number under 2^63 is `bad_number`.
+- A home that's on both lists at the same price has no line, even if its price moved in between. It has still gone behind its exact ties, as `SHOW` shows.
+- `--max-saved` may be 0. `--keep-saved` is at least 1, so that nobody ends every search by taking 0 to mean no limit.
+- Expiry goes by the machine's clock. An expired search stays in the data until a later `SAVE` or a new span clears it away, so until then, setting the clock back revives it.
+- The data holds only a hash of each key, so a lost key can't be recovered.
