@@ -226,3 +226,27 @@ pub inline fn Market.offers_through(
 pub fn Offer.had_ended_by(self, event: EventNumber) -> Bool {
   @end is some(end) and end.event <= event
 }
+
+// ## One home's offers
+//
+// A price change links two offers, since the event that ends one is the number of the next. An id
+// that's listed again has no such link, so it's another home.
+
+// The home's open offer, or else the one that it was sold or withdrawn at.
+pub fn Market.latest_offer(self, first: OfferNumber) -> (OfferNumber, Frozen<Offer>) {
+  var number = first
+  loop {
+    offer = @offers.get(number) else panic("a home's offers are forgotten from the oldest on")
+    some(End { event, reason: :repriced }) = offer.end else return (number, offer)
+    number = event
+  }
+}
+
+// The offer that an available home had just after an event, or none if it was listed later.
+pub fn Market.offer_as_of(self, open: OfferNumber, event: EventNumber) -> OfferNumber? {
+  require @remembers(event)
+
+  var number = open
+  while number > event { number = (try @offer_ended_by(number)).0 }
+  number
+}

@@ -31,8 +31,9 @@ fn Spot.meters_to(self, other: Spot) -> Int {
 pub type Action = reprice | sell | withdraw
 pub data Step { id: Id, action: Action, facts: Facts }
 
-// A home's offer dates from the event that listed it, or last changed its price.
-data Listing { id: Id, facts: Facts, since: Int }
+// A home is known by the event that listed it, since its id can be used again. Its offer dates from
+// that event, or the one that last changed its price.
+data Listing { id: Id, facts: Facts, listed: Int, since: Int }
 
 // The available homes after an event, and the step that caused it.
 data Event { homes: List<Listing>, step: Step? }
@@ -49,12 +50,12 @@ pub fn World.take_step(edit self, step: Step) -> Text {
   since = @last_event() + 1
   match (homes.first_where(home => home.id == id), action) {
     (none, _) => {
-      listing = Listing { id, facts, since }
+      listing = Listing { id, facts, listed: since, since }
       @events.push(Event { homes: others + [listing], step })
       "LIST {listing.written(distances: "")}"
     }
     (some(home), :reprice) => {
-      repriced = Listing { id, facts: Facts { ..home.facts, price: facts.price }, since }
+      repriced = Listing { ..home, facts: Facts { ..home.facts, price: facts.price }, since }
       if facts.price != home.facts.price {
         @events.push(Event { homes: others + [repriced], step })
       }
@@ -186,6 +187,43 @@ pub fn Wish.notice(self, world: World, event: Int) -> List<Text> {
   }
 
   if lines.is_empty() { [] } else { ["NOTICE {event} {lines.size}"] + lines }
+}
+
+fn Listing.among(self, homes: [Listing]) -> Listing? {
+  homes.first_where(home => home.listed == @listed)
+}
+
+// The reply to RESUME, if the mark is remembered.
+pub fn Wish.changes(self, world: World, mark: Int) -> List<Text> {
+  (then, today) = (world.events[mark], world.events[world.last_event()])
+  (was, now) = (@list(then), @list(today))
+
+  var lines = List<Text>()
+  for leaver in was.filter(home => home.among(now) is none) {
+    match leaver.among(today.homes) {
+      none => {
+        exit = world.events[mark..].first_where(event => leaver.among(event.homes) is none)
+        lines.push("{if exit?.step?.action == :sell { "SOLD" } else { "WITHDRAWN" }} {leaver.id}")
+      }
+      some(home) if not @admits(home) => lines.push("PRICED-OUT {home.id}")
+      some(home) => {
+        winner = now.first_where(other => @beats(other, home)) else panic("it's beaten")
+        lines.push("DISPLACED {home.id} by={winner.id}")
+      }
+    }
+  }
+
+  for home in now {
+    if home.among(was) is some(earlier) {
+      if earlier.facts.price != home.facts.price { lines.push("REPRICED {@describe(home)}") }
+    } else if home.among(then.homes)?.facts.price == home.facts.price {
+      lines.push("RESURFACED {@describe(home)}")
+    } else {
+      lines.push("ARRIVED {@describe(home)}")
+    }
+  }
+
+  ["OK {world.last_event()} {lines.size} changes"] + lines
 }
 
 // ## Random steps and searches

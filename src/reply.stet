@@ -1,7 +1,7 @@
 // The lines that the broker sends. README.md describes them.
 import ./feed { Feed, News, Notice }
 import ./home { Home }
-import ./market { Market }
+import ./market { EventNumber, Market }
 import ./rejection { Rejection }
 import ./search { Search }
 
@@ -21,8 +21,16 @@ pub fn whole_list(word: Str, feed: Feed, market: Market) -> Text {
 // This is empty if there's no news.
 pub fn notice(told: Notice, search: Search) -> Text {
   if told.news.is_empty() { return "" }
-  var text = "NOTICE {told.event} {told.news.size}\n"
-  for news in told.news { text.add("{news_line(news, search)}\n") }
+  with_news("NOTICE {told.event} {told.news.size}\n", told.news, search)
+}
+
+// What has changed between a buyer's mark and this event.
+pub fn changes(event: EventNumber, news: [News], search: Search) -> Text {
+  with_news("OK {event} {news.size} changes\n", news, search)
+}
+
+fn with_news(take text: Text, news: [News], search: Search) -> Text {
+  for line in news { text.add("{news_line(line, search)}\n") }
   text
 }
 
