@@ -1,14 +1,19 @@
 // A buyer's side of a connection. Each connection follows the saved events by itself, so a slow
 // buyer holds up nobody else, and no buyer hears of a change before it's on disk.
+part saving
+
 import tasks
 import server/listener
+import server/rules
 import ./feed { Feed, Notice, tells_the_change }
 import ./frontier { TooLong }
 import ./helpers
-import ./market { database, Market }
+import ./market { database, EventNumber, Market }
 import ./rejection { Rejection }
 import ./reply
+import ./saved_searches { SavedSearch, SavedSearches }
 import ./search { Search }
+import ./search_key { KeyHash }
 
 pub type Buyer { feed: Feed? = none, max_list_size: Size }
 
@@ -24,7 +29,7 @@ pub fn Buyer.subscribe(edit self, edit connection: listener.Connection, search: 
     @feed is some(feed)
       and feed.search == search
       and feed.max_size == @max_list_size
-      and any state: Market { is_fresh_list(result, "OK", feed, state) }
+      and any state: Market { is_fresh_list(result, "OK", feed, state, "") }
   }
 
   @start_feed(edit connection, :requests, database.state(), search, "OK") catch TooLong(_) {
@@ -39,7 +44,7 @@ pub fn Buyer.unsubscribe(edit self) -> Text {
 
 pub fn Buyer.show(edit self, edit connection: listener.Connection) -> Text {
   // Or the list's homes might have been forgotten.
-  claim before reply.whole_list(_, shown, source) { source.remembers(shown.last_event) }
+  claim before reply.whole_list(_, shown, source, _) { source.remembers(shown.last_event) }
 
   state = @catch_up(edit connection)
   feed = @feed else fail Rejection.not_subscribed
@@ -83,7 +88,7 @@ fn Buyer.take_step(edit self, edit connection: listener.Connection, state: Marke
           and now.max_size == was.max_size
           and if state.is_valid() and was.is_right_for(state) { now.is_right_for(state) }
       } else {
-        now.max_size == @max_list_size and is_fresh_list(result, "RESET", now, state)
+        now.max_size == @max_list_size and is_fresh_list(result, "RESET", now, state, "")
       }
   }
 
@@ -147,7 +152,7 @@ fn Buyer.start_feed(
   claim if fails { identical(self, old self) }
   claim if succeeds {
     @feed is some(feed)
-      and is_fresh_list(result, word, feed, state)
+      and is_fresh_list(result, word, feed, state, "")
       and feed.search == search
       and feed.max_size == @max_list_size
   }
@@ -158,21 +163,27 @@ fn Buyer.start_feed(
   text
 }
 
-fn fresh_list(state: Market, search: Search, max_size: Size, word: Str) -> (Feed, Text) {
+fn fresh_list(
+  state: Market,
+  search: Search,
+  max_size: Size,
+  word: Str,
+  suffix: Str = "",
+) -> (Feed, Text) {
   claim if succeeds {
-    is_fresh_list(result.1, word, result.0, state)
+    is_fresh_list(result.1, word, result.0, state, suffix)
       and result.0.search == search
       and result.0.max_size == max_size
   }
 
   feed = Feed(state, search, max_size)
-  text = reply.whole_list(word, feed, state)
+  text = reply.whole_list(word, feed, state, suffix)
   (feed, text)
 }
 
 // The feed is right for the market's latest event, and the text is written from it.
-spec fn is_fresh_list(text: Str, word: Str, feed: Feed, state: Market) -> Bool {
+spec fn is_fresh_list(text: Str, word: Str, feed: Feed, state: Market, suffix: Str) -> Bool {
   feed.last_event == state.last_event
     and feed.is_right_for(state)
-    and text == reply.whole_list(word, feed, state)
+    and text == reply.whole_list(word, feed, state, suffix)
 }

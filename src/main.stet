@@ -1,5 +1,5 @@
 // AGENTS=NAME:TOKEN,… unbeaten --listen HOST:PORT [--agent-listen HOST:PORT] [--data DIR]
-//   [--max-list N] [--history N]
+//   [--max-list N] [--history N] [--max-saved N]
 //
 // A broker that tells home buyers about the listings that no other beats. README.md has its
 // protocol.
@@ -21,6 +21,7 @@ data Options is cli.Cli {
   data: cli.File?,                // the folder that holds the listings (data by default)
   max_list: ListSize = 5_000,     // the most homes that one buyer's list may have
   history: HistorySize = 10_000,  // how many events a buyer may fall behind without a reset
+  max_saved: Size = 10_000,       // the most searches that may be saved
 }
 
 fn serve_port(
@@ -79,6 +80,7 @@ fn main() {
     tokens: tokens.from_env(),
     market_limits: market.Limits { history: options.history },
     max_list_size: options.max_list,
+    max_saved: options.max_saved,
   }
 
   data: Path = options.data?.path() else "data"

@@ -576,10 +576,12 @@ test "blank lines are ignored, and a request may arrive in parts with notices be
 
 // ## A port for agents
 
+const two_ports: List<Text> = ["--listen", "127.0.0.1:8090", "--agent-listen", "127.0.0.1:7001"]
+
 // The connections named ann and bob go to the agents' port, and the rest to the buyers'.
-fn with_two_ports(scenario: fn()) {
-  settings = [agents, "--listen", "127.0.0.1:8090", "--agent-listen", "127.0.0.1:7001"]
-  scenarios.run(main, settings: settings, () => {
+fn with_two_ports(flags: List<Text> = [], scenario: fn()) {
+  settings: List<Text> = [agents]
+  scenarios.run(main, settings: settings + two_ports + flags, () => {
     for agent in ["ann", "bob"] { connect_to(agent, 7001) }
     sign_in("ann")
     scenario()
@@ -813,4 +815,157 @@ test "AGENTS may list no tokens, but a malformed value is refused" {
   (value, exit_code) =
     each(("\{}", none), ("", some(2)), ("ann", some(2)), ("\{\"x\":\"ann\"", some(2)))
   with_agents(value, broker => { expect broker.exit_code() == exit_code })
+}
+
+// ## Saved searches
+
+// Checks the first line of a reply to SAVE, and returns its key.
+fn key_after(prefix: Str, reply: [Text]) -> Text {
+  key = reply[0].strip_prefix("{prefix} key=") else panic("the search is saved")
+  expect key.size == 32 and key.bytes.all(c => "0123456789abcdef".has(c))
+  key
+}
+
+const first_homes: List<(Text, Int, Int)> = [
+  ("a", 300, 100),
+  ("b", 400, 200),
+  ("c", 500, 300),
+  ("d", 600, 400),
+  ("e", 450, 150),
+]
+
+// The list has all of them but e, which b beats.
+fn first_list() -> List<Text> {
+  first_homes[..4].map(((id, price, area)) => "HOME {described(id, price, area)}")
+}
+
+// Ann lists the first homes, and cy saves a search at event 5. The scenario is given its key.
+fn with_saved_search(flags: List<Text> = [], scenario: fn(Str)) {
+  with_two_ports(flags, () => {
+    for (id, price, area) in first_homes { _ = list("ann", id, price, area) }
+    reply = send("cy", "SAVE price<=600 min:price max:area")
+    expect reply[1..] == first_list()
+    scenario(key_after("OK 5 4", reply))
+  })
+}
+
+fn publish(requests: [Text]) {
+  for request in requests {
+    expect send("ann", request) is [line] and line.starts_with("OK ")
+  }
+}
+
+fn start_with_two_ports(flags: List<Text> = []) {
+  start(two_ports + flags)
+  close("ann")
+  connect_to("ann", 7001)
+  sign_in("ann")
+}
+
+test "a buyer who resumes after a crash is told the net changes, and then gets notices" {
+  with_saved_search(key => {
+    close("cy")
+    (a, e, f) = (described("a", 290, 100), described("e", 450, 150), described("f", 480, 350))
+    publish(["SOLD b", "PRICE d 700", "LIST {f}", "PRICE a 290"])
+    publish(["LIST {described("g", 100, 900)}", "SOLD g"])
+    power_loss()
+    start_with_two_ports()
+    for buyer in ["cy", "di"] {
+      expect send(buyer, "RESUME {key}") == [
+        "OK 11 6 changes",
+        "SOLD b",
+        "DISPLACED c by=f",
+        "PRICED-OUT d",
+        "REPRICED {a}",
+        "RESURFACED {e}",
+        "ARRIVED {f}",
+      ]
+    }
+
+    expect send("cy", "SHOW") == ["OK 11 3", "HOME {a}", "HOME {e}", "HOME {f}"]
+    publish(["SOLD a"])
+    for buyer in ["cy", "di"] { expect receive(buyer) == ["NOTICE 12 1", "SOLD a"] }
+  })
+}
+
+test "an id that was listed again has two lines, and a price that came back has none" {
+  with_saved_search(key => {
+    close("cy")
+    b = described("b", 400, 200)
+    publish(["PRICE a 700", "PRICE a 300", "WITHDRAW b", "LIST {b}"])
+    publish(["PRICE c 650", "SOLD c", "PRICE e 350"])
+    expect send("cy", "RESUME {key}") == [
+      "OK 12 4 changes",
+      "WITHDRAWN b",
+      "SOLD c",
+      "ARRIVED {described("e", 350, 150)}",
+      "ARRIVED {b}",
+    ]
+  })
+}
+
+test "a mark that's older than the history gets the whole list" {
+  with_saved_search(flags: ["--history", "2"], key => {
+    publish(["PRICE e 451", "PRICE e 452"])
+    expect send("cy", "RESUME {key}") == ["OK 7 0 changes"]
+    publish(["PRICE e 453"])
+    reply = send("cy", "RESUME {key}")
+    expect reply[0] == "OK 8 4 whole" and reply[1..] == first_list()
+  })
+}
+
+test "a search whose list is too long stays saved, and resumes once it fits" {
+  with_saved_search(flags: ["--max-list", "4"], key => {
+    _ = list("ann", "h", 200, 50)
+    expect receive("cy") is [line] and line.starts_with("ENDED too_broad ")
+    expect is_error(send("cy", "RESUME {key}"), "too_broad")
+    publish(["SOLD d"])
+    expect send("cy", "RESUME {key}")
+      == ["OK 7 2 changes", "SOLD d", "ARRIVED {described("h", 200, 50)}"]
+  })
+}
+
+const unknown_key = "0123456789abcdef0123456789abcdef"
+
+test "a rejected SAVE or RESUME leaves the subscription, and takes no room" {
+  with_saved_search(flags: ["--max-list", "4", "--max-saved", "2"], _ => {
+    expect is_error(send("cy", "SAVE min:beds"), "too_broad")
+    _ = key_after("OK 5 1", send("di", "SAVE min:price"))
+    expect is_error(send("cy", "SAVE min:beds"), "too_broad")
+    expect is_error(send("cy", "SAVE min:price"), "too_many")
+    expect is_error(send("cy", "RESUME {unknown_key}"), "bad_key")
+    expect send("cy", "SHOW")[1..] == first_list()
+  })
+}
+
+test "a lower --max-saved drops no search" {
+  with_saved_search(first => {
+    second = key_after("OK 5 1", send("di", "SAVE min:price"))
+    send_sigterm()
+    start_with_two_ports(["--max-saved", each("0", "1")])
+    expect is_error(send("eve", "SAVE min:price"), "too_many")
+    for key in [first, second] { expect send("eve", "RESUME {key}") == ["OK 5 0 changes"] }
+  })
+}
+
+test "when two buyers save at once into the last place, only one gets it" {
+  with_server(flags: ["--max-saved", "1"], () => {
+    replies = simulate(only: [], () => tasks.map(["cy", "di"], it => send(it, "SAVE min:price")))
+    [refused, accepted] = replies.sorted() else panic("there are two buyers")
+    expect is_error(refused, "too_many")
+    expect send("eve", "RESUME {key_after("OK 0 0", accepted)}") == ["OK 0 0 changes"]
+  })
+}
+
+test "whatever fails, a search is kept if its buyer was given the key" {
+  with_server(flags: ["--max-saved", "1"], () => {
+    reply = simulate(() => send("cy", "SAVE min:price"))
+    power_loss()
+    start([])
+    if reply.any(line => line.starts_with("OK ")) {
+      expect send("di", "RESUME {key_after("OK 0 0", reply)}") == ["OK 0 0 changes"]
+    } else if is_error(reply, "down") {
+      _ = key_after("OK 0 0", send("di", "SAVE min:price"))
+    }
+  })
 }

@@ -1,4 +1,4 @@
-// The saved state: the homes that are on the market, and its recent past.
+// The saved state: the homes that are on the market, its recent past, and buyers' saved searches.
 //
 // A buyer's connection may be some events behind, and has to see the market as it was then. So an
 // offer is never overwritten. A sale marks it as ended, and a price change also makes a new one.
@@ -8,6 +8,7 @@ import server/saved_state
 import server/store
 import ./home { Home, HomeId, Price }
 import ./rejection { Rejection }
+import ./saved_searches { SavedSearches }
 
 pub type HistorySize = Int where 1 <= it <= 100_000
 
@@ -48,6 +49,7 @@ pub type Market {
   last_forgotten: EventNumber = 0,
   home_count: Size = 0,
   offers: store.Table<OfferNumber, Frozen<Offer>, store.InMemory, OfferIndexes> = store.Table(),
+  pub searches: SavedSearches = SavedSearches.new(),
 }
 
 pub Market is store.Tables

@@ -14,6 +14,8 @@ pub table Rejection | explanation: Str {
   bad_search        | "a search has at most 16 limits, and 1 to 8 preferences on different measures"
   too_broad         | "too many homes are unbeaten, so add a limit or drop a preference"
   not_subscribed    | "this connection has no subscription"
+  too_many          | "the broker has no room for more saved searches"
+  bad_key           | "no saved search has that key"
   exists            | "a home with that id is already available"
   missing           | "no available home has that id"
   not_yours         | "another agent listed that home"

@@ -10,10 +10,10 @@ pub fn error(reason: Rejection) -> Text { "ERR {reason.name} {reason.explanation
 // The broker has ended a subscription.
 pub fn ended(reason: Rejection) -> Text { "ENDED {reason.name} {reason.explanation}\n" }
 
-// A buyer's whole list, under a line that begins with `word`.
-pub fn whole_list(word: Str, feed: Feed, market: Market) -> Text {
+// A buyer's whole list, under a line that begins with `word` and ends with `suffix`.
+pub fn whole_list(word: Str, feed: Feed, market: Market, suffix: Str = "") -> Text {
   homes = feed.homes(market)
-  var text = "{word} {feed.last_event} {homes.size}\n"
+  var text = "{word} {feed.last_event} {homes.size}{suffix}\n"
   for home in homes { text.add("HOME {describe(home, feed.search)}\n") }
   text
 }

@@ -4,8 +4,16 @@ import ./market { Change }
 import ./place { Place }
 import ./rejection { Rejection }
 import ./search { Amount, Direction, Feature, Limit, Measure, Preference, Search }
+import ./search_key { KeyHash }
 
-pub type Request = sign_in(token: Text) | change(Change) | subscribe(Search) | show | unsubscribe
+pub type Request =
+  | sign_in(token: Text)
+  | change(Change)
+  | subscribe(Search)
+  | show
+  | unsubscribe
+  | save(Search)
+  | resume(KeyHash)
 
 pub fn parse(line: [u8]) -> Request {
   text = line.utf8() else fail Rejection.unknown
@@ -19,7 +27,10 @@ pub fn parse(line: [u8]) -> Request {
     ["SUBSCRIBE", ..] => :subscribe(parse_search(words[1..]))
     ["SHOW"] => :show
     ["UNSUBSCRIBE"] => :unsubscribe
-    ["AGENT" | "PRICE" | "SOLD" | "WITHDRAW" | "SHOW" | "UNSUBSCRIBE", ..] => fail Rejection.syntax
+    ["SAVE", ..] => :save(parse_search(words[1..]))
+    ["RESUME", key] => :resume(parse_key(key))
+    ["AGENT" | "PRICE" | "SOLD" | "WITHDRAW", ..] => fail Rejection.syntax
+    ["SHOW" | "UNSUBSCRIBE" | "RESUME", ..] => fail Rejection.syntax
     else => fail Rejection.unknown
   }
 }
@@ -78,6 +89,11 @@ fn parse_measure(word: Str) -> Measure {
 
 fn parse_amount(word: Str) -> Amount {
   Amount.of(parse_number(word)) else fail Rejection.bad_number
+}
+
+fn parse_key(word: Str) -> KeyHash {
+  if not search_key.is_well_formed(word) { fail Rejection.bad_key }
+  search_key.hash(word)
 }
 
 fn parse_id(word: Str) -> HomeId { HomeId.of(word) else fail Rejection.bad_id }

@@ -108,3 +108,15 @@ test search_rejection {
   "min:price beds>="                  => :bad_number
   "min:price price<=2000000001"       => :bad_number
 }
+
+const key = "0123456789abcdef0123456789abcdef"
+
+expect parse("SAVE min:price") == :save(parse_search(["min:price"]))
+expect parse("SAVE") fails :bad_search
+expect parse("RESUME {key}") == :resume(search_key.hash(key))
+expect parse(each("RESUME", "RESUME a b")) fails :syntax
+
+test "a key is 32 lowercase hex digits" {
+  malformed: List<Text> = [key[1..], "{key}0", key.upper_ascii(), key.replace("f", "g")]
+  for word in malformed { expect parse("RESUME {word}") fails :bad_key }
+}

@@ -31,7 +31,7 @@ pub type Audience = everyone | agents | buyers
 fn Audience.may_ask(self, asked: Request) -> Bool {
   match asked {
     :sign_in(_) | :change(_) => self is :everyone | :agents
-    :subscribe(_) | :show | :unsubscribe => self is :everyone | :buyers
+    :subscribe(_) | :show | :unsubscribe | :save(_) | :resume(_) => self is :everyone | :buyers
   }
 }
 
@@ -47,7 +47,12 @@ pub fn Audience.listener_options(self) -> listener.Options {
   }
 }
 
-pub data Settings { tokens: config.Tokens, market_limits: market.Limits, max_list_size: Size }
+pub data Settings {
+  tokens: config.Tokens,
+  market_limits: market.Limits,
+  max_list_size: Size,
+  max_saved: Size,
+}
 
 // What the broker knows about the client on a connection.
 type Session { agent: Text? = none, buyer: Buyer }
@@ -57,13 +62,15 @@ pub fn handle_connection(
   audience: Audience,
   settings: Settings,
 ) {
-  // A change is only made in the name of the agent whose token this connection gave last.
+  // A listing is only changed in the name of the agent whose token this connection gave last.
   claim before save_change(agent: name) { last agent_with_token returned name }
-  claim never uses saved_state.Database.change except [save_change]
+  claim never uses saved_state.Database.change except [save_change, buyer.change_searches]
 
-  // Nothing that's sent to the buyers' port has a token checked, or makes a change.
+  // Nothing that's sent to the buyers' port has a token checked, or changes a listing.
   claim if audience is :buyers {
-    auth_throttle.verify_token_text never called and save_change never called
+    auth_throttle.verify_token_text never called
+      and save_change never called
+      and market.Market.apply never called
   }
 
   var session = Session { buyer: Buyer(settings.max_list_size) }
@@ -127,6 +134,8 @@ fn Session.respond(
     :subscribe(search) => @buyer.subscribe(edit connection, search)
     :show => @buyer.show(edit connection)
     :unsubscribe => @buyer.unsubscribe()
+    :save(search) => @buyer.save(edit connection, search, settings.max_saved)
+    :resume(key) => @buyer.resume(edit connection, key)
   }
 }
 

@@ -1,0 +1,54 @@
+// A buyer's requests about saved searches.
+part of buyer
+
+// Subscribes, but only once the search is on disk.
+pub fn Buyer.save(
+  edit self,
+  edit connection: listener.Connection,
+  search: Search,
+  max_saved: Size,
+) -> Text {
+  key_text = search_key.random_key()
+  state = database.state()
+  (feed, text) = helpers.run(edit connection, :requests, () => {
+    fresh_list(state, search, @max_list_size, "OK", " key={key_text}")
+  }) catch TooLong(_) {
+    fail Rejection.too_broad
+  }
+
+  key = search_key.hash(key_text)
+  saved = SavedSearch { search, mark: feed.last_event }
+  change_searches(searches => searches.add(key, saved, max_saved))
+  @feed = feed
+  text
+}
+
+pub fn Buyer.resume(edit self, edit connection: listener.Connection, key: KeyHash) -> Text {
+  state = database.state()
+  saved = state.searches.get(key) else fail Rejection.bad_key
+  (feed, text) = helpers.run(edit connection, :requests, () => {
+    resumed_list(state, saved, @max_list_size)
+  }) catch TooLong(_) {
+    fail Rejection.too_broad
+  }
+
+  @feed = feed
+  text
+}
+
+fn resumed_list(state: Market, saved: SavedSearch, max_size: Size) -> (Feed, Text) {
+  if not state.remembers(saved.mark) {
+    return fresh_list(state, saved.search, max_size, "OK", " whole")
+  }
+
+  feed = Feed(state, saved.search, max_size)
+  text = reply.changes(feed.last_event, feed.changes_since(state, saved.mark), feed.search)
+  (feed, text)
+}
+
+// Returns once the change is on disk. It's given only the searches, so it can't touch a listing.
+pub fn change_searches<R: Copy + Owned>(
+  change: pure fn(edit SavedSearches) -> R fails Rejection,
+) -> R {
+  database.change(rules.no_caller(), (state, _) => change(edit state.searches))
+}
