@@ -15,7 +15,12 @@ import ./saved_searches { SavedSearch, SavedSearches }
 import ./search { Search }
 import ./search_key { KeyHash }
 
-pub type Buyer { feed: Feed? = none, max_list_size: Size }
+pub type Buyer {
+  feed: Feed? = none,
+  followed: KeyHash? = none,  // The subscription's saved search, which may since have been deleted.
+  last_named: EventNumber = 0,  // The latest event that the subscription's lines have named.
+  max_list_size: Size,
+}
 
 pub fn Buyer.new(max_list_size: Size) -> Buyer { Buyer { max_list_size } }
 
@@ -32,13 +37,33 @@ pub fn Buyer.subscribe(edit self, edit connection: listener.Connection, search: 
       and any state: Market { is_fresh_list(result, "OK", feed, state, "") }
   }
 
-  @start_feed(edit connection, :requests, database.state(), search, "OK") catch TooLong(_) {
-    fail Rejection.too_broad
-  }
+  state = database.state()
+  (feed, text) = first_list(edit connection, () => fresh_list(state, search, @max_list_size, "OK"))
+  @start(feed, followed: none)
+  text
 }
 
+// Works out a new subscription and the reply that begins it.
+fn first_list(
+  edit connection: listener.Connection,
+  work: pure fn() -> (Feed, Text) fails TooLong,
+) -> (Feed, Text) {
+  claim if succeeds { identical(result, work()) }
+
+  helpers.run(edit connection, :requests, work) catch TooLong(_) { fail Rejection.too_broad }
+}
+
+fn Buyer.start(edit self, take feed: Feed, followed: KeyHash?) {
+  @last_named = feed.last_event
+  @feed = feed
+  @followed = followed
+}
+
+fn Buyer.stop(edit self) { self = Buyer(@max_list_size) }
+
 pub fn Buyer.unsubscribe(edit self) -> Text {
-  if @feed.take() is none { fail Rejection.not_subscribed }
+  if @feed is none { fail Rejection.not_subscribed }
+  @stop()
   "OK\n"
 }
 
@@ -48,6 +73,7 @@ pub fn Buyer.show(edit self, edit connection: listener.Connection) -> Text {
 
   state = @catch_up(edit connection)
   feed = @feed else fail Rejection.not_subscribed
+  @last_named = feed.last_event
   helpers.run(edit connection, :requests, () => reply.whole_list("OK", feed, state))
 }
 
@@ -67,11 +93,15 @@ pub fn Buyer.catch_up(edit self, edit connection: listener.Connection) -> Frozen
     if listener.is_draining() { fail listener.EndReason.draining }
 
     text = @take_step(edit connection, state) catch TooLong(_) {
-      @feed = none
+      @stop()
       reply.ended(:too_broad)
     }
 
-    if not text.is_empty() { connection.send(text) }
+    if not text.is_empty() {
+      connection.send(text)
+      if @feed is some(feed) { @last_named = max(@last_named, feed.last_event) }
+    }
+
     if not tasks.yield_now() { fail listener.EndReason.aborted }
   }
 }
@@ -99,7 +129,12 @@ fn Buyer.take_step(edit self, edit connection: listener.Connection, state: Marke
 
   edit feed = @feed else panic("only a subscriber takes steps")
   if not state.remembers(feed.last_event) {
-    return @start_feed(edit connection, :notices, state, copy feed.search, "RESET")
+    (fresh, text) = helpers.run(edit connection, :notices, () => {
+      fresh_list(state, feed.search, @max_list_size, "RESET")
+    })
+
+    feed = fresh
+    return text
   }
 
   if feed.is_next_quick(state) { return announce_next(edit feed, state) }
@@ -139,28 +174,6 @@ spec fn is_next_notice(text: Str, feed: Feed, state: Market) -> Bool {
       and tells_the_change(told.news, state, told.event, feed.search)
       and text == reply.notice(told, feed.search)
   }
-}
-
-fn Buyer.start_feed(
-  edit self,
-  edit connection: listener.Connection,
-  queue: helpers.Queue,
-  state: Market,
-  search: Search,
-  word: Str,
-) -> Text {
-  claim if fails { identical(self, old self) }
-  claim if succeeds {
-    @feed is some(feed)
-      and is_fresh_list(result, word, feed, state, "")
-      and feed.search == search
-      and feed.max_size == @max_list_size
-  }
-
-  (feed, text) =
-    helpers.run(edit connection, queue, () => fresh_list(state, search, @max_list_size, word))
-  @feed = feed
-  text
 }
 
 fn fresh_list(

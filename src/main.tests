@@ -883,8 +883,14 @@ test "a buyer who resumes after a crash is told the net changes, and then gets n
     }
 
     expect send("cy", "SHOW") == ["OK 11 3", "HOME {a}", "HOME {e}", "HOME {f}"]
+    expect is_error(send("di", "SEEN 12"), "bad_event")
+    expect exchange("di", "SEEN 11\nSEEN 5\n") == ["OK 11", "OK 11"]
     publish(["SOLD a"])
     for buyer in ["cy", "di"] { expect receive(buyer) == ["NOTICE 12 1", "SOLD a"] }
+
+    power_loss()
+    start_with_two_ports()
+    expect send("eve", "RESUME {key}") == ["OK 12 1 changes", "SOLD a"]
   })
 }
 
@@ -907,10 +913,13 @@ test "an id that was listed again has two lines, and a price that came back has 
 test "a mark that's older than the history gets the whole list" {
   with_saved_search(flags: ["--history", "2"], key => {
     publish(["PRICE e 451", "PRICE e 452"])
+    expect is_error(send("cy", "SEEN 7"), "bad_event")
     expect send("cy", "RESUME {key}") == ["OK 7 0 changes"]
     publish(["PRICE e 453"])
     reply = send("cy", "RESUME {key}")
     expect reply[0] == "OK 8 4 whole" and reply[1..] == first_list()
+    expect send("cy", "SEEN 8") == ["OK 8"]
+    expect send("cy", "RESUME {key}") == ["OK 8 0 changes"]
   })
 }
 
@@ -918,10 +927,15 @@ test "a search whose list is too long stays saved, and resumes once it fits" {
   with_saved_search(flags: ["--max-list", "4"], key => {
     _ = list("ann", "h", 200, 50)
     expect receive("cy") is [line] and line.starts_with("ENDED too_broad ")
+    expect is_error(send("cy", "SEEN 5"), "not_saved")
     expect is_error(send("cy", "RESUME {key}"), "too_broad")
     publish(["SOLD d"])
     expect send("cy", "RESUME {key}")
       == ["OK 7 2 changes", "SOLD d", "ARRIVED {described("h", 200, 50)}"]
+
+    // The list at this mark is over the limit.
+    expect send("cy", "SEEN 6") == ["OK 6"]
+    expect send("cy", "RESUME {key}") == ["OK 7 1 changes", "SOLD d"]
   })
 }
 
@@ -935,6 +949,7 @@ test "a rejected SAVE or RESUME leaves the subscription, and takes no room" {
     expect is_error(send("cy", "SAVE min:price"), "too_many")
     expect is_error(send("cy", "RESUME {unknown_key}"), "bad_key")
     expect send("cy", "SHOW")[1..] == first_list()
+    expect send("cy", "SEEN 5") == ["OK 5"]
   })
 }
 
@@ -966,6 +981,159 @@ test "whatever fails, a search is kept if its buyer was given the key" {
       expect send("di", "RESUME {key_after("OK 0 0", reply)}") == ["OK 0 0 changes"]
     } else if is_error(reply, "down") {
       _ = key_after("OK 0 0", send("di", "SAVE min:price"))
+    }
+  })
+}
+
+test "a forgotten search frees its room, and its followers go on as plain subscribers" {
+  with_saved_search(flags: ["--max-saved", "1"], key => {
+    expect is_error(send("cy", "SAVE min:price"), "too_many")
+    bad_key = send("cy", "RESUME nonsense")
+    expect is_error(bad_key, "bad_key") and send("cy", "FORGET {unknown_key}") == bad_key
+    expect send("cy", "SEEN 5") == ["OK 5"]
+
+    expect send("di", "FORGET {key}") == ["OK"]
+    for command in ["FORGET", "RESUME"] { expect send("di", "{command} {key}") == bad_key }
+    reply = send("di", "SAVE min:price")
+    expect key_after("OK 5 1", reply) != key and reply[1..] == first_list()[..1]
+
+    for event in [5, 99] { expect is_error(send("cy", "SEEN {event}"), "not_saved") }
+    expect send("ann", "SOLD d") == ["OK 6"]
+    expect receive("cy") == ["NOTICE 6 1", "SOLD d"]
+  })
+}
+
+test "a connection that stops following a search can't move its mark, and leaves it saved" {
+  request = each("UNSUBSCRIBE", "SUBSCRIBE min:price", "SAVE min:price")
+  with_saved_search(key => {
+    publish(["SOLD d"])
+    _ = send("cy", request)
+    reply = send("cy", "SEEN 6")
+    expect if request.starts_with("SAVE") {
+      reply == ["OK 6"]
+    } else {
+      is_error(reply, "not_saved")
+    }
+
+    expect is_error(send("di", "SEEN 0"), "not_saved")
+    expect send("di", "RESUME {key}") == ["OK 6 1 changes", "SOLD d"]
+  })
+}
+
+test "SEEN takes an event once a notice or a reply on that connection has named it" {
+  with_saved_search(key => {
+    publish(["SOLD d", "PRICE e 451"])
+    expect send("cy", "SEEN 6") == ["NOTICE 6 1", "SOLD d", "OK 6"]
+    expect is_error(send("cy", "SEEN 7"), "bad_event")
+    expect send("cy", "SHOW")[0] == "OK 7 3"
+    expect send("cy", "SEEN 7") == ["OK 7"]
+
+    publish(["PRICE e 452"])
+    expect exchange("di", "RESUME {key}\nSEEN 8\n") == ["OK 8 0 changes", "OK 8"]
+    expect is_error(send("cy", "SEEN 8"), "bad_event")
+    expect exchange("cy", "SEEN 0\nSEEN 8\n") == ["OK 8", "OK 8"]
+  })
+}
+
+test "a reset names its event, and leaves the search followed and its mark alone" {
+  with_saved_search(flags: ["--history", "1"], _ => {
+    _ = write_bytes("cy", "SEEN\n".repeat(2_000), 0s)  // The unread errors fill the network.
+    wait(1s)
+    publish(["PRICE e 451", "PRICE e 452"])
+    expect receive("cy").has("RESET 7 4")
+    expect exchange("cy", "SEEN 0\nSEEN 7\n") == ["OK 5", "OK 7"]
+  })
+}
+
+test "the agents' port refuses each request about a saved search" {
+  with_saved_search(key => {
+    requests: List<Text> = ["SAVE min:price", "RESUME {key}", "SEEN 5", "FORGET {key}"]
+    for i, request in requests {
+      connect_to("stray{i}", 7001)
+      expect_wrong_port("stray{i}", "{request}\n")
+    }
+
+    expect send("di", "RESUME {key}") == ["OK 5 0 changes"]
+  })
+}
+
+test "a buyer's failed save is reported as an agent's is, and no key is logged or saved" {
+  (fault, word) = each((scenarios.DiskFault.full, "down"), (:error, "unsure"))
+  choice = each(0..3)
+  with_server(() => {
+    since = checkpoint()
+    key = key_after("OK 0 0", send("cy", "SAVE min:price"))
+    _ = list("ann", "a", 500, 100)
+    _ = send("cy", "RESUME {key}")
+    set_disk_fault(fault)
+    requests: List<Text> = ["SAVE max:area", "SEEN 1", "FORGET {key}"]
+    reply = write_bytes("cy", "{requests[choice]}\nSHOW\n", 1s)
+    expect reply.bytes().starts_with("ERR {word} ") and reply.is_closed()
+    expect not reply.bytes().contains("OK ")
+    expect not since.was_logged(key) and count_writes_containing(key) == 0
+  })
+}
+
+test "connections that move one mark at once leave it at the later event" {
+  with_saved_search(key => {
+    publish(["SOLD c", "SOLD d"])
+    for buyer in ["cy", "di"] { _ = send(buyer, "RESUME {key}") }
+    requests = [("cy", "SEEN 6"), ("di", "SEEN 7")]
+    replies = simulate(only: [], () => tasks.map(requests, ((who, request)) => send(who, request)))
+    expect (replies[0] == ["OK 6"] or replies[0] == ["OK 7"]) and replies[1] == ["OK 7"]
+    expect send("eve", "RESUME {key}") == ["OK 7 0 changes"]
+  })
+}
+
+test "a SEEN that races a FORGET doesn't bring the search back" {
+  with_saved_search(key => {
+    requests: List<(Text, Text)> = [("cy", "SEEN 5"), ("di", "FORGET {key}")]
+    replies = simulate(only: [], () => tasks.map(requests, ((who, request)) => send(who, request)))
+    expect (replies[0] == ["OK 5"] or is_error(replies[0], "not_saved")) and replies[1] == ["OK"]
+    expect is_error(send("eve", "RESUME {key}"), "bad_key")
+  })
+}
+
+test "buyers who save or resume during a sale hear of it once" {
+  with_saved_search(key => {
+    requests: List<(Text, Text)> = [
+      ("ann", "SOLD a"),
+      ("di", "RESUME {key}"),
+      ("eve", "SAVE min:price"),
+    ]
+    replies = simulate(only: [], () => tasks.map(requests, ((who, request)) => send(who, request)))
+    resumed = replies[1] + receive("di")
+    expect resumed == ["OK 6 1 changes", "SOLD a"]
+      or resumed == ["OK 5 0 changes", "NOTICE 6 1", "SOLD a"]
+    saved = replies[2] + receive("eve")
+    expect ids_after(saved[1..]) == ["b"]
+    expect send("eve", "SEEN 0") == [saved[0].first_bytes(4)]  // The mark is the reply's event.
+  })
+}
+
+test "whatever fails, a confirmed SEEN or FORGET is kept, and the search is whole" {
+  is_forgetting = each(false, true)
+  with_server(() => {
+    _ = list("ann", "a", 500, 100)
+    key = key_after("OK 1 1", send("cy", "SAVE min:price"))
+    publish(["SOLD a"])
+    _ = receive("cy")
+    request: Text = if is_forgetting { "FORGET {key}" } else { "SEEN 2" }
+    reply = simulate(() => send("cy", request))
+
+    power_loss()
+    start([])
+    resumed = send("di", "RESUME {key}")
+    if resumed == ["OK 2 1 changes", "SOLD a"] {
+      expect not reply.any(line => line.starts_with("OK"))
+    } else {
+      expect if is_forgetting {
+        is_error(resumed, "bad_key")
+      } else {
+        resumed == ["OK 2 0 changes"]
+      }
+
+      expect not is_error(reply, "down")
     }
   })
 }

@@ -16,6 +16,8 @@ pub table Rejection | explanation: Str {
   not_subscribed    | "this connection has no subscription"
   too_many          | "the broker has no room for more saved searches"
   bad_key           | "no saved search has that key"
+  not_saved         | "this connection follows no saved search"
+  bad_event         | "this subscription hasn't been told of that event"
   exists            | "a home with that id is already available"
   missing           | "no available home has that id"
   not_yours         | "another agent listed that home"

@@ -1,6 +1,6 @@
 // Parses a line into a request. README.md lists the commands.
 import ./home { Address, Area, Home, HomeId, Price, Rooms, Year }
-import ./market { Change }
+import ./market { Change, EventNumber }
 import ./place { Place }
 import ./rejection { Rejection }
 import ./search { Amount, Direction, Feature, Limit, Measure, Preference, Search }
@@ -14,6 +14,8 @@ pub type Request =
   | unsubscribe
   | save(Search)
   | resume(KeyHash)
+  | seen(EventNumber)
+  | forget(KeyHash)
 
 pub fn parse(line: [u8]) -> Request {
   text = line.utf8() else fail Rejection.unknown
@@ -29,8 +31,10 @@ pub fn parse(line: [u8]) -> Request {
     ["UNSUBSCRIBE"] => :unsubscribe
     ["SAVE", ..] => :save(parse_search(words[1..]))
     ["RESUME", key] => :resume(parse_key(key))
+    ["SEEN", event] => :seen(parse_number(event))
+    ["FORGET", key] => :forget(parse_key(key))
     ["AGENT" | "PRICE" | "SOLD" | "WITHDRAW", ..] => fail Rejection.syntax
-    ["SHOW" | "UNSUBSCRIBE" | "RESUME", ..] => fail Rejection.syntax
+    ["SHOW" | "UNSUBSCRIBE" | "RESUME" | "SEEN" | "FORGET", ..] => fail Rejection.syntax
     else => fail Rejection.unknown
   }
 }

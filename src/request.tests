@@ -114,9 +114,13 @@ const key = "0123456789abcdef0123456789abcdef"
 expect parse("SAVE min:price") == :save(parse_search(["min:price"]))
 expect parse("SAVE") fails :bad_search
 expect parse("RESUME {key}") == :resume(search_key.hash(key))
-expect parse(each("RESUME", "RESUME a b")) fails :syntax
+expect parse("FORGET {key}") == :forget(search_key.hash(key))
+expect parse("SEEN 0") == :seen(0)
+expect parse(each("SEEN -1", "SEEN last", "SEEN 99999999999999999999")) fails :bad_number
+expect parse(each("RESUME", "SEEN", "FORGET") + each("", " 1 2")) fails :syntax
 
 test "a key is 32 lowercase hex digits" {
+  command = each("RESUME", "FORGET")
   malformed: List<Text> = [key[1..], "{key}0", key.upper_ascii(), key.replace("f", "g")]
-  for word in malformed { expect parse("RESUME {word}") fails :bad_key }
+  for word in malformed { expect parse("{command} {word}") fails :bad_key }
 }

@@ -10,29 +10,23 @@ pub fn Buyer.save(
 ) -> Text {
   key_text = search_key.random_key()
   state = database.state()
-  (feed, text) = helpers.run(edit connection, :requests, () => {
+  (feed, text) = first_list(edit connection, () => {
     fresh_list(state, search, @max_list_size, "OK", " key={key_text}")
-  }) catch TooLong(_) {
-    fail Rejection.too_broad
-  }
+  })
 
   key = search_key.hash(key_text)
   saved = SavedSearch { search, mark: feed.last_event }
   change_searches(searches => searches.add(key, saved, max_saved))
-  @feed = feed
+  @start(feed, followed: key)
   text
 }
 
 pub fn Buyer.resume(edit self, edit connection: listener.Connection, key: KeyHash) -> Text {
   state = database.state()
   saved = state.searches.get(key) else fail Rejection.bad_key
-  (feed, text) = helpers.run(edit connection, :requests, () => {
-    resumed_list(state, saved, @max_list_size)
-  }) catch TooLong(_) {
-    fail Rejection.too_broad
-  }
+  (feed, text) = first_list(edit connection, () => { resumed_list(state, saved, @max_list_size) })
 
-  @feed = feed
+  @start(feed, followed: key)
   text
 }
 
@@ -44,6 +38,20 @@ fn resumed_list(state: Market, saved: SavedSearch, max_size: Size) -> (Feed, Tex
   feed = Feed(state, saved.search, max_size)
   text = reply.changes(feed.last_event, feed.changes_since(state, saved.mark), feed.search)
   (feed, text)
+}
+
+pub fn Buyer.mark_seen(edit self, event: EventNumber) -> Text {
+  key = @followed else fail Rejection.not_saved
+  mark = change_searches(searches => searches.mark_seen(key, event, @last_named))
+
+  // The reply names the mark, which another connection may have moved further.
+  @last_named = max(@last_named, mark)
+  "OK {mark}\n"
+}
+
+pub fn forget(key: KeyHash) -> Text {
+  change_searches(searches => searches.remove(key))
+  "OK\n"
 }
 
 // Returns once the change is on disk. It's given only the searches, so it can't touch a listing.

@@ -31,7 +31,8 @@ pub type Audience = everyone | agents | buyers
 fn Audience.may_ask(self, asked: Request) -> Bool {
   match asked {
     :sign_in(_) | :change(_) => self is :everyone | :agents
-    :subscribe(_) | :show | :unsubscribe | :save(_) | :resume(_) => self is :everyone | :buyers
+    :subscribe(_) | :show | :unsubscribe => self is :everyone | :buyers
+    :save(_) | :resume(_) | :seen(_) | :forget(_) => self is :everyone | :buyers
   }
 }
 
@@ -136,6 +137,8 @@ fn Session.respond(
     :unsubscribe => @buyer.unsubscribe()
     :save(search) => @buyer.save(edit connection, search, settings.max_saved)
     :resume(key) => @buyer.resume(edit connection, key)
+    :seen(event) => @buyer.mark_seen(event)
+    :forget(key) => buyer.forget(key)
   }
 }
 
