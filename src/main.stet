@@ -1,5 +1,5 @@
 // AGENTS=NAME:TOKEN,… unbeaten --listen HOST:PORT [--agent-listen HOST:PORT] [--data DIR]
-//   [--max-list N] [--history N] [--max-saved N]
+//   [--max-list N] [--history N] [--max-saved N] [--keep-saved SECONDS]
 //
 // A broker that tells home buyers about the listings that no other beats. README.md has its
 // protocol.
@@ -9,19 +9,23 @@ import system
 import tasks
 import server/listener
 import server/saved_state
+import ./buyer
 import ./market { database, HistorySize }
+import ./saved_searches { default_span_seconds }
 import ./talk { Audience }
 import ./tokens
 
 type ListSize = Int where 1 <= it <= 10_000
+type Seconds = Int where it >= 1
 
 data Options is cli.Cli {
-  listen: net.Address,            // where buyers connect
-  agent_listen: net.Address?,     // where agents connect (the same port as buyers by default)
-  data: cli.File?,                // the folder that holds the listings (data by default)
-  max_list: ListSize = 5_000,     // the most homes that one buyer's list may have
+  listen: net.Address,  // where buyers connect
+  agent_listen: net.Address?,  // where agents connect (the same port as buyers by default)
+  data: cli.File?,  // the folder that holds the listings (data by default)
+  max_list: ListSize = 5_000,  // the most homes that one buyer's list may have
   history: HistorySize = 10_000,  // how many events a buyer may fall behind without a reset
-  max_saved: Size = 10_000,       // the most searches that may be saved
+  max_saved: Size = 10_000,  // the most searches that may be saved
+  keep_saved: Seconds = default_span_seconds,  // seconds that a search lasts after SAVE or SEEN
 }
 
 fn serve_port(
@@ -71,6 +75,12 @@ fn say_listening(address: net.Address, port: Int) {
   Console.line("listening on {address.line_with_port(port)}")
 }
 
+fn keep_searches_for(span: Duration) {
+  while database.state().searches.span != span {
+    buyer.change_searches((searches, now) => searches.move_to_span(span, now))
+  }
+}
+
 // The exit code is 2 for a bad setting, 3 if the data is in use, 4 if it's damaged, and 1 for any
 // other failure.
 fn main() {
@@ -85,9 +95,12 @@ fn main() {
 
   data: Path = options.data?.path() else "data"
   with saved_state.Store = database.open_in(data) {
-    database.upkeep().run(() => match options.agent_listen {
-      none => serve_together(options.listen, settings)
-      some(agents) => serve_apart(options.listen, agents, settings)
+    database.upkeep().run(() => {
+      keep_searches_for(Duration.from_seconds(options.keep_saved))
+      match options.agent_listen {
+        none => serve_together(options.listen, settings)
+        some(agents) => serve_apart(options.listen, agents, settings)
+      }
     })
   }
 }

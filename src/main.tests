@@ -1137,3 +1137,49 @@ test "whatever fails, a confirmed SEEN or FORGET is kept, and the search is whol
     }
   })
 }
+
+// ## Expiry
+
+test "SEEN renews a search, RESUME doesn't, and time counts while the broker is stopped" {
+  flags: List<Text> = ["--keep-saved", "4", "--max-saved", "1"]
+  with_saved_search(flags, key => {
+    wait(3s)
+    expect send("cy", "SEEN 5") == ["OK 5"]
+    wait(2s)
+    expect send("cy", "RESUME {key}") == ["OK 5 0 changes"]
+    send_sigterm()
+    wait(3s)
+    start_with_two_ports(flags)
+    expect is_error(send("di", "RESUME {key}"), "bad_key")
+    _ = key_after("OK 5 1", send("di", "SAVE min:price"))
+  })
+}
+
+test "after 180 days a search is as if forgotten, even while it's followed" {
+  with_saved_search(key => {
+    scenarios.move_clock(24h * 180 - 1m)
+    expect send("cy", "RESUME {key}") == ["OK 5 0 changes"]
+    expect is_error(send("cy", "SEEN 6"), "bad_event")
+    wait(1m)
+    expect is_error(send("cy", "SEEN 5"), "not_saved")
+    for command in ["RESUME", "FORGET"] {
+      expect send("cy", "{command} {key}") == send("di", "{command} nonsense")
+    }
+
+    publish(["SOLD d"])
+    expect receive("cy") == ["NOTICE 6 1", "SOLD d"]
+  })
+}
+
+test "a new span applies to the searches that are saved, and brings back none that had expired" {
+  (first_span, pause, second_span, is_kept) =
+    each((10, 5s, Int.max_value(), true), (10, 15s, 100, false), (100, 5s, 10, false))
+  with_saved_search(flags: ["--keep-saved", "{first_span}"], key => {
+    power_loss()
+    wait(pause)
+    start_with_two_ports(["--keep-saved", "{second_span}"])
+    wait(20s)
+    reply = send("di", "RESUME {key}")
+    expect if is_kept { reply == ["OK 5 0 changes"] } else { is_error(reply, "bad_key") }
+  })
+}

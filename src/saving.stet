@@ -15,15 +15,14 @@ pub fn Buyer.save(
   })
 
   key = search_key.hash(key_text)
-  saved = SavedSearch { search, mark: feed.last_event }
-  change_searches(searches => searches.add(key, saved, max_saved))
+  change_searches((searches, now) => searches.add(key, search, feed.last_event, max_saved, now))
   @start(feed, followed: key)
   text
 }
 
 pub fn Buyer.resume(edit self, edit connection: listener.Connection, key: KeyHash) -> Text {
   state = database.state()
-  saved = state.searches.get(key) else fail Rejection.bad_key
+  saved = state.searches.get(key, Clock.now()) else fail Rejection.bad_key
   (feed, text) = first_list(edit connection, () => { resumed_list(state, saved, @max_list_size) })
 
   @start(feed, followed: key)
@@ -42,7 +41,7 @@ fn resumed_list(state: Market, saved: SavedSearch, max_size: Size) -> (Feed, Tex
 
 pub fn Buyer.mark_seen(edit self, event: EventNumber) -> Text {
   key = @followed else fail Rejection.not_saved
-  mark = change_searches(searches => searches.mark_seen(key, event, @last_named))
+  mark = change_searches((searches, now) => searches.mark_seen(key, event, @last_named, now))
 
   // The reply names the mark, which another connection may have moved further.
   @last_named = max(@last_named, mark)
@@ -50,13 +49,13 @@ pub fn Buyer.mark_seen(edit self, event: EventNumber) -> Text {
 }
 
 pub fn forget(key: KeyHash) -> Text {
-  change_searches(searches => searches.remove(key))
+  change_searches((searches, now) => searches.remove(key, now))
   "OK\n"
 }
 
 // Returns once the change is on disk. It's given only the searches, so it can't touch a listing.
 pub fn change_searches<R: Copy + Owned>(
-  change: pure fn(edit SavedSearches) -> R fails Rejection,
+  change: pure fn(edit SavedSearches, Moment) -> R fails Rejection,
 ) -> R {
-  database.change(rules.no_caller(), (state, _) => change(edit state.searches))
+  database.change(rules.no_caller(), (state, tx) => change(edit state.searches, tx.now))
 }
