@@ -68,11 +68,20 @@ pub fn Entry.beats(self, other: Entry) -> Bool {
   @is_as_good_as(other) and not other.is_as_good_as(self)
 }
 
-// Goes from the last entry to the first, as in `of` that's the likeliest to beat the next one.
 fn Entry.is_beaten_in(self, entries: [Entry]) -> Bool {
   claim result == any entry in entries { dominates(entry, self) }
 
   entries.find_last_where(entry => entry.beats(self)) is not none
+}
+
+// The same, for entries that don't beat each other. There a twin settles it too, so a long run of
+// ties is quick. It goes from the last entry to the first, as in `of` that's the likeliest to.
+fn Entry.is_behind(self, frontier: [Entry]) -> Bool {
+  claim if (every entry in frontier { is_unbeaten(entry, frontier) }) {
+    result != is_unbeaten(self, frontier)
+  }
+
+  frontier.last_where(entry => entry.is_as_good_as(self)) is some(rival) and rival.beats(self)
 }
 
 fn Entry.total_cost(self) -> Int { @costs.sum(cost => Int(cost)) }
@@ -109,7 +118,7 @@ pub fn of(take entries: List<Entry>, max_size: Size) -> List<Entry> fails TooLon
     }
 
     prove is_unbeaten(entry, given) == is_unbeaten(entry, unbeaten)
-    if entry.is_beaten_in(unbeaten) { continue }
+    if entry.is_behind(unbeaten) { continue }
     if unbeaten.size >= max_size { fail TooLong {} }
     unbeaten.push(entry)
   }

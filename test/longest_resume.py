@@ -1,0 +1,38 @@
+#!/usr/bin/env python3
+"""Resumes from a mark at which a full market was all on the list. --max-list doesn't limit that one."""
+import time
+
+from broker import Client, new_agent, publish, start_server
+
+HOMES = 99_999  # That leaves room for the one that displaces them.
+
+SEARCHES = {
+    "exact ties": "max:beds",
+    "trade-offs": "min:price max:area " + " ".join(f"min:distance({north},0)" for north in range(6)),
+}
+
+
+def listing(id, price, area, beds=1):
+    return f"LIST {id} price={price} area={area} beds={beds} baths=1 year=1990 at=47,-122 address=1 Elm St"
+
+
+server = start_server()
+try:
+    keys = {name: Client().ask(f"SAVE {terms}").removeprefix("OK 0 0 key=") for name, terms in SEARCHES.items()}
+    publish([listing(f"m{i}", 1000 + i, 1000 + i) for i in range(HOMES)])
+    assert new_agent().ask(listing("best", 1, 999_999, beds=2)) == f"OK {HOMES + 1}"
+
+    for name, key in keys.items():
+        buyer = Client()
+        assert buyer.ask(f"RESUME {key}") == f"OK {HOMES + 1} 1 whole"
+        assert buyer.line().startswith("HOME best ")
+        assert buyer.ask(f"SEEN {HOMES}") == f"OK {HOMES}"
+
+        start = time.monotonic()
+        reply = buyer.ask(f"RESUME {key}")
+        print(f"{name}: {time.monotonic() - start:.2f} s", flush=True)
+        assert reply == f"OK {HOMES + 1} {HOMES + 1} changes", reply
+        assert {buyer.line() for _ in range(HOMES)} == {f"DISPLACED m{i} by=best" for i in range(HOMES)}
+        assert buyer.line().startswith("ARRIVED best ")
+finally:
+    server.kill()
