@@ -38,19 +38,12 @@ pub fn Buyer.subscribe(edit self, edit connection: listener.Connection, search: 
   }
 
   state = database.state()
-  (feed, text) = first_list(edit connection, () => fresh_list(state, search, @max_list_size, "OK"))
+  (feed, text) = @new_list(edit connection, :requests, state, search, "OK") catch TooLong(_) {
+    fail Rejection.too_broad
+  }
+
   @start(feed, followed: none)
   text
-}
-
-// Works out a new subscription and the reply that begins it.
-fn first_list(
-  edit connection: listener.Connection,
-  work: pure fn() -> (Feed, Text) fails TooLong,
-) -> (Feed, Text) {
-  claim if succeeds { identical(result, work()) }
-
-  helpers.run(edit connection, :requests, work) catch TooLong(_) { fail Rejection.too_broad }
 }
 
 fn Buyer.start(edit self, take feed: Feed, followed: KeyHash?) {
@@ -129,11 +122,8 @@ fn Buyer.take_step(edit self, edit connection: listener.Connection, state: Marke
 
   edit feed = @feed else panic("only a subscriber takes steps")
   if not state.remembers(feed.last_event) {
-    (fresh, text) = helpers.run(edit connection, :notices, () => {
-      fresh_list(state, feed.search, @max_list_size, "RESET")
-    })
-
-    feed = fresh
+    (fresh, text) = @new_list(edit connection, :notices, state, copy feed.search, "RESET")
+    @feed = fresh
     return text
   }
 
@@ -176,12 +166,30 @@ spec fn is_next_notice(text: Str, feed: Feed, state: Market) -> Bool {
   }
 }
 
+fn Buyer.new_list(
+  self,
+  edit connection: listener.Connection,
+  queue: helpers.Queue,
+  state: Market,
+  search: Search,
+  word: Str,
+  suffix: Str = "",
+) -> (Feed, Text) {
+  claim if succeeds {
+    is_fresh_list(result.1, word, result.0, state, suffix)
+      and result.0.search == search
+      and result.0.max_size == @max_list_size
+  }
+
+  helpers.run(edit connection, queue, () => fresh_list(state, search, @max_list_size, word, suffix))
+}
+
 fn fresh_list(
   state: Market,
   search: Search,
   max_size: Size,
   word: Str,
-  suffix: Str = "",
+  suffix: Str,
 ) -> (Feed, Text) {
   claim if succeeds {
     is_fresh_list(result.1, word, result.0, state, suffix)

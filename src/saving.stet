@@ -9,10 +9,17 @@ pub fn Buyer.save(
   max_saved: Size,
 ) -> Text {
   key_text = search_key.random_key()
-  state = database.state()
-  (feed, text) = first_list(edit connection, () => {
-    fresh_list(state, search, @max_list_size, "OK", " key={key_text}")
-  })
+  suffix = " key={key_text}"
+  (feed, text) = @new_list(
+    edit connection,
+    :requests,
+    database.state(),
+    search,
+    "OK",
+    suffix,
+  ) catch TooLong(_) {
+    fail Rejection.too_broad
+  }
 
   key = search_key.hash(key_text)
   change_searches((searches, now) => searches.add(key, search, feed.last_event, max_saved, now))
@@ -23,7 +30,11 @@ pub fn Buyer.save(
 pub fn Buyer.resume(edit self, edit connection: listener.Connection, key: KeyHash) -> Text {
   state = database.state()
   saved = state.searches.get(key, Clock.now()) else fail Rejection.bad_key
-  (feed, text) = first_list(edit connection, () => { resumed_list(state, saved, @max_list_size) })
+  (feed, text) = helpers.run(edit connection, :requests, () => {
+    resumed_list(state, saved, @max_list_size)
+  }) catch TooLong(_) {
+    fail Rejection.too_broad
+  }
 
   @start(feed, followed: key)
   text
