@@ -1,5 +1,5 @@
 // One buyer's subscription: their list of unbeaten homes, as it was just after some event.
-part changes, feed_claims, feed_lemmas, notice_lemmas
+part changes, change_claims, change_lemmas, feed_claims, feed_lemmas, notice_lemmas
 
 import ./frontier { AllEntries, Difference, dominates, Entry, has_no_repeats, is_frontier }
 import ./home { Home, HomeId }

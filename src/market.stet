@@ -236,8 +236,17 @@ pub fn Offer.had_ended_by(self, event: EventNumber) -> Bool {
 
 // The home's open offer, or else the one that it was sold or withdrawn at.
 pub fn Market.latest_offer(self, first: OfferNumber) -> (OfferNumber, Frozen<Offer>) {
+  claim @home_in(result.0) == result.1.home and @end_reason(result.0) == result.1.end?.reason
+  claim @end_reason(result.0) != :repriced
+  claim if @is_valid() {
+    @is_same_home(first, result.0)
+      and if result.1.end is none { @home_after(@last_event, result.0) == result.1.home }
+  }
+
   var number = first
   loop {
+    invariant if @is_valid() and number != first { @is_same_home(first, number) }
+
     offer = @offers.get(number) else panic("a home's offers are forgotten from the oldest on")
     some(End { event, reason: :repriced }) = offer.end else return (number, offer)
     number = event
@@ -248,7 +257,29 @@ pub fn Market.latest_offer(self, first: OfferNumber) -> (OfferNumber, Frozen<Off
 pub fn Market.offer_as_of(self, open: OfferNumber, event: EventNumber) -> OfferNumber? {
   require @remembers(event)
 
+  spec is_open = @is_valid() and @home_after(@last_event, open) is not none
+  claim every was: OfferNumber {
+    if is_open {
+      (result == was) == (@is_same_home(was, open) and @home_after(event, was) is not none)
+    }
+  }
+
   var number = open
-  while number > event { number = (try @offer_ended_by(number)).0 }
+  while number > event {
+    invariant if is_open {
+      @is_same_home(number, open) and @home_after(max(number, event), number) is not none
+    }
+
+    prove every was: OfferNumber {
+      if is_open and was < number and @is_same_home(was, open) {
+        any earlier: OfferNumber { @reason_ended_by(number, earlier) == :repriced }
+      }
+    } by {
+      offers_are_linked(self, was, number)
+    }
+
+    number = (try @offer_ended_by(number)).0
+  }
+
   number
 }

@@ -103,7 +103,7 @@ spec fn Market.repricings_make_offers(self) -> Bool {
     if @offers.row(number) is some(offer) and offer.end is some(end) {
       if @offers.row(end.event) is some(next) {
         end.reason is :repriced
-          and next.home.id == offer.home.id
+          and next.home == Home { ..offer.home, price: next.home.price }
           and next.home.price != offer.home.price
       } else {
         end.reason is not :repriced
@@ -190,4 +190,57 @@ proof fn forgetting_is_safe(before: Market, after: Market) {
   require before.is_valid(), after.has_only_forgotten(before), after.last_event == before.last_event
   require before.last_forgotten <= after.last_forgotten <= after.last_event
   claim after.is_valid() and after.keeps_past_of(before)
+}
+
+// ## One home's offers
+
+// Why an offer ended, if it has.
+pub spec fn Market.end_reason(self, number: OfferNumber) -> EndReason? {
+  @offers.row(number)?.end?.reason
+}
+
+// Two offers have one id, which wasn't sold or withdrawn from the first until the second.
+pub spec fn Market.is_same_home(self, first: OfferNumber, second: OfferNumber) -> Bool {
+  first <= second
+    and @home_in(first) is some(home)
+    and @home_in(second)?.id == home.id
+    and every number: OfferNumber {
+      if first <= number < second and @home_in(number)?.id == home.id {
+        @end_reason(number) == :repriced
+      }
+    }
+}
+
+// Price changes lead from the first to the second, and change nothing else.
+pub proof fn offers_are_linked(market: Market, first: OfferNumber, second: OfferNumber) {
+  require market.is_valid()
+  decreases max(second - first, 0)
+  claim if market.is_same_home(first, second) {
+    market.home_in(first) is some(earlier)
+      and market.home_in(second) is some(later)
+      and later == Home { ..earlier, price: later.price }
+  }
+
+  claim if market.is_same_home(first, second) and first < second {
+    any number: OfferNumber {
+      first <= number and market.reason_ended_by(second, number) == :repriced
+    }
+  }
+
+  if first < second and market.offers.row(first)?.end is some(end) {
+    offers_are_linked(market, end.event, second)
+    prove if market.is_same_home(first, second) { market.is_same_home(end.event, second) }
+  }
+}
+
+// An available home's other offers all ended in price changes.
+pub proof fn open_offer_is_the_last(market: Market, first: OfferNumber, open: OfferNumber) {
+  require market.is_valid(), market.is_same_home(first, open)
+  require market.home_after(market.last_event, open) is not none
+  claim market.end_reason(open) is none
+  claim every other: OfferNumber {
+    if market.is_same_home(first, other) and other != open {
+      market.end_reason(other) == :repriced and market.home_after(market.last_event, other) is none
+    }
+  }
 }
