@@ -78,6 +78,12 @@ pub Market is saved_state.Stored {
     kept_agent = tx.keeps_rule("only its agent can make or end an offer", is_by_its_agent)
     proved require kept_agent
 
+    kept_marks = tx.keeps_rule(
+      "a saved search keeps its terms, and its mark never goes back",
+      after.searches.only_moves_marks_forward(before.searches),
+    )
+    proved require kept_marks
+
     // These are too slow to check as the broker runs. A buyer's list relies on them.
     if not tx.skips_proof {
       proved require if before.is_valid() { after.is_valid() and after.keeps_past_of(before) }

@@ -36,6 +36,8 @@ pub fn SavedSearches.new() -> SavedSearches { SavedSearches {} }
 
 // Returns none for a search that has expired, whether or not it's been cleared away.
 pub fn SavedSearches.get(self, key: KeyHash, now: Moment) -> SavedSearch? {
+  claim result == @find(key, now)
+
   saved = try @by_key.get(key)
   if saved.renewed > now - @span { saved } else { none }
 }
@@ -48,6 +50,15 @@ pub fn SavedSearches.add(
   max_count: Size,
   now: Moment,
 ) {
+  claim if fails { identical(self, old self) }
+  claim if succeeds {
+    @by_key.row(key) == SavedSearch { search, mark, renewed: now }
+  }
+
+  // None is dropped to make room, or replaced.
+  claim @span == old @span and @keeps_unexpired(old self, now)
+
+  if @by_key.has(key) { panic("random keys don't repeat") }
   live_count = @by_key.all_by(it => it.renewed).after(now - @span).count()
   if live_count >= max_count { fail Rejection.too_many }
   _ = @clear_expired(now)
@@ -62,6 +73,14 @@ pub fn SavedSearches.mark_seen(
   last_named: EventNumber,
   now: Moment,
 ) -> EventNumber {
+  claim succeeds == ((old self).find(key, now) is not none and event <= last_named)
+  claim if fails { identical(self, old self) }
+  claim @differs_only_at(old self, key)
+  claim if succeeds and (old self).find(key, now) is some(was) {
+    result == max(was.mark, event)
+      and @by_key.row(key) == SavedSearch { search: was.search, mark: result, renewed: now }
+  }
+
   saved = @get(key, now) else fail Rejection.not_saved
   if event > last_named { fail Rejection.bad_event }
   mark = max(saved.mark, event)
@@ -70,6 +89,10 @@ pub fn SavedSearches.mark_seen(
 }
 
 pub fn SavedSearches.remove(edit self, key: KeyHash, now: Moment) {
+  claim succeeds == ((old self).find(key, now) is not none)
+  claim if fails { identical(self, old self) } else { @by_key.row(key) is none }
+  claim @differs_only_at(old self, key)
+
   if @get(key, now) is none { fail Rejection.bad_key }
   @by_key.remove(key)
 }
@@ -77,12 +100,40 @@ pub fn SavedSearches.remove(edit self, key: KeyHash, now: Moment) {
 // The span only changes once all that expired under the old one is gone, or a longer span would
 // bring it back. That may take several calls.
 pub fn SavedSearches.move_to_span(edit self, span: Duration, now: Moment) {
+  claim @keeps_unexpired(old self, now)
+
   if @clear_expired(now) == 0 { @span = span }
 }
 
 // Removes a batch of expired searches, and returns how many.
 fn SavedSearches.clear_expired(edit self, now: Moment) -> Size {
+  claim @span == old @span and @keeps_unexpired(old self, now)
+
   expired = @by_key.all_by(it => it.renewed).through(now - @span).limit(batch_size).keys()
   for key in expired { @by_key.remove(key) }
   expired.size
+}
+
+// The store checks this after every change.
+pub fn SavedSearches.only_moves_marks_forward(self, before: SavedSearches) -> Bool {
+  @by_key.all_changes(before.by_key, (_, was, now) => match (was, now) {
+    (some(old_row), some(row)) => row.search == old_row.search and row.mark >= old_row.mark
+    (none, _) | (_, none) => true
+  })
+}
+
+// ## The claims' words
+
+spec fn SavedSearches.find(self, key: KeyHash, now: Moment) -> SavedSearch? {
+  if @by_key.row(key) is some(saved) and now - @span < saved.renewed { saved } else { none }
+}
+
+spec fn SavedSearches.keeps_unexpired(self, before: SavedSearches, now: Moment) -> Bool {
+  every key: KeyHash {
+    if before.find(key, now) is some(saved) { @by_key.row(key) == saved }
+  }
+}
+
+spec fn SavedSearches.differs_only_at(self, before: SavedSearches, key: KeyHash) -> Bool {
+  @span == before.span and @by_key.differs_only_at(before.by_key, key)
 }

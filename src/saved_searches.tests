@@ -1,3 +1,4 @@
+import server/saved_state
 import ./search { Preference }
 
 const cheapest = Search {
@@ -37,4 +38,21 @@ test "a longer span brings nothing back, however much had expired" {
   while searches.span != longest { searches.move_to_span(longest, expiry) }
   expect searches.by_key.all().keys() == [key(7)]
   expect searches.get(key(7), expiry + 24h * 365_000) is not none
+}
+
+fn is_allowed(make_edit: fn(edit SavedSearch)) -> Bool {
+  var before = market.Market.new()
+  before.searches.add(key(0), cheapest, 5, 1, start)
+  var after = copy before, tx = saved_state.fake_tx("", start)
+  _ = after.searches.by_key.update(key(0), saved => make_edit(edit saved))
+  saved_state.run_rules(before, after, edit tx)
+  tx.broken_rule is none
+}
+
+test "the store refuses to move a mark back, or to change a search's terms" {
+  expect is_allowed(saved => { saved.mark = 6 })
+  expect not is_allowed(saved => { saved.mark = 4 })
+  expect not is_allowed(saved => {
+    saved.search = Search { ..cheapest, limits: [:at_most(:feature(:price), 1)] }
+  })
 }

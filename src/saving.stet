@@ -8,6 +8,8 @@ pub fn Buyer.save(
   search: Search,
   max_saved: Size,
 ) -> Text {
+  claim if fails { identical(self, old self) } else { change_searches returned _ }
+
   key_text = search_key.random_key()
   suffix = " key={key_text}"
   (feed, text) = @new_list(
@@ -28,6 +30,9 @@ pub fn Buyer.save(
 }
 
 pub fn Buyer.resume(edit self, edit connection: listener.Connection, key: KeyHash) -> Text {
+  claim if fails { identical(self, old self) } else { @followed == key }
+  claim before resumed_list(_, resumed, _) { SavedSearches.get(_, key, _) returned some(resumed) }
+
   state = database.state()
   saved = state.searches.get(key, Clock.now()) else fail Rejection.bad_key
   (feed, text) = helpers.run(edit connection, :requests, () => {
@@ -41,6 +46,24 @@ pub fn Buyer.resume(edit self, edit connection: listener.Connection, key: KeyHas
 }
 
 fn resumed_list(state: Market, saved: SavedSearch, max_size: Size) -> (Feed, Text) {
+  claim if succeeds {
+    result.0.search == saved.search
+      and result.0.max_size == max_size
+      and result.0.last_event == state.last_event
+      and result.0.is_right_for(state)
+  }
+
+  claim if succeeds and state.is_valid() {
+    if state.remembers(saved.mark) {
+      any news: List<News> {
+        tells_changes_since(news, state, saved.mark, saved.search)
+          and result.1 == reply.changes(state.last_event, news, saved.search)
+      }
+    } else {
+      is_fresh_list(result.1, "OK", result.0, state, " whole")
+    }
+  }
+
   if not state.remembers(saved.mark) {
     return fresh_list(state, saved.search, max_size, "OK", " whole")
   }
@@ -51,6 +74,9 @@ fn resumed_list(state: Market, saved: SavedSearch, max_size: Size) -> (Feed, Tex
 }
 
 pub fn Buyer.mark_seen(edit self, event: EventNumber) -> Text {
+  claim before SavedSearches.mark_seen(_, moved, _, _, _) { old @followed == moved }
+  claim if succeeds { change_searches returned _ }
+
   key = @followed else fail Rejection.not_saved
   mark = change_searches((searches, now) => searches.mark_seen(key, event, @last_named, now))
 
@@ -60,6 +86,9 @@ pub fn Buyer.mark_seen(edit self, event: EventNumber) -> Text {
 }
 
 pub fn forget(key: KeyHash) -> Text {
+  claim before SavedSearches.remove(_, removed, _) { removed == key }
+  claim if succeeds { change_searches returned _ }
+
   change_searches((searches, now) => searches.remove(key, now))
   "OK\n"
 }
