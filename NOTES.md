@@ -44,7 +44,7 @@ These hold too:
 - A malformed request gets its usual error on either port, and not `wrong_port`.
 - Neither port borrows the other's room, so a client of a full one gets `BYE full` even if the other is empty.
 - A subscriber may stay silent for good, and anyone else for 10 minutes. A request has 30 seconds to arrive. A client that reads nothing for 60 seconds while the broker is waiting to send is disconnected.
-- A shutdown doesn't wait to work out the lists and notices that buyers are still owed. They get `BYE draining` in their place.
+- A shutdown doesn't wait to work out the lists and notices that buyers are still owed, or to save their changes that are still in line. They get `BYE draining` in their place.
 
 Of saved searches:
 - A `SAVE` that's both too broad and over `--max-saved` gets `too_broad`. A `SEEN` of too late an event gets `not_saved` if the search has been forgotten or has expired.

@@ -5,6 +5,7 @@ part saving
 import tasks
 import server/listener
 import server/rules
+import server/slots
 import ./feed { Feed, News, Notice, tells_changes_since, tells_the_change }
 import ./frontier { TooLong }
 import ./helpers

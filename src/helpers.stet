@@ -18,13 +18,13 @@ pub fn run<R: Copy + Owned, E: Copy>(
 
   // The clients' addresses take turns, however many connections each has opened.
   outcome = slots.run_when_free(queue.name, slot_count, forever, () => cores.compute(work))
-
-  // With no time limit, the work only fails to run in a shutdown, or if this task is canceled.
-  some(some(value)) = outcome else {
-    fail if listener.is_draining() { listener.EndReason.draining } else { :aborted }
-  }
-
+  some(some(value)) = outcome else fail reason_for_no_turn()
   value
+}
+
+// With no time limit, waiting work only fails to run in a shutdown, or if its task is canceled.
+pub fn reason_for_no_turn() -> listener.EndReason {
+  if listener.is_draining() { :draining } else { :aborted }
 }
 
 // A scan takes megabytes while it runs, so a queue only runs as many at once as there are cores.

@@ -1138,6 +1138,21 @@ test "whatever fails, a confirmed SEEN or FORGET is kept, and the search is whol
   })
 }
 
+test "buyers' changes reach a slow disk 64 at a time, and a shutdown doesn't wait for the rest" {
+  with_server(() => {
+    key = key_after("OK 0 0", send("cy", "SAVE min:price"))
+    crowd = List.filled_by(70, i => "buyer{i}")
+    for buyer in crowd { _ = send(buyer, "RESUME {key}") }
+    set_disk_fault(:slow(500ms))
+    for buyer in crowd { _ = write_bytes(buyer, "SEEN 0\n", 0s) }
+    wait(10ms)
+    send_sigterm()
+    replies = crowd.map(buyer => receive(buyer))
+    expect replies.count(reply => reply == ["OK 0", "BYE draining"]) == 64
+    expect replies.count(reply => reply == ["BYE draining"]) == 6
+  })
+}
+
 // ## Expiry
 
 test "SEEN renews a search, RESUME doesn't, and time counts while the broker is stopped" {

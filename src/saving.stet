@@ -24,7 +24,10 @@ pub fn Buyer.save(
   }
 
   key = search_key.hash(key_text)
-  change_searches((searches, now) => searches.add(key, search, feed.last_event, max_saved, now))
+  change_in_turn(
+    edit connection,
+    (searches, now) => searches.add(key, search, feed.last_event, max_saved, now),
+  )
   @start(feed, followed: key)
   text
 }
@@ -73,24 +76,50 @@ fn resumed_list(state: Market, saved: SavedSearch, max_size: Size) -> (Feed, Tex
   (feed, text)
 }
 
-pub fn Buyer.mark_seen(edit self, event: EventNumber) -> Text {
+pub fn Buyer.mark_seen(
+  edit self,
+  edit connection: listener.Connection,
+  event: EventNumber,
+) -> Text {
   claim before SavedSearches.mark_seen(_, moved, _, _, _) { old @followed == moved }
   claim if succeeds { change_searches returned _ }
 
   key = @followed else fail Rejection.not_saved
-  mark = change_searches((searches, now) => searches.mark_seen(key, event, @last_named, now))
+  mark = change_in_turn(
+    edit connection,
+    (searches, now) => searches.mark_seen(key, event, @last_named, now),
+  )
 
   // The reply names the mark, which another connection may have moved further.
   @last_named = max(@last_named, mark)
   "OK {mark}\n"
 }
 
-pub fn forget(key: KeyHash) -> Text {
+pub fn forget(edit connection: listener.Connection, key: KeyHash) -> Text {
   claim before SavedSearches.remove(_, removed, _) { removed == key }
   claim if succeeds { change_searches returned _ }
 
-  change_searches((searches, now) => searches.remove(key, now))
+  change_in_turn(edit connection, (searches, now) => searches.remove(key, now))
   "OK\n"
+}
+
+// The store makes changes in order, so an agent's waits behind any that buyers have begun.
+const max_changes_at_once = 64
+
+// The clients' addresses take turns, and a shutdown doesn't wait for those still in line.
+fn change_in_turn<R: Copy + Owned>(
+  edit connection: listener.Connection,
+  change: pure fn(edit SavedSearches, Moment) -> R fails Rejection,
+) -> R {
+  claim if succeeds { change_searches returned _ }
+
+  connection.flush()
+  slots.run_when_free("saves", change_slot_count, forever, () => change_searches(change))
+    else fail helpers.reason_for_no_turn()
+}
+
+fn change_slot_count() -> Int? {
+  if listener.is_draining() { none } else { max_changes_at_once }
 }
 
 // Returns once the change is on disk. It's given only the searches, so it can't touch a listing.

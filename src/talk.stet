@@ -137,8 +137,8 @@ fn Session.respond(
     :unsubscribe => @buyer.unsubscribe()
     :save(search) => @buyer.save(edit connection, search, settings.max_saved)
     :resume(key) => @buyer.resume(edit connection, key)
-    :seen(event) => @buyer.mark_seen(event)
-    :forget(key) => buyer.forget(key)
+    :seen(event) => @buyer.mark_seen(edit connection, event)
+    :forget(key) => buyer.forget(edit connection, key)
   }
 }
 
