@@ -7,7 +7,7 @@ A broker that tells a home buyer about a listing only when no other available ho
     stet build
     AGENTS=ann:0123456789abcdef0123456789abcdef tmp/main --listen 127.0.0.1:7000 --agent-listen 127.0.0.1:7001
 
-`AGENTS` has a `name:token` for each agent, with commas between them. If any token is under 16 bytes, the broker refuses to start, with exit code 2. Make each from 16 random bytes, since nothing slows a guesser of long tokens. Listings are saved in `./data`, or the folder that `--data` names. There's no TLS, so keep the broker on a private network or behind a proxy that adds it.
+`AGENTS` has a `name:token` for each agent, with commas between them. If any token is under 16 bytes, the broker refuses to start, with exit code 2. Make each from 16 random bytes, since nothing slows a guesser of long tokens. Listings and saved searches are kept in `./data`, or the folder that `--data` names. There's no TLS, so keep the broker on a private network or behind a proxy that adds it.
 
 Buyers connect to `--listen`, and agents to `--agent-listen`. Once both are open, the broker prints `listening on HOST:PORT` and then `agents on HOST:PORT`. Port 0 picks a free one. If either can't be opened, it exits with code 1.
 
@@ -37,6 +37,22 @@ The buyer gets the lines below. They aren't told of the price cut, because oak s
     SOLD oak
     RESURFACED elm price=530000 area=1200 beds=3 baths=1 year=1962 at=47.66,-122.35 distance(47.61,-122.33)=5758 address=12 Elm St
 
+### Saving a search, and catching up
+A buyer who is going to leave sends `SAVE` in place of `SUBSCRIBE`, and keeps the key. Going on from above, with `>` before what they send:
+
+    > SAVE price<=600000 min:price max:area
+    OK 4 1 key=5f0c9e1b7a3d48c2916e0b4fd27a83c5
+    HOME elm price=530000 area=1200 beds=3 baths=1 year=1962 at=47.66,-122.35 address=12 Elm St
+
+They disconnect. Meanwhile fir is listed and has its price cut, and elm sells. On a new connection, even after a restart, they get just the net changes, and then say that they've read them:
+
+    > RESUME 5f0c9e1b7a3d48c2916e0b4fd27a83c5
+    OK 7 2 changes
+    SOLD elm
+    ARRIVED fir price=560000 area=1500 beds=3 baths=2 year=2004 at=47.68,-122.3 address=9 Fir Ct
+    > SEEN 7
+    OK 7
+
 ## The protocol
 A request is one line of UTF-8, of up to 4,096 bytes. Each change to the market is an *event*, and they're numbered from 1.
 
@@ -48,6 +64,10 @@ A request is one line of UTF-8, of up to 4,096 bytes. Each change to the market 
 | `SUBSCRIBE term …` | `OK event count`, and then that many `HOME home` lines |
 | `SHOW` | The same, for the subscription's list as it is now |
 | `UNSUBSCRIBE` | `OK` |
+| `SAVE term …` | As for `SUBSCRIBE`, with `key=KEY` at the end of the first line, once the search is on disk |
+| `RESUME key` | `OK event count changes`, and then that many lines in a notice's forms. If the mark is older than `--history`, `OK event count whole` and the `HOME` lines |
+| `SEEN event` | `OK mark`, once it's on disk |
+| `FORGET key` | `OK`, once it's on disk |
 
 With two ports, the agents' serves `AGENT`, `LIST`, `PRICE`, `SOLD` and `WITHDRAW`, and the buyers' serves the rest. A well-formed request on the wrong one gets `ERR wrong_port`, and the connection closes.
 
@@ -70,6 +90,22 @@ The broker may also send these:
 - `ENDED too_broad …` ends a subscription whose list would pass 5,000 homes (`--max-list`). A list is never cut short.
 - `BYE reason` comes before the broker closes a connection. The reason is `idle`, `too_long`, `full` or `draining`, which is a shutdown. There's no `BYE` after an `ERR` that closes the connection, or if the client has stopped reading, or the broker has no memory left for their list.
 
+### Saved searches
+A search's *mark* is the last event that its buyer has seen. It starts at the event in the reply to `SAVE`, and only `SEEN` moves it, never back. `SAVE` and `RESUME` have the connection *follow* the search, until `UNSUBSCRIBE`, another subscription or `ENDED`. Several connections can follow one, and after a `FORGET` they go on as plain subscriptions. None of these requests is an event.
+
+`RESUME` compares the list at the mark with the list now, and only the second is held to `--max-list`. An id that was listed again is another home, so it can have two lines.
+1. First come the homes that left, in the old list's order. Each is `SOLD` or `WITHDRAWN`, or else `PRICED-OUT`, or else `DISPLACED` by the first home on the new list that beats it.
+2. The rest follow in the new list's order. A home is `REPRICED` if it's on both lists at different prices, `RESURFACED` if it joined and was available at the mark at today's price, and `ARRIVED` if it joined otherwise.
+
+A search expires, as if forgotten, 180 days after its `SAVE` or its latest accepted `SEEN` (`--keep-saved SECONDS`), even if it's being followed or the broker is stopped. Anyone who has its key can read, move or delete it.
+
+| `ERR` | When |
+|-|-|
+| `bad_key` | The key is malformed, unknown, forgotten or expired |
+| `not_saved` | `SEEN` comes from a connection that follows no saved search |
+| `bad_event` | `SEEN` names a later event than this subscription's replies, notices and resets have |
+| `too_many` | `SAVE` finds 10,000 unexpired searches (`--max-saved N`). All buyers share that room, so one can fill it |
+
 ## What's proved, and what isn't
 A home *belongs* on a buyer's list if it's available, meets every limit, and isn't beaten by another such home. One home beats another if it's worse on no preference and better on one, so exact ties both belong.
 
@@ -91,8 +127,17 @@ Of the market (src/market.stet):
 
 The store also checks that last rule on every change as the broker runs, and that an id has at most one available home.
 
+Of resuming from a mark that's remembered (src/changes.stet, in the words of src/change_claims.stet):
+- Each line is true, as it's described above. Each home that left the list, joined it or is on it at another price has one line, and no other home has any. Those that left come first.
+- A buyer who applies the lines to the list at their mark has the homes that a fresh subscription would get, with today's facts.
+
+Of saved searches (src/saved_searches.stet and src/saving.stet):
+- `RESUME` works from the unexpired search that's saved under its key's hash. It writes those changes, or a fresh list if the mark is forgotten. If a `RESUME` or a `SAVE` is refused, the old subscription stays as it was.
+- `SEEN` changes only the search that its connection follows, and `FORGET` only the one under its key's hash. Saving a search or changing the span drops or alters none that hasn't expired.
+- No change that the broker can make alters a search's terms, or moves its mark back. The store checks this as it runs, too.
+
 Of signing in (src/talk.stet):
-- A connection that's handled as one to the buyers' port never has a token checked, and never makes a change.
+- A connection that's handled as one to the buyers' port never has a token checked, and never reaches the code that changes a listing.
 - No token of under 16 bytes signs anyone in, since its length is checked at every sign-in.
 
 ### Where the proofs stop
@@ -102,7 +147,7 @@ Of signing in (src/talk.stet):
 - They go from a search or a change to the contents of a list or a notice, and take the distance between two places as given. Its formula is assumed to return.
 
 ### Only tested
-- Parsing a request, the formula for a distance, the text of each line, and the order of the lines. Random runs compare every line with a plain model of the spec, for searches of every size, with buyers who lag and a broker that restarts.
+- Parsing a request, the formula for a distance, the text of each line, and the order of the lines. Random runs compare every line with a plain model of the spec, for searches of every size, with buyers who lag and a broker that restarts. Others compare the changes since every remembered mark.
 - That each request reaches the code for it, what `SHOW` replies, and that a list which is too long gives `ERR too_broad` or `ENDED`.
 - Which home `by=` names, when several would be true.
 - That what's written is sent, once and in order, and that a waiting buyer is woken for each event.
@@ -111,13 +156,18 @@ Of signing in (src/talk.stet):
 - That each port's connections are handled as that port's, that it serves its own requests, and that the others get `ERR wrong_port`.
 - That no crowd of buyers keeps an agent from connecting to their own port and reporting a sale (test/crowds.py and test/agent_room.py).
 - That a short token in `AGENTS` stops the broker from starting.
-- That a confirmed or announced change survives a crash, a power failure or a failing disk.
+- That a confirmed or announced change, a buyer's included, survives a crash, a power failure or a failing disk.
+- Which search a connection follows, which events it has named, a new search's mark, and that `--max-saved` and `--keep-saved` are applied.
+- That no key is logged or saved. That one can't be guessed rests on its 16 random bytes, and on SHA-256.
+- That buyers who keep saving don't hold agents up (test/saved_searches.py).
 
 Stet's library only slows guesses of under 16 bytes, which can't be right, and nothing here tests that it does.
 
 ## Size
 The market holds 100,000 available homes, and test/full_size.py runs the built broker with that many. Most events cost a buyer a few passes over their list. If a home on the list sells or gets dearer, the broker scans the market for that buyer, which takes about 15 ms at full size. On four cores, a sale that was on every list reached 200 buyers in 1 s using 100 MB, and 2,000 in 10 s using 230 MB.
 
-Other clients are served meanwhile, which test/busy.py checks. Slow notices wait in one queue, and `SUBSCRIBE` and `SHOW` in another. In each, the clients' addresses take turns, so behind a proxy it's first come, first served.
+Other clients are served meanwhile, which test/busy.py checks. Slow notices wait in one queue, and `SUBSCRIBE`, `SAVE`, `RESUME` and `SHOW` in another. Buyers' changes wait in a third, and go to the disk 64 at a time. In each, the clients' addresses take turns, so behind a proxy it's first come, first served.
+
+`RESUME` scans the market twice. The list at a mark has no limit, and its cost grows with the square of its length, apart from ties. With all 100,000 homes on it, that takes about 9 s of one core (test/longest_resume.py).
 
 The longest list takes about 200 KB to keep, and 3 MB while it's being sent. About two thirds of the limit on open files (`ulimit -Hn`) can be connections. The agents' port gets an eighth of those, or 64 if that's more, but never over half. So 1,024 files make room for 88 agents and 616 buyers.
