@@ -151,10 +151,7 @@ pub proof fn reader_catches_up(
     and (every line in came { line.id() != home.id })
   claim is_on_list(home, state, now, search) == (is_added or is_kept)
 
-  offers_on_list_are_available(state, mark, search)
-  offers_on_list_are_available(state, now, search)
   lines_match_offers(left, came, state, mark, search)
-  prove if is_added { is_on_list(home, state, now, search) }
 
   prove every offer: OfferNumber {
     if belongs(state, now, search, offer)
@@ -166,12 +163,4 @@ pub proof fn reader_catches_up(
     unchanged_home_was_on_list(home, offer, state, mark, search)
     unchanged_home_has_no_line(home.id, offer, left, came, state, mark, search)
   }
-
-  prove if is_kept {
-    any offer: OfferNumber {
-      belongs(state, now, search, offer) and state.home_in(offer)?.id == home.id
-    }
-  }
-
-  prove if is_kept { is_on_list(home, state, now, search) }
 }

@@ -131,10 +131,6 @@ proof fn news_of_list_is_all(
   claim tells_what_came(news, market, mark, search)
 
   prove every offer: OfferNumber {
-    has_offer(now, offer) == belongs(market, market.last_event, search, offer)
-  }
-
-  prove every offer: OfferNumber {
     if has_offer(now, offer) and not is_unchanged(offer, market, mark, search) {
       any line in news { line.is_news_of(offer, market, mark, search) }
     }
@@ -200,19 +196,12 @@ proof fn unchanged_home_was_on_list(
     is_unchanged(offer, state, mark, search)
   claim is_on_list(home, state, mark, search) == (state.home_in(offer) == home)
 
-  offers_on_list_are_available(state, mark, search)
-  id_has_one_offer(home.id, state, mark)
   prove every was: OfferNumber {
     if state.is_same_home(was, offer) and state.home_in(was)?.price == state.home_in(offer)?.price {
       state.home_in(was) == state.home_in(offer)
     }
   } by {
     market.offers_are_linked(state, was, offer)
-  }
-
-  prove any was: OfferNumber { state.home_after(mark, was) == state.home_in(offer) }
-  prove any was: OfferNumber {
-    belongs(state, mark, search, was) and state.home_after(mark, was)?.id == home.id
   }
 }
 
@@ -231,9 +220,7 @@ proof fn unchanged_home_has_no_line(
   claim every line in left { line.id() != id }
   claim every line in came { line.id() != id }
 
-  offers_on_list_are_available(state, mark, search)
   offers_on_list_are_available(state, state.last_event, search)
-  id_has_one_offer(id, state, mark)
   id_has_one_offer(id, state, state.last_event)
   prove every was: OfferNumber {
     if belongs(state, mark, search, was) and state.home_in(was)?.id == id {

@@ -229,7 +229,6 @@ pub proof fn offers_are_linked(market: Market, first: OfferNumber, second: Offer
 
   if first < second and market.offers.row(first)?.end is some(end) {
     offers_are_linked(market, end.event, second)
-    prove if market.is_same_home(first, second) { market.is_same_home(end.event, second) }
   }
 }
 
