@@ -9,6 +9,7 @@ pub fn Buyer.save(
   max_saved: Size,
 ) -> Text {
   claim if fails { identical(self, old self) } else { change_searches returned _ }
+  claim SavedSearches.mark_seen never called and SavedSearches.remove never called
 
   key_text = search_key.random_key()
   suffix = " key={key_text}"
@@ -35,6 +36,7 @@ pub fn Buyer.save(
 pub fn Buyer.resume(edit self, edit connection: listener.Connection, key: KeyHash) -> Text {
   claim if fails { identical(self, old self) } else { @followed == key }
   claim before resumed_list(_, resumed, _) { SavedSearches.get(_, key, _) returned some(resumed) }
+  claim change_searches never called
 
   state = database.state()
   saved = state.searches.get(key, Clock.now()) else fail Rejection.bad_key
@@ -82,6 +84,7 @@ pub fn Buyer.mark_seen(
   event: EventNumber,
 ) -> Text {
   claim before SavedSearches.mark_seen(_, moved, _, _, _) { old @followed == moved }
+  claim SavedSearches.add never called and SavedSearches.remove never called
   claim if succeeds { change_searches returned _ }
 
   key = @followed else fail Rejection.not_saved
@@ -97,6 +100,7 @@ pub fn Buyer.mark_seen(
 
 pub fn forget(edit connection: listener.Connection, key: KeyHash) -> Text {
   claim before SavedSearches.remove(_, removed, _) { removed == key }
+  claim SavedSearches.add never called and SavedSearches.mark_seen never called
   claim if succeeds { change_searches returned _ }
 
   change_in_turn(edit connection, (searches, now) => searches.remove(key, now))

@@ -11,6 +11,7 @@ import ./market { Change, database, EventNumber }
 import ./rejection { Rejection }
 import ./reply
 import ./request { Request }
+import ./saved_searches { SavedSearches }
 import ./tokens
 
 const max_line_size = 4_096
@@ -73,6 +74,9 @@ pub fn handle_connection(
       and save_change never called
       and market.Market.apply never called
   }
+
+  // Only the broker's own setting says how long searches last.
+  claim SavedSearches.move_to_span never called
 
   var session = Session { buyer: Buyer(settings.max_list_size) }
   loop {
