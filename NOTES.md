@@ -1,8 +1,7 @@
 # Notes
 
 ## Open questions about the spec
-- Should one client be able to use up `--max-saved`? Buyers don't sign in and the ticket gives no quota, so for now one can, and everyone else then gets `ERR too_many` until those searches expire.
-- Should a new `--keep-saved` apply to searches that are already saved? For now it does, so a shorter span can end them at once. A longer one brings back none that had expired by the time of the restart.
+None.
 
 ## Rules that must always hold
 1. I'm only told about a home that's available, is within my limits, and isn't beaten by another such home.
@@ -25,6 +24,8 @@ The owner has settled these:
 - A list over `--max-list`, which is 5,000 by default, is refused or ended, and never cut short. The memory that a list takes while it's being sent is acceptable.
 - A subscription ends with its connection. A buyer who saved its search can resume it, and any other subscribes again.
 - For now, a listing's facts are its price, area, beds, baths, year, place and address, and it has to have them all. The first five are whole numbers, so there are no half baths. Price and area are in whatever units the brokerage agrees on.
+- One client may use up `--max-saved`. Everyone else then gets `ERR too_many` until a search is forgotten or expires.
+- A new `--keep-saved` applies to searches that are already saved, so a shorter span can end them at once. A longer one brings back none that had expired by the time of the restart.
 
 These hold too:
 - Distances are rounded to a whole meter before they're compared, so two homes can tie on one. Places are rounded to six decimal places.
