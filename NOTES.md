@@ -1,7 +1,8 @@
 # Notes
 
 ## Open questions about the spec
-None.
+- Should a ruled-out home still hide the homes that it beats? The ticket for `not:ID` says that the buyer's other lines stay as they are. But it also makes `not:ID` a limit, and by rule 2 a buyer never misses a home that's only beaten from outside their limits. Rule 2 is kept, so a ruled-out home beats nothing. If only b beats e, a search with `not:b` has e on its list, and hears of it as of any other home. Hiding e would take an exception to rule 2, and a way to displace it without `by=b`, which rule 13 forbids.
+- Should a request be allowed more than 4,096 bytes, now that a search can need them? 100 ids of 32 characters leave 387 bytes for a `SUBSCRIBE`'s other terms, which a dozen distances can pass. The ticket doesn't name that limit, so it stays, and such a line gets `BYE too_long`.
 
 ## Rules that must always hold
 1. I'm only told about a home that's available, is within my limits, and isn't beaten by another such home.
@@ -16,6 +17,8 @@ None.
 10. When I resume, the reply turns the list at my mark into the one that a fresh subscription would get, and each of its lines is true.
 11. My confirmed search and mark survive any restart or crash, until I forget the search or it expires.
 12. Nobody without my key can read, move or delete my saved search.
+13. I'm never told of a home that I've ruled out.
+14. Ruling a home out changes nothing for any other search, or for the home's agent.
 
 ## Other rules
 The owner has settled these:
@@ -36,6 +39,8 @@ These hold too:
 - A price change for a home on the list is a notice even if price isn't a preference. Setting the price that a home already has isn't an event, and its reply has the latest event's number.
 - A connection has one subscription. A `SUBSCRIBE`, `SAVE` or `RESUME` replaces it, unless that's rejected.
 - A search can't have two preferences on one measure. Limits that contradict each other give an empty list.
+- A home that's ruled out is outside the buyer's limits, so it doesn't count toward `--max-list`.
+- All that follows `not:` in a term is its id, so `not:price<=5` is `bad_id`.
 - An id can be listed again, by any agent, once its home is sold or withdrawn. `WITHDRAW` and then `LIST` is how to correct anything but a price.
 - A listing belongs to its agent's name, and not their token. To take over the listings of an agent who has left, give that name a new token and restart.
 - `AGENTS` may also be a JSON object from tokens to names, or `{}` for no agents. A token's length is that of the bytes that its agent sends, after any JSON escapes are decoded.
