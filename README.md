@@ -53,6 +53,14 @@ They disconnect. Meanwhile fir is listed and has its price cut, and elm sells. O
     > SEEN 7
     OK 7
 
+### Ruling a home out
+A buyer who has seen fir and doesn't want it adds the limit `not:fir` to their `SUBSCRIBE` or `SAVE`:
+
+    > SUBSCRIBE price<=600000 not:fir min:price max:area
+    OK 7 0
+
+They hear no more of it, even if that id is listed again, and an id needn't be on the market to be ruled out. Like any home outside their limits, it beats nothing, so a home that only fir beat is now on their list. A saved search's terms can't change, so to rule out one more home, save a new search and `FORGET` the old one.
+
 ## The protocol
 A request is one line of UTF-8, of up to 4,096 bytes. Each change to the market is an *event*, and they're numbered from 1.
 
@@ -71,7 +79,7 @@ A request is one line of UTF-8, of up to 4,096 bytes. Each change to the market 
 
 With two ports, the agents' serves `AGENT`, `LIST`, `PRICE`, `SOLD` and `WITHDRAW`, and the buyers' serves the rest. A well-formed request on the wrong one gets `ERR wrong_port`, and the connection closes.
 
-A term is a limit (`measure<=N` or `measure>=N`) or a preference (`min:measure` or `max:measure`). A measure is `price`, `area`, `beds`, `baths`, `year` or `distance(LAT,LON)`, which is in meters as the crow flies. A search has up to 16 limits, and 1 to 8 preferences.
+A term is a limit (`measure<=N`, `measure>=N` or `not:id`) or a preference (`min:measure` or `max:measure`). A measure is `price`, `area`, `beds`, `baths`, `year` or `distance(LAT,LON)`, which is in meters as the crow flies. A search has up to 100 of `not:id`, counting repeats, up to 16 other limits, and 1 to 8 preferences. They can come in any order, and have to fit in one request.
 
 An event that changes a buyer's list sends them `NOTICE event count`, and then that many of these lines. A notice may come before a reply, but never inside one.
 

@@ -11,7 +11,7 @@ pub table Rejection | explanation: Str {
   bad_place         | "a place is a latitude and a longitude in degrees, as in 47.61,-122.33"
   bad_address       | "an address is 1 to 200 bytes, with no control characters"
   bad_measure       | "a measure is price, area, beds, baths, year or distance(LATITUDE,LONGITUDE)"
-  bad_search        | "a search has at most 16 limits, and 1 to 8 preferences on different measures"
+  bad_search        | "a search has at most 100 of not:ID, 16 other limits, and 1 to 8 preferences on different measures"
   too_broad         | "too many homes are unbeaten, so add a limit or drop a preference"
   not_subscribed    | "this connection has no subscription"
   too_many          | "the broker has no room for more saved searches"

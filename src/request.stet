@@ -59,11 +59,13 @@ fn parse_listing(line: Str) -> Home {
 // Returns the value in a word such as "beds=3".
 fn field(name: Str, word: Str) -> Text { word.strip_prefix("{name}=") else fail Rejection.syntax }
 
-// Each term is a limit, such as "beds>=3", or a preference, such as "min:price".
+// Each term is a limit, such as "beds>=3" or "not:elm", or a preference, such as "min:price".
 fn parse_search(terms: [Str]) -> Search {
-  var limits = List<Limit>(), preferences = List<Preference>()
+  var limits = List<Limit>(), preferences = List<Preference>(), ruled_out = List<HomeId>()
   for term in terms {
-    if term.cut_text(">=") is (measure, some(amount)) {
+    if term.strip_prefix("not:") is some(id) {
+      ruled_out.push(parse_id(id))
+    } else if term.cut_text(">=") is (measure, some(amount)) {
       limits.push(:at_least(parse_measure(measure), parse_amount(amount)))
     } else if term.cut_text("<=") is (measure, some(amount)) {
       limits.push(:at_most(parse_measure(measure), parse_amount(amount)))
@@ -74,7 +76,7 @@ fn parse_search(terms: [Str]) -> Search {
     }
   }
 
-  Search.of(limits, preferences) else fail Rejection.bad_search
+  Search.of(limits, preferences, ruled_out) else fail Rejection.bad_search
 }
 
 fn parse_preference(term: Str) -> Preference {

@@ -109,6 +109,18 @@ test search_rejection {
   "min:price price<=2000000001"       => :bad_number
 }
 
+test "a search can rule out 100 ids besides its other limits, and a repeat counts each time" {
+  others = "min:price" + " beds>=1".repeat(each(0, 16))
+  expect search_rejection(others + " not:c".repeat(100)) is none
+  expect search_rejection(others + " not:c".repeat(101)) == :bad_search
+}
+
+test "all that follows not: has to be an id" {
+  expect search_rejection("min:price not:{"m".repeat(32)}") is none
+  malformed: List<Text> = ["", "c,d", "é", "not:c", "price<=5", "beds>=1", "m".repeat(33)]
+  for id in malformed { expect search_rejection("min:price not:{id}") == :bad_id }
+}
+
 const key = "0123456789abcdef0123456789abcdef"
 
 expect parse("SAVE min:price") == :save(parse_search(["min:price"]))

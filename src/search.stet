@@ -1,10 +1,11 @@
 // What a buyer is looking for: firm limits, and preferences among the homes that meet them.
 import ./frontier { Costs, Entry, max_preferences }
-import ./home { Home }
+import ./home { Home, HomeId }
 import ./market { OfferNumber }
 import ./place { Meters, Place }
 
 const max_limits = 16
+const max_ruled_out = 100
 
 pub type Feature = price | area | beds | baths | year
 
@@ -16,12 +17,23 @@ pub type Limit = at_least(Measure, Amount) | at_most(Measure, Amount)
 pub type Direction = min | max
 pub data Preference { direction: Direction, measure: Measure }
 
-pub data Search { limits: List<Limit>, preferences: List<Preference> }
-  where limits.size <= max_limits and 1 <= preferences.size <= max_preferences
+pub data Search {
+  limits: List<Limit>,
+  preferences: List<Preference>,
+  ruled_out: List<HomeId> = [],  // These homes are outside the limits too, so they beat nothing.
+}
+  where limits.size <= max_limits
+    and 1 <= preferences.size <= max_preferences
+    and ruled_out.size <= max_ruled_out
 
-pub fn Search.of(take limits: List<Limit>, take preferences: List<Preference>) -> Search? {
+pub fn Search.of(
+  take limits: List<Limit>,
+  take preferences: List<Preference>,
+  take ruled_out: List<HomeId>,
+) -> Search? {
   if limits.size > max_limits or not (1 <= preferences.size <= max_preferences) { return none }
-  Search { limits, preferences }
+  if ruled_out.size > max_ruled_out { return none }
+  Search { limits, preferences, ruled_out }
 }
 
 pub fn Measure.of_home(self, home: Home) -> Amount {
@@ -57,7 +69,7 @@ pub fn Search.entry(self, offer: OfferNumber, home: Home) -> Entry? {
   claim (result is not none) == @admits(home)
   claim if result is some(entry) { entry.offer == offer and @rates(home, entry) }
 
-  if not @limits.all(limit => limit.admits(home)) { return none }
+  if not @limits.all(limit => limit.admits(home)) or @ruled_out.has(home.id) { return none }
 
   var costs: Costs = [0; max_preferences]
   for i, preference in @preferences { costs[i] = preference.cost(home) }
@@ -81,7 +93,7 @@ spec fn Measure.amount(self, home: Home) -> Amount {
 }
 
 pub spec fn Search.admits(self, home: Home) -> Bool {
-  every limit in @limits {
+  (every id in @ruled_out { id != home.id }) and every limit in @limits {
     match limit {
       :at_least(measure, amount) => amount <= measure.amount(home)
       :at_most(measure, amount) => measure.amount(home) <= amount
