@@ -94,7 +94,12 @@ fn Quality.of(self, home: Listing) -> Int {
   }
 }
 
-type Term = at_least(Quality, Int) | at_most(Quality, Int) | least(Quality) | most(Quality)
+type Term =
+  | at_least(Quality, Int)
+  | at_most(Quality, Int)
+  | ruled_out(Id)
+  | least(Quality)
+  | most(Quality)
 
 pub type Wish { terms: List<Term> }
 
@@ -102,6 +107,7 @@ pub fn Wish.request(self) -> Text {
   words = @terms.map(term => match term {
     :at_least(quality, amount) => "{quality.written()}>={amount}"
     :at_most(quality, amount) => "{quality.written()}<={amount}"
+    :ruled_out(id) => "not:{id}"
     :least(quality) => "min:{quality.written()}"
     :most(quality) => "max:{quality.written()}"
   })
@@ -113,6 +119,7 @@ fn Wish.admits(self, home: Listing) -> Bool {
   @terms.all(term => match term {
     :at_least(quality, amount) => quality.of(home) >= amount
     :at_most(quality, amount) => quality.of(home) <= amount
+    :ruled_out(id) => home.id != id
     :least(_) | :most(_) => true
   })
 }
@@ -122,7 +129,7 @@ fn Wish.scores(self, home: Listing) -> List<Int> {
   @terms.filter_map(term => match term {
     :least(quality) => some(-quality.of(home))
     :most(quality) => some(quality.of(home))
-    :at_least(_, _) | :at_most(_, _) => none
+    :at_least(_, _) | :at_most(_, _) | :ruled_out(_) => none
   })
 }
 
@@ -267,7 +274,7 @@ fn random_limit(edit rng: random.Rng, is_tight: Bool) -> Term {
   }
 }
 
-// Any search that the broker accepts: up to 16 limits and 1 to 8 preferences, in any order.
+// Any search that the broker accepts, with its terms in any order.
 pub fn random_wish(edit rng: random.Rng) -> Wish {
   preference_count = rng.between(1, if rng.chance(0.5) { 3 } else { 8 })
   var qualities = List<Quality>()
@@ -276,6 +283,14 @@ pub fn random_wish(edit rng: random.Rng) -> Wish {
 
   limit_count = rng.between(0, if rng.chance(0.7) { 2 } else { 16 })
   for at in 0..limit_count { terms.push(random_limit(edit rng, is_tight: at < 2)) }
+
+  // The ids repeat, or a long search would rule out every home.
+  if rng.chance(0.5) {
+    ids = List.filled_by(rng.between(1, 4), _ => Id.all[rng.below(8)])
+    id_count = rng.between(1, if rng.chance(0.7) { 4 } else { 100 })
+    for at in 0..id_count { terms.push(:ruled_out(ids[at % ids.size])) }
+  }
+
   rng.shuffle(edit terms)
   Wish { terms }
 }
