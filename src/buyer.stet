@@ -5,6 +5,7 @@ part saving
 import tasks
 import server/listener
 import server/rules
+import server/saved_state
 import server/slots
 import ./feed { Feed, News, Notice, tells_changes_since, tells_the_change }
 import ./frontier { TooLong }
@@ -31,6 +32,7 @@ pub fn Buyer.last_event(self) -> Int? { @feed?.last_event }
 // Replaces any earlier subscription, unless this one is rejected.
 pub fn Buyer.subscribe(edit self, edit connection: listener.Connection, search: Search) -> Text {
   claim if fails { identical(self, old self) }
+  claim never uses saved_state.Database.change
   claim if succeeds {
     @feed is some(feed)
       and feed.search == search

@@ -164,3 +164,14 @@ pub proof fn reader_catches_up(
     unchanged_home_has_no_line(home.id, offer, left, came, state, mark, search)
   }
 }
+
+// Nor are they told of a home that they've ruled out.
+pub proof fn changes_name_nothing_ruled_out(
+  news: [News],
+  market: Market,
+  mark: EventNumber,
+  search: Search,
+) {
+  require market.is_valid(), tells_changes_since(news, market, mark, search)
+  claim every line in news { not line.names_any(search.ruled_out) }
+}

@@ -50,6 +50,9 @@ pub fn Feed.homes(self, market: Market) -> List<Home> {
   }
 
   claim if @is_right_for(market) and market.is_valid() { result.all_distinct(home => home.id) }
+  claim if @is_right_for(market) {
+    every home in result { not @search.ruled_out.has(home.id) }
+  }
 
   prove every offer: OfferNumber {
     if @is_right_for(market) {

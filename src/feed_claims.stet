@@ -117,6 +117,21 @@ pub proof fn reader_has_the_list(
   }
 }
 
+// Nor are they told of a home that they've ruled out.
+pub proof fn notice_names_nothing_ruled_out(
+  news: [News],
+  market: Market,
+  event: EventNumber,
+  search: Search,
+) {
+  require market.is_valid(), tells_the_change(news, market, event, search)
+  claim every line in news { not line.names_any(search.ruled_out) }
+}
+
+spec fn News.names_any(self, ids: [HomeId]) -> Bool {
+  ids.has(@id()) or (self is :displaced(_, winner) and ids.has(winner))
+}
+
 spec fn News.added_home(self) -> Home? {
   if self is :arrived(home) | :repriced(home) | :resurfaced(home) { home } else { none }
 }

@@ -10,6 +10,7 @@ pub fn Buyer.save(
 ) -> Text {
   claim if fails { identical(self, old self) } else { change_searches returned _ }
   claim SavedSearches.mark_seen never called and SavedSearches.remove never called
+  claim never uses saved_state.Database.change except [change_searches]
 
   key_text = search_key.random_key()
   suffix = " key={key_text}"
