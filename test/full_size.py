@@ -94,6 +94,12 @@ try:
         lists = show_all(buyers)
     assert buyers[0].prices == cheap_and_big(homes)
 
+    with timed("rule out the 100 cheapest homes"):
+        ruled_out = set(sorted(homes, key=homes.get)[:100])
+        buyer = Client()
+        subscribe_all([buyer], [searches[0] + "".join(f" not:{id}" for id in ruled_out)])
+    assert buyer.prices == cheap_and_big({id: home for id, home in homes.items() if id not in ruled_out})
+
     # Any home between these eight places is unbeaten, as a step toward one is away from another.
     ring = [(46, -124), (46, -122.5), (46, -121), (47.5, -121), (49, -121), (49, -122.5), (49, -124), (47.5, -124)]
     near_all = " ".join(f"min:distance({north},{east})" for north, east in ring)

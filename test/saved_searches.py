@@ -11,7 +11,12 @@ MAX_SAVED = 10_000
 HOMES = [("a", 300, 100), ("b", 400, 200), ("c", 500, 300), ("d", 600, 400), ("e", 450, 150)]
 
 # No home is within its limits, so each reply is one line.
-LONGEST_SEARCH = " ".join([f"distance({i},0)<=1" for i in range(16)] + [f"min:distance({i},0)" for i in range(8)])
+# Longer ids wouldn't fit in one request beside these terms.
+LONGEST_SEARCH = " ".join(
+    [f"distance({i},0)<=1" for i in range(16)]
+    + [f"not:{i:031}" for i in range(100)]
+    + [f"min:distance({i},0)" for i in range(8)]
+)
 
 
 def ask_all(buyers, requests):
