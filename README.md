@@ -144,6 +144,10 @@ Of saved searches (src/saved_searches.stet and src/saving.stet):
 - `SEEN` changes only the search that its connection follows, and `FORGET` only the one under its key's hash. Saving a search or changing the span drops or alters none that hasn't expired.
 - No change that the broker can make alters a search's terms, or moves its mark back. The store checks this as it runs, too.
 
+Of ruling homes out:
+- No list has a home that its search rules out. No line of a notice or of the changes since a mark names one, even after `by=`.
+- `SUBSCRIBE` changes nothing that's saved, and `SAVE` only changes the saved searches, so neither touches a listing.
+
 Of signing in (src/talk.stet):
 - A connection that's handled as one to the buyers' port never has a token checked, and never reaches the code that changes a listing.
 - No token of under 16 bytes signs anyone in, since its length is checked at every sign-in.
@@ -165,6 +169,7 @@ Of signing in (src/talk.stet):
 - That no crowd of buyers keeps an agent from connecting to their own port and reporting a sale (test/crowds.py and test/agent_room.py).
 - That a short token in `AGENTS` stops the broker from starting.
 - That a confirmed or announced change, a buyer's included, survives a crash, a power failure or a failing disk.
+- That `SAVE` subscribes with and saves the terms that it was given, including the ids that they rule out, and that other buyers still hear of those homes.
 - Which search a connection follows, which events it has named, a new search's mark, and that `--max-saved` and `--keep-saved` are applied.
 - That no key is logged or saved. That one can't be guessed rests on its 16 random bytes, and on SHA-256.
 - That buyers who keep saving don't hold agents up (test/saved_searches.py).
@@ -172,7 +177,7 @@ Of signing in (src/talk.stet):
 Stet's library only slows guesses of under 16 bytes, which can't be right, and nothing here tests that it does.
 
 ## Size
-The market holds 100,000 available homes, and test/full_size.py runs the built broker with that many. Most events cost a buyer a few passes over their list. If a home on the list sells or gets dearer, the broker scans the market for that buyer, which takes about 15 ms at full size. On four cores, a sale that was on every list reached 200 buyers in 1 s using 100 MB, and 2,000 in 10 s using 230 MB.
+The market holds 100,000 available homes, and test/full_size.py runs the built broker with that many. Most events cost a buyer a few passes over their list. If a home on the list sells or gets dearer, the broker scans the market for that buyer, which takes about 15 ms at full size, or up to 55 ms with 100 homes ruled out. On four cores, a sale that was on every list reached 200 buyers in 1 s using 100 MB, and 2,000 in 10 s using 230 MB.
 
 Other clients are served meanwhile, which test/busy.py checks. Slow notices wait in one queue, and `SUBSCRIBE`, `SAVE`, `RESUME` and `SHOW` in another. Buyers' changes wait in a third, and go to the disk 64 at a time. In each, the clients' addresses take turns, so behind a proxy it's first come, first served.
 
