@@ -118,49 +118,52 @@ A search expires, as if forgotten, 180 days after its `SAVE` or its latest accep
 A home *belongs* on a buyer's list if it's available, meets every limit, and isn't beaten by another such home. One home beats another if it's worse on no preference and better on one, so exact ties both belong.
 
 ### Proved
-Of a buyer's list and notices (src/feed.stet, in the words of src/feed_claims.stet):
+Most of these are about what the broker works out. Reading a request and sending its answer are only tested.
+
+Of a buyer's list and notices (src/feed.stet and src/buyer.stet, in the words of src/feed_claims.stet):
 - A fresh list has each home that belongs, once, and no others. So does the list after each event, which makes it the one that a fresh subscription would get.
-- A list is refused or ended exactly when more homes belong on it than its limit.
+- A list is found too long exactly when more homes belong on it than `--max-list`.
 - Each line of a notice is true, as the table above has it. So a `DISPLACED` home is beaten by the one that's named, which is on the list.
 - Each home that joins the list, leaves it or changes price on it has one line, and no other home has any. A buyer who applies the lines to their list gets the new list.
-- A connection moves a subscription on by one event at a time, and writes the notice for that event. If the event has been forgotten, it writes a fresh list for the same search (src/buyer.stet).
-- Subscribing writes a fresh list for the search that was asked for, and if that's refused, the old subscription stays as it was.
+- A subscription moves on by one event at a time, with the notice for that event. A buyer who is further behind than the broker remembers gets a fresh list for the same search.
+- An accepted `SUBSCRIBE` gets a fresh list for the search that was asked for.
+- A refused `SUBSCRIBE`, `SAVE` or `RESUME` leaves the old subscription as it was.
 
 Of the market (src/market.stet):
 - A listing, a price change, a sale or a withdrawal does what was asked to that home, and changes no other available home. One that's refused changes nothing.
 - A listing is accepted exactly when its id is free and the market's count of homes is under its limit. Any other change is accepted exactly when the home is available and is that agent's.
-- A connection only makes a change in the name that it last signed in with, which is the one that Stet's library found for its token (src/talk.stet).
-- No change that the broker can make alters which homes were available after a remembered event, or puts an id on the market twice. So a buyer who is behind sees the market as it was.
-- An offer is only ever changed by ending it, and is only made or ended in its own agent's name.
+- No change rewrites the past that the broker remembers, so a buyer who is behind sees the market as it was.
+- No id is on the market twice, and a home is only listed, repriced or taken off in its own agent's name. The store also checks both on every change.
 
-The store also checks that last rule on every change as the broker runs, and that an id has at most one available home.
-
-Of resuming from a mark that's remembered (src/changes.stet, in the words of src/change_claims.stet):
+Of the changes since a mark, which `RESUME` tells (src/changes.stet, in the words of src/change_claims.stet):
 - Each line is true, as it's described above. Each home that left the list, joined it or is on it at another price has one line, and no other home has any. Those that left come first.
-- A buyer who applies the lines to the list at their mark has the homes that a fresh subscription would get, with today's facts.
+- A buyer who applies the lines to the list at their mark has the homes that a fresh subscription would get, with today's facts. It has to be the list at the mark, without any notices that they've read since.
+- If the broker no longer remembers the mark, it works out a fresh list instead.
 
 Of saved searches (src/saved_searches.stet and src/saving.stet):
-- `RESUME` works from the unexpired search that's saved under its key's hash. It writes those changes, or a fresh list if the mark is forgotten. If a `RESUME` or a `SAVE` is refused, the old subscription stays as it was.
-- `SEEN` changes only the search that its connection follows, and `FORGET` only the one under its key's hash. Saving a search or changing the span drops or alters none that hasn't expired.
-- No change that the broker can make alters a search's terms, or moves its mark back. The store checks this as it runs, too.
+- `RESUME` works from the search that's saved under its key, and changes no saved search.
+- `SEEN` changes no search but the one that its connection follows, and `FORGET` none but the one under its key.
+- Saving a search drops or alters no other that hasn't expired. A shorter `--keep-saved` can expire them at once, though.
+- A search's terms never change, and its mark never goes back. The store also checks this on every change.
 
 Of ruling homes out:
 - No list has a home that its search rules out. No line of a notice or of the changes since a mark names one, even after `by=`.
 - `SUBSCRIBE` changes nothing that's saved, and `SAVE` only changes the saved searches, so neither touches a listing.
 
 Of signing in (src/talk.stet):
-- A connection that's handled as one to the buyers' port never has a token checked, and never reaches the code that changes a listing.
+- A connection only changes a listing in the name that it last signed in with, which is the one that Stet's library found for its token.
+- With `--agent-listen`, nothing that's sent to the buyers' port signs anyone in or changes a listing.
 - No token of under 16 bytes signs anyone in, since its length is checked at every sign-in.
 
 ### Where the proofs stop
-- They're about one step: if a list was right before an event, it's right after it. That each step is given a later state of the same market is taken on trust from the store, as are its tables.
+- They're about one step: if a list was right before an event, it's right after it. Stet's store is trusted to keep the data, and to give each step a later state of the same market.
 - They suppose that the saved market is consistent. An empty one is, and every change keeps it so, but opening the data only checks it for damage.
 - They cover the calls that return. A panic would close that client's connection, and isn't ruled out.
-- They go from a search or a change to the contents of a list or a notice, and take the distance between two places as given. Its formula is assumed to return.
+- They take the distance between two places as given, and assume that its formula returns.
 
 ### Only tested
-- Parsing a request, the formula for a distance, the text of each line, and the order of the lines. Random runs compare every line with a plain model of the spec, for searches of every size, with buyers who lag and a broker that restarts. Others compare the changes since every remembered mark.
-- That each request reaches the code for it, what `SHOW` replies, and that a list which is too long gives `ERR too_broad` or `ENDED`.
+- Parsing a request, the formula for a distance, and turning a list or a notice into text: each line's words, their order, and that none is left out. Random runs compare every line with a plain model of the spec, for searches of every size, with buyers who lag and a broker that restarts. Others compare the changes since every remembered mark.
+- That each request reaches the code for it, what `SHOW` replies, and that a list gets `ERR too_broad` or `ENDED` just when it was found too long.
 - Which home `by=` names, when several would be true.
 - That what's written is sent, once and in order, and that a waiting buyer is woken for each event.
 - That `--max-list` and `--history` reach the code that applies them, and that the count of homes is right.
@@ -169,7 +172,10 @@ Of signing in (src/talk.stet):
 - That no crowd of buyers keeps an agent from connecting to their own port and reporting a sale (test/crowds.py and test/agent_room.py).
 - That a short token in `AGENTS` stops the broker from starting.
 - That a confirmed or announced change, a buyer's included, survives a crash, a power failure or a failing disk.
-- That `SAVE` subscribes with and saves the terms that it was given, including the ids that they rule out, and that other buyers still hear of those homes.
+- That `SAVE` subscribes with and saves the terms that it was given, including the ids that they rule out, and replies with their list and key.
+- That other buyers still hear of a home that one has ruled out.
+- That `RESUME` replies with the changes or the list that it worked out, and that the notices go on from there.
+- That `SEEN` moves the mark to the event that it names, that `FORGET` deletes its search, and that an expired search is refused.
 - Which search a connection follows, which events it has named, a new search's mark, and that `--max-saved` and `--keep-saved` are applied.
 - That no key is logged or saved. That one can't be guessed rests on its 16 random bytes, and on SHA-256.
 - That buyers who keep saving don't hold agents up (test/saved_searches.py).
