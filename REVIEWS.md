@@ -32,3 +32,41 @@ In a scratch copy, `stet prove` still passed with all of these slips at once. No
 - `reply.whole_list` left homes out.
 
 README.md also said that changing the span drops no unexpired search. That's only so of the old span, and a shorter one ends searches at once.
+
+## 2027-01-08, a second review, of e8007fe
+**One bug was found, and it's one of speed.** No answer was wrong, and no confirmed change was lost.
+
+### Bug: silent subscribers make an agent's batch of changes take minutes
+- **Input.** Start on empty data, with `--agent-listen`. 2,000 buyers each send `SUBSCRIBE beds>=5 min:price`, and stay silent. On one connection, an agent sends `LIST hN price=300 area=100 beds=3 baths=1 year=1990 at=47.6,-122.3 address=1 Main St` for N from 0 to 9,999, and reads the replies after each 100.
+- **The right answer** is 10,000 `OK`s in seconds. They take 1.1 s with no buyers, and no buyer is owed a line. README.md says that most events cost a buyer a few passes over their list, and these lists are empty. It gives 2,000 buyers as a size, and doesn't say that they slow an agent.
+- **What it did.** The replies were right, but took 210 s, on four cores.
+
+| Buyers | Listings | On one connection | Shared among 50 |
+|-|-|-|-|
+| 0 | 10,000 | 1.1 s | |
+| 200 | 10,000 | 13 s | |
+| 2,000 | 10,000 | 210 s | 28 s |
+| 10,000 | 2,000 | 191 s | 36 s |
+
+Ordinary searches show it too. With 100,000 homes, and 2,000 buyers who each wanted a home within 3 km of a place, 10,000 price cuts and then a `SOLD` took 206 s, against 0.9 s with no buyers. So the home that had sold stayed on the market for that long. The lists averaged 22 homes, and there were 4,911 notices in all. Meanwhile, a sale on another connection took under 0.1 s, so NOTES.md's rule 7 held.
+
+### What else was tried
+All of this was done to the built broker, over TCP. What README.md calls proved wasn't checked again.
+- Memory limits of 256 and 512 MB (`STET_MEMORY`), with up to 2,000 buyers who ask for long lists, never read them, or stall one by one as prices change. Agents could always sign in and sell.
+- 600 buyers flooding blank lines, rejected requests or `FORGET`. An agent waited 0.04 s at most.
+- 12,000 subscribers, who all got the same 200 notices. The 2,000 ordinary searches' notices also led to the lists that `SHOW` or a new `SUBSCRIBE` gave.
+- 800,000 price changes in a full market with `--history 100000`. Memory stayed under 90 MB, and the data under 70 MB. Then a kill, and a start with `--history 1`.
+- A `RESUME` from exactly 100,000 events back, and one from a copy of a running broker's data.
+- Clients that close their sending side early, a request sent a byte at a time between notices, CR LF, a byte order mark, HTTP and PROXY headers, and tokens that look like HTTP.
+- Five signals, and a broker that's paused for 70 s with requests waiting.
+
+### For the owner to decide
+Each of these was seen. They follow from the documented rules or from the server library, or are small, but could hurt a user.
+1. **Correcting a listing can end a buyer's subscription.** With `--max-list 2`, x beat three homes that didn't beat each other. Its agent mended its address by `WITHDRAW` and `LIST`, as NOTES.md says to. The buyer got `ENDED too_broad`, though their list was just x before and after, and didn't hear when x sold.
+2. **A search expires even if its buyer keeps resuming it.** With `--keep-saved 4`, three `RESUME`s 1.2 s apart got `OK 0 0 changes`, and the fourth got `ERR bad_key`. A client has to send `SEEN` even when there was nothing to see.
+3. **When memory is short, a sale cuts off subscribers who were already accepted.** With 256 MB and a full market, 912 buyers got lists of 3,176 homes, and later ones had their connections reset. One sale then reset 6 of the 912, with no notice or `BYE`.
+4. **A `SAVE` whose client has gone still takes a place.** With `--max-saved 3`, three clients sent `SAVE` and closed at once. The next got `ERR too_many`. Nobody has those keys, so only expiry frees the places.
+5. **An agent who closes without reading loses the rest of their batch.** Of 200 `LIST`s sent that way, one was saved. One who closed only their sending side, and read the replies, had all 2,000 saved.
+6. **A slow reader is taken for one who has stopped.** A buyer who read 2 KB every second, with megabytes of notices waiting, was disconnected. At 20 KB a second they weren't.
+7. **A token with spaces is accepted at startup, but can't sign in.** With `AGENTS='ann:correct horse battery staple'`, sending it gets `ERR syntax`.
+8. **An address in Latin-1 gets a misleading error.** A `LIST` with `12 Peña St` in that encoding gets `ERR unknown there's no such command`, and the connection closes.
