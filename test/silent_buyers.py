@@ -5,6 +5,7 @@ The limits are for four idle cores, and other scripts run beside this one. So it
 processor time, on all cores together. On an idle machine, set WALL_CLOCK=1 to count real time.
 """
 import os
+import random
 import resource
 import time
 
@@ -13,12 +14,14 @@ from broker import AGENT_PORT, Client, new_agent, start_server
 BUYERS = 2_000
 CHANGES = 10_000
 
-
-def home(id, price=300, beds=3):
-    return f"{id} price={price} area=100 beds={beds} baths=1 year=1990 at=47.6,-122.3 address=1 Main St"
+rng = random.Random(1)
 
 
-def seconds():
+def home(id, price=300, beds=3, north=47.6):
+    return f"{id} price={price} area=100 beds={beds} baths=1 year=1990 at={north},-122.3 address=1 Main St"
+
+
+def seconds(server):
     if os.environ.get("WALL_CLOCK"):
         return time.monotonic()
     with open(f"/proc/{server.pid}/stat") as stat:
@@ -31,31 +34,86 @@ def check_all_hear(buyers, lines):
         assert [buyer.line() for _ in lines] == lines
 
 
+def check_batch(name, *, flags=(), listed=(), requests, changes, connections, at_once, last_home):
+    """Each buyer's list is the homes in `listed`, and the changes leave it so. `last_home` joins it."""
+    server = start_server("--agent-listen", f"127.0.0.1:{AGENT_PORT}", "--data", name, *flags)
+    try:
+        agents, buyers = [new_agent(AGENT_PORT) for _ in range(connections)], [Client() for _ in requests]
+        for event, facts in enumerate(listed, start=1):
+            assert agents[0].ask(f"LIST {facts}") == f"OK {event}"
+        event = len(listed)
+        for buyer, request in zip(buyers, requests):
+            buyer.send(request)
+        assert {buyer.line().partition(" key=")[0] for buyer in buyers} == {f"OK {event} {event}"}
+        check_all_hear(buyers, [f"HOME {facts}" for facts in listed])
+
+        start = seconds(server)
+        for first in range(0, len(changes), at_once):
+            shares = [changes[first + i : first + at_once : connections] for i in range(connections)]
+            for agent, share in zip(agents, shares):
+                agent.send("\n".join(share))
+            replies = [agent.line() for agent, share in zip(agents, shares) for _ in share]
+            expected = [f"OK {event + 1 + i}" for i in range(at_once)]
+            assert replies == expected if connections == 1 else sorted(replies) == sorted(expected)
+            event += at_once
+            assert seconds(server) - start <= 15, f"{name}: {first + at_once} changes took over 15 s"
+        print(f"{name}: {seconds(server) - start:.1f} s", flush=True)
+
+        assert agents[0].ask(f"LIST {last_home}") == f"OK {event + 1}"
+        check_all_hear(buyers, [f"NOTICE {event + 1} 1", f"ARRIVED {last_home}"])
+
+        start, sale = seconds(server), f"SOLD {last_home.split()[0]}"
+        assert agents[0].ask(sale) == f"OK {event + 2}"
+        check_all_hear(buyers, [f"NOTICE {event + 2} 1", sale])
+        assert seconds(server) - start <= 1, f"{name}: the sale was slow to reach the buyers"
+    finally:
+        server.kill()
+        server.wait()
+
+
+def random_request():
+    """The changed homes are beaten, or are too small, too dear or too far away."""
+    limit = rng.choice(["", f"not:h{rng.randrange(100)}", "beds>=5", "price<=99", "distance(48.6,-122.3)<=3000"])
+    return f"{rng.choice(['SUBSCRIBE', 'SAVE'])} {limit} min:price {rng.choice(['', 'max:area', 'max:beds'])}"
+
+
+def random_changes():
+    """100 ids take turns, so that changes which are sent at once don't depend on each other."""
+    available, changes = set(), []
+    for i in range(CHANGES):
+        id, price = f"h{i % 100}", 100 + i
+        if id not in available:
+            available.add(id)
+            changes.append(f"LIST {home(id, price)}")
+        elif rng.random() < 0.5:
+            changes.append(f"PRICE {id} {price}")
+        else:
+            available.remove(id)
+            changes.append(f"{rng.choice(['SOLD', 'WITHDRAW'])} {id}")
+    return changes
+
+
 _, most_files = resource.getrlimit(resource.RLIMIT_NOFILE)
 resource.setrlimit(resource.RLIMIT_NOFILE, (4_096, most_files))
 
-server = start_server("--agent-listen", f"127.0.0.1:{AGENT_PORT}")
-try:
-    agent, buyers = new_agent(AGENT_PORT), [Client() for _ in range(BUYERS)]
-    for buyer in buyers:
-        buyer.send("SUBSCRIBE beds>=5 min:price")
-    check_all_hear(buyers, ["OK 0 0"])
+check_batch(
+    "listings",
+    requests=["SUBSCRIBE beds>=5 min:price"] * BUYERS,
+    changes=[f"LIST {home(f'h{i}')}" for i in range(CHANGES)],
+    connections=1,
+    at_once=100,
+    last_home=home("big", beds=5),
+)
 
-    start = seconds()
-    for first in range(0, CHANGES, 100):
-        batch = range(first, first + 100)
-        agent.send("\n".join(f"LIST {home(f'h{i}')}" for i in batch))
-        assert [agent.line() for _ in batch] == [f"OK {i + 1}" for i in batch]
-        assert seconds() - start <= 15, f"{batch.stop} changes took over 15 s"
-    print(f"{seconds() - start:.1f} s")
-
-    big = home("big", beds=5)
-    assert agent.ask(f"LIST {big}") == "OK 10001"
-    check_all_hear(buyers, ["NOTICE 10001 1", f"ARRIVED {big}"])
-
-    start = seconds()
-    assert agent.ask("SOLD big") == "OK 10002"
-    check_all_hear(buyers, ["NOTICE 10002 1", "SOLD big"])
-    assert seconds() - start <= 1, "the sale was slow to reach the buyers"
-finally:
-    server.kill()
+# With so short a history, a broker that saved time by leaving buyers behind would reset them.
+for name, connections in [("one-at-a-time", 1), ("many-connections", 50)]:
+    check_batch(
+        name,
+        flags=["--history", "100"],
+        listed=[home("best", price=1, beds=5, north=48.6)],
+        requests=[random_request() for _ in range(BUYERS)],
+        changes=random_changes(),
+        connections=connections,
+        at_once=connections,
+        last_home=home("twin", price=1, beds=5, north=48.6),
+    )
