@@ -1,9 +1,9 @@
 // One buyer's subscription: their list of unbeaten homes, as it was just after some event.
-part changes, change_claims, change_lemmas, feed_claims, feed_lemmas, notice_lemmas
+part changes, change_claims, change_lemmas, feed_claims, feed_lemmas, lookout, notice_lemmas
 
 import ./frontier { AllEntries, Difference, dominates, Entry, has_no_repeats, is_frontier }
 import ./home { Home, HomeId }
-import ./market { EndReason, EventNumber, Market, OfferNumber }
+import ./market { EndReason, Event, EventNumber, Market, OfferNumber }
 import ./search { Search }
 
 pub type Feed {
@@ -134,12 +134,8 @@ pub type Notice {
 
 // Whether the next event needs no scan of the market, and has only a short notice.
 pub fn Feed.is_next_quick(self, market: Market) -> Bool {
-  event = @last_event + 1
-  frontier.is_quick(
-    @entries,
-    entry_gone(market, event, @search),
-    entry_come(market, event, @search),
-  )
+  event = market.event(@last_event + 1)
+  frontier.is_quick(@entries, entry_gone(event, @search), entry_come(event, @search))
 }
 
 // The market has to remember the feed's last event, and have a later one.
@@ -159,8 +155,9 @@ pub fn Feed.next_notice(self, market: Market) -> Notice {
   }
 
   event = @last_event + 1
-  gone = entry_gone(market, event, @search)
-  come = entry_come(market, event, @search)
+  next = market.event(event)
+  gone = entry_gone(next, @search)
+  come = entry_come(next, @search)
 
   spec rivals = rivals_after(@rivals, gone, come)
   prove if is_in_step {
@@ -206,18 +203,22 @@ pub fn Feed.next_notice(self, market: Market) -> Notice {
 }
 
 // The offer that the event ended, if it was within the buyer's limits.
-fn entry_gone(market: Market, event: EventNumber, search: Search) -> Entry? {
-  claim if market.is_valid() and event > 0 { is_gone(result, market, event, search) }
+fn entry_gone(event: Event, search: Search) -> Entry? {
+  claim every market: Market {
+    if market.is_valid() and market.had(event) { is_gone(result, market, event.number, search) }
+  }
 
-  (number, offer) = try market.offer_ended_by(event)
+  (number, offer) = try event.ended
   search.entry(number, offer.home)
 }
 
 // The offer that the event made, if it's within the buyer's limits.
-fn entry_come(market: Market, event: EventNumber, search: Search) -> Entry? {
-  claim if market.is_valid() { is_come(result, market, event, search) }
+fn entry_come(event: Event, search: Search) -> Entry? {
+  claim every market: Market {
+    if market.is_valid() and market.had(event) { is_come(result, market, event.number, search) }
+  }
 
-  search.entry(event, (try market.offer_made_by(event)).home)
+  search.entry(event.number, (try event.made).home)
 }
 
 // What an event does to a list. `gone` and `come` are the event's own offers, on the list or not.

@@ -103,6 +103,44 @@ test "lists and notices are the model's, however far behind the buyer is" (seed:
   for _ in 0..5 { follow_random_market(edit rng) }
 }
 
+test "an event is skipped just if the model has no notice for it" (seed: u32) {
+  var rng = random.new(seed), world = World.new(), market = Market.new()
+  wish = model.random_wish(edit rng)
+  var feed = Feed(market, search_in(wish.request()), 99)
+  var lookout = feed.lookout()
+  for _ in 0..60 {
+    take_step(edit world, edit market, model.random_step(edit rng), 1)
+    event = market.last_event
+    if event == lookout.last_event { continue }
+
+    owed = wish.notice(world, event)
+    is_skipped = lookout.skip_if_quiet(market.event(event))
+    expect is_skipped == owed.is_empty()
+    if is_skipped { continue }
+
+    feed.skip_to(lookout)
+    notice = feed.next_notice(market)
+    expect lines(reply.notice(notice, feed.search)) == owed
+    feed.advance(notice)
+    lookout = feed.lookout()
+  }
+}
+
+test "a long list's lookout skips no sale from it, though it only has some of the homes" {
+  var market = Market.new()
+  for i in 1..=300 { market.apply("ann", :list(home("m{i}", 100 + i, 100 + i))) }
+  lookout = Feed(market, search_in("SUBSCRIBE min:price max:area"), 300).lookout()
+  for i in 1..=300 {
+    expect not skips(lookout, copy market, :sell("m{i}"))
+    expect skips(lookout, copy market, :list(home("beaten", 101 + i, 99 + i)))
+  }
+}
+
+fn skips(take lookout: Lookout, take market: Market, change: Change) -> Bool {
+  market.apply("ann", change)
+  lookout.skip_if_quiet(market.event(market.last_event))
+}
+
 // ## Changes since a mark
 
 // At the mark, a and b are on the list. The one that a hides is c, and d is over the limit.

@@ -68,7 +68,7 @@ pub fn Entry.beats(self, other: Entry) -> Bool {
   @is_as_good_as(other) and not other.is_as_good_as(self)
 }
 
-fn Entry.is_beaten_in(self, entries: [Entry]) -> Bool {
+pub fn Entry.is_beaten_in(self, entries: [Entry]) -> Bool {
   claim result == any entry in entries { dominates(entry, self) }
 
   entries.find_last_where(entry => entry.beats(self)) is not none

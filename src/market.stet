@@ -220,6 +220,15 @@ pub fn Market.offer_ended_by(self, event: EventNumber) -> (OfferNumber, Frozen<O
   @offers.find(it => it.ended_by, event)
 }
 
+// What an event did. It can be looked up once, and shown to many buyers.
+pub data Event { number: EventNumber, ended: (OfferNumber, Frozen<Offer>)?, made: Frozen<Offer>? }
+
+pub fn Market.event(self, number: EventNumber) -> Event {
+  claim result.number == number and if number > 0 { @had(result) }
+
+  Event { number, ended: @offer_ended_by(number), made: @offer_made_by(number) }
+}
+
 // The offers that had been made by an event. The homes that were available just after it are those
 // whose offers hadn't ended by then.
 pub inline fn Market.offers_through(

@@ -19,6 +19,17 @@ pub spec fn Market.reason_ended_by(self, event: Int, number: OfferNumber) -> End
   if @offers.row(number)?.end is some(end) and end.event == event { end.reason } else { none }
 }
 
+// The event ended and made just those offers.
+pub spec fn Market.had(self, event: Event) -> Bool {
+  event.number > 0
+    and event.made?.home == @home_in(event.number)
+    and (if event.ended is some((number, offer)) { @home_in(number) == offer.home })
+    and every number: OfferNumber {
+      (@reason_ended_by(event.number, number) is not none)
+        == (event.ended is some((ended, _)) and ended == number)
+    }
+}
+
 // ## What a change does
 
 spec fn Change.id(self) -> HomeId {
