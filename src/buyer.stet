@@ -10,6 +10,7 @@ import server/slots
 import ./feed { Feed, News, Notice, tells_changes_since, tells_the_change }
 import ./frontier { TooLong }
 import ./helpers
+import ./lobby
 import ./market { database, EventNumber, Market }
 import ./rejection { Rejection }
 import ./reply
@@ -71,6 +72,19 @@ pub fn Buyer.show(edit self, edit connection: listener.Connection) -> Text {
   feed = @feed else fail Rejection.not_subscribed
   @last_named = feed.last_event
   helpers.run(edit connection, :requests, () => reply.whole_list("OK", feed, state))
+}
+
+// Returns the subscriber's next line, or none if they have to catch up first.
+pub fn Buyer.wait_in_lobby(
+  edit self,
+  edit connection: listener.Connection,
+  max_line_size: Size,
+) -> List<u8>? {
+  edit feed = @feed else panic("only a subscriber waits for news")
+  seat = lobby.enter(feed.lookout())
+  line = connection.read_line_or(max_line_size, seat.key, () => seat.is_due())
+  feed.skip_to(seat.leave())
+  line
 }
 
 // Sends the notices for all that has been saved so far. Returns a market that remembers the

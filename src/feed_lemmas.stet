@@ -186,6 +186,40 @@ proof fn contenders_follow_event(
   prove every entry in after { competes(entry, state, event, search) }
 }
 
+proof fn quiet_event_is_no_news(
+  before: Lookout,
+  after: Lookout,
+  gone: Entry?,
+  come: Entry?,
+  feed: Feed,
+  market: Market,
+) {
+  spec number = after.last_event
+
+  require market.is_valid(), before.vouches_for(feed, market), number == before.last_event + 1
+  require is_gone(gone, market, number, before.search), is_come(come, market, number, before.search)
+  require not before.may_be_unbeaten(gone), not before.may_be_unbeaten(come)
+  require identical(after, Lookout { ..before, last_event: number, rivals: after.rivals })
+  require after.rivals == rivals_after(before.rivals, gone, come)
+
+  claim after.vouches_for(feed, market) and tells_the_change([], market, number, feed.search)
+
+  prove are_contenders(before.rivals, market, number - 1, feed.search)
+  prove is_gone(gone, market, number, feed.search)
+  contenders_follow_event(before.rivals, gone, come, market, number, feed.search)
+  prove are_contenders(after.rivals, market, number, feed.search)
+  prove is_frontier(feed.entries, after.rivals) by {
+    frontier.beaten_entries_change_nothing(feed.entries, before.rivals, gone, come, after.rivals)
+  }
+
+  prove every offer: OfferNumber {
+    belongs(market, number - 1, feed.search, offer) == belongs(market, number, feed.search, offer)
+  } by {
+    frontier_has_what_belongs(offer, feed.entries, before.rivals, market, number - 1, feed.search)
+    frontier_has_what_belongs(offer, feed.entries, after.rivals, market, number, feed.search)
+  }
+}
+
 proof fn contenders_are_the_same(
   found: [Entry],
   all: [Entry],

@@ -158,6 +158,19 @@ pub proof fn winner_joins(
   claim next.has(winner) and not frontier.has(winner)
 }
 
+pub proof fn beaten_entries_change_nothing(
+  frontier: [Entry],
+  before: [Entry],
+  gone: Entry?,
+  come: Entry?,
+  after: [Entry],
+) {
+  require is_frontier(frontier, before), is_next(before, gone, come, after)
+  require if gone is some(leaver) { not is_unbeaten(leaver, frontier) }
+  require if come is some(newcomer) { not is_unbeaten(newcomer, frontier) }
+  claim is_frontier(frontier, after)
+}
+
 // `found` has each of the entries once, in any order.
 pub spec fn has_each_once(found: [Entry], all: [Entry]) -> Bool {
   has_no_repeats(found)

@@ -14,7 +14,9 @@ pub type Lookout {
 
 // The feed's list is still right just after the lookout's last event.
 pub spec fn Lookout.vouches_for(self, feed: Feed, market: Market) -> Bool {
-  @search == feed.search
+  opaque
+
+  identical(@search, feed.search)
     and (every entry in @sample { feed.entries.has(entry) })
     and Feed { ..feed, last_event: @last_event, rivals: @rivals }.is_right_for(market)
 }
@@ -52,6 +54,16 @@ pub fn Lookout.skip_if_quiet(edit self, event: Event) -> Bool {
   if @may_be_unbeaten(gone) or @may_be_unbeaten(come) { return false }
   @last_event = event.number
   @rivals = proof_only(rivals_after(@rivals, gone, come))
+  prove every feed: Feed {
+    every market: Market {
+      if market.is_valid() and market.had(event) and was.vouches_for(feed, market) {
+        @vouches_for(feed, market) and tells_the_change([], market, event.number, feed.search)
+      }
+    }
+  } by {
+    quiet_event_is_no_news(was, self, gone, come, feed, market)
+  }
+
   true
 }
 

@@ -10,6 +10,7 @@ import tasks
 import server/listener
 import server/saved_state
 import ./buyer
+import ./lobby { Lobby }
 import ./market { database, HistorySize }
 import ./saved_searches { default_span_seconds }
 import ./talk { Audience }
@@ -71,6 +72,13 @@ fn serve_apart(buyers: net.Address, agents: net.Address, settings: talk.Settings
   }
 }
 
+fn serve(options: Options, settings: talk.Settings) {
+  match options.agent_listen {
+    none => serve_together(options.listen, settings)
+    some(agents) => serve_apart(options.listen, agents, settings)
+  }
+}
+
 fn say_listening(address: net.Address, port: Int) {
   Console.line("listening on {address.line_with_port(port)}")
 }
@@ -97,9 +105,8 @@ fn main() {
   with saved_state.Store = database.open_in(data) {
     database.upkeep().run(() => {
       keep_searches_for(Duration.from_seconds(options.keep_saved))
-      match options.agent_listen {
-        none => serve_together(options.listen, settings)
-        some(agents) => serve_apart(options.listen, agents, settings)
+      with Lobby = lobby.Waiters.new() {
+        tasks.cancel_when(() => serve(options, settings), lobby.follow_market)
       }
     })
   }

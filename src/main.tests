@@ -1309,3 +1309,59 @@ test "ruling a home out as its price is cut changes nothing for its agent or ano
     expect brief(send("di", "RESUME {key}")) == ["OK 6 1 changes", "REPRICED a"]
   })
 }
+
+// ## Batches
+
+test "each change in a batch has its own reply and notice, and survives a kill" {
+  with_two_ports(() => {
+    expect send("cy", "SUBSCRIBE min:price max:area") == ["OK 0 0"]
+    listings = "LIST {described("a", 300, 100)}\nLIST {described("b", 250, 200)}"
+    expect send("ann", "{listings}\nSOLD z\nPRICE b 350\nSOLD b")
+      == ["OK 1", "OK 2", "ERR missing no available home has that id", "OK 3", "OK 4"]
+    expect brief(receive("cy")) == [
+      "NOTICE 1 1",
+      "ARRIVED a",
+      "NOTICE 2 2",
+      "ARRIVED b",
+      "DISPLACED a by=b",
+      "NOTICE 3 2",
+      "REPRICED b",
+      "RESURFACED a",
+      "NOTICE 4 1",
+      "SOLD b",
+    ]
+
+    scenarios.kill()
+    start_with_two_ports()
+    expect brief(send("di", "SUBSCRIBE min:price")) == ["OK 4 1", "HOME a"]
+  })
+}
+
+test "buyers who join before or during a batch get the model's notices, once and in order" (
+  seed: u32,
+) {
+  with_two_ports(() => {
+    var rng = random.new(seed), world = World.new()
+    batch = List.filled_by(30, _ => world.take_step(model.random_step(edit rng))).join("\n")
+
+    // The batch starts after 50 ms, and a save takes 4 ms.
+    buyers = List.filled_by(4, _ => (model.random_wish(edit rng), 1ms * rng.below(150)))
+    (_, heard) = tasks.all(
+      () => send_after(50ms, "ann", batch),
+      () => tasks.map_index(4, i => send_after(buyers[i].1, "buyer{i}", buyers[i].0.request())),
+    )
+
+    for i, (wish, _) in buyers {
+      lines = heard[i] + receive("buyer{i}")
+      joined = lines[0].words().get(1)?.to_int() else panic("the reply names its event")
+      var expected = wish.whole_list(world, joined)
+      for event in joined + 1..=world.last_event() { expected.append(wish.notice(world, event)) }
+      expect lines == expected
+    }
+  })
+}
+
+fn send_after(delay: Duration, connection: Str, request: Str) -> List<Text> {
+  _ = tasks.sleep(delay)
+  send(connection, request)
+}

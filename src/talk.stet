@@ -83,7 +83,7 @@ pub fn handle_connection(
     invariant if session.agent is some(name) { last agent_with_token returned name }
 
     _ = session.buyer.catch_up(edit connection)
-    line = read_line_or_news(edit connection, session.buyer) else continue
+    line = read_line_or_news(edit connection, edit session.buyer) else continue
     if line.trim().is_empty() { continue }
 
     answer = session.respond(request.parse(line), edit connection, audience, settings) catch e {
@@ -101,21 +101,17 @@ pub fn handle_connection(
   }
 }
 
-// Returns none if the market changes first, and the client is a subscriber.
-fn read_line_or_news(edit connection: listener.Connection, buyer: Buyer) -> List<u8>? {
+// Returns none if the client is a subscriber, and has to catch up first.
+fn read_line_or_news(edit connection: listener.Connection, edit buyer: Buyer) -> List<u8>? {
   connection.mark_idle()  // A shutdown doesn't wait for a connection that is between requests.
-  last_event = buyer.last_event() else {
+  if buyer.last_event() is none {
     connection.idle_timeout = options.idle_timeout
     return connection.read_line(max_line_size)
   }
 
   // A subscriber may only listen. TCP keepalive drops a dead one.
   connection.idle_timeout = forever
-  news = database.watch(state => state.last_event > last_event) catch _ {
-    fail listener.EndReason.aborted
-  }
-
-  connection.read_line_or(max_line_size, news.key, () => news.is_due())
+  buyer.wait_in_lobby(edit connection, max_line_size)
 }
 
 fn Session.respond(

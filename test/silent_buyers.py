@@ -13,6 +13,8 @@ from broker import AGENT_PORT, Client, new_agent, start_server
 
 BUYERS = 2_000
 CHANGES = 10_000
+WALL_CLOCK = "WALL_CLOCK" in os.environ
+SALE_SECONDS = 1 if WALL_CLOCK else 4  # A sale's notices are worked out on all four cores.
 
 rng = random.Random(1)
 
@@ -22,7 +24,7 @@ def home(id, price=300, beds=3, north=47.6):
 
 
 def seconds(server):
-    if os.environ.get("WALL_CLOCK"):
+    if WALL_CLOCK:
         return time.monotonic()
     with open(f"/proc/{server.pid}/stat") as stat:
         user, system = stat.read().rpartition(")")[2].split()[11:13]
@@ -65,7 +67,7 @@ def check_batch(name, *, flags=(), listed=(), requests, changes, connections, at
         start, sale = seconds(server), f"SOLD {last_home.split()[0]}"
         assert agents[0].ask(sale) == f"OK {event + 2}"
         check_all_hear(buyers, [f"NOTICE {event + 2} 1", sale])
-        assert seconds(server) - start <= 1, f"{name}: the sale was slow to reach the buyers"
+        assert seconds(server) - start <= SALE_SECONDS, f"{name}: the sale was slow to reach the buyers"
     finally:
         server.kill()
         server.wait()

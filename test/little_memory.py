@@ -1,0 +1,46 @@
+#!/usr/bin/env python3
+"""Checks that an agent can list and sell once buyers' long lists have used up the broker's memory."""
+import os
+import resource
+from contextlib import suppress
+
+from broker import AGENT_PORT, Client, new_agent, publish, start_server
+
+HOMES = 4_000
+
+
+def listing(i):
+    return f"LIST m{i} price={1000 + i} area={1000 + i} beds=3 baths=1 year=1990 at=47,-122 address=1 Elm St"
+
+
+def gets_list(buyer):
+    with suppress(ConnectionError):
+        buyer.send("SUBSCRIBE max:beds")
+        lines_left = 1 + HOMES
+        while lines_left > 0 and (received := buyer.socket.recv(1 << 20)):
+            lines_left -= received.count(b"\n")
+        return lines_left == 0
+    return False
+
+
+_, most_files = resource.getrlimit(resource.RLIMIT_NOFILE)
+resource.setrlimit(resource.RLIMIT_NOFILE, (2_048, most_files))
+
+os.environ["STET_MEMORY"] = "128M"
+server = start_server("--agent-listen", f"127.0.0.1:{AGENT_PORT}")
+try:
+    publish([listing(i) for i in range(HOMES)], port=AGENT_PORT)
+    buyers, turned_away = [], 0
+    while turned_away < 50:
+        if gets_list(buyer := Client()):
+            buyers.append(buyer)
+        else:
+            turned_away += 1
+    print(f"{len(buyers)} buyers fit")
+    assert len(buyers) >= 100
+
+    agent = new_agent(AGENT_PORT)
+    replies = [agent.ask(listing(HOMES)), agent.ask("SOLD m0")]
+    assert replies == [f"OK {HOMES + 1}", f"OK {HOMES + 2}"], replies
+finally:
+    server.kill()
