@@ -1205,6 +1205,37 @@ test "a new span applies to the searches that are saved, and brings back none th
   })
 }
 
+// Runs the broker while another one, with data of its own, has port 9000.
+fn fail_to_start(arguments: Str) {
+  other = start_command("--listen 127.0.0.1:9000 --data other")
+  wait(100ms)
+  outcome = run_command(arguments)
+  expect outcome.exit_code == 1 and outcome.stderr.contains("already in use")
+  other.signal(:term)
+  expect other.wait_for_exit(1s) == 0
+}
+
+test "a start on a port that's taken ends no search, and one that succeeds does so for good" {
+  with_two_ports(() => {
+    _ = list("ann", "a", 300, 100)
+    key = key_after("OK 1 1", send("cy", "SAVE min:price"))
+    publish(["SOLD a"])
+    send_sigterm()
+    wait(2s)
+    fail_to_start("{port_flags(8090, 9000)} --keep-saved 1")
+    fail_to_start("{port_flags(9000, 7001)} --keep-saved 1")
+    start_with_two_ports()
+    expect send("di", "RESUME {key}") == ["OK 2 1 changes", "SOLD a"]
+
+    send_sigterm()
+    start_with_two_ports(["--keep-saved", "1"])
+    expect is_error(send("eve", "RESUME {key}"), "bad_key")
+    send_sigterm()
+    start_with_two_ports()
+    expect is_error(send("fay", "RESUME {key}"), "bad_key")
+  })
+}
+
 // ## Ruling homes out
 
 // Leaves out each home's facts.
