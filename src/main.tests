@@ -1205,14 +1205,14 @@ test "a new span applies to the searches that are saved, and brings back none th
   })
 }
 
-// Runs the broker while another one, with data of its own, has port 9000.
+fn take_port_9000() {
+  _ = start_command("--listen 127.0.0.1:9000 --data other")
+  wait(1s)
+}
+
 fn fail_to_start(arguments: Str) {
-  other = start_command("--listen 127.0.0.1:9000 --data other")
-  wait(100ms)
   outcome = run_command(arguments)
   expect outcome.exit_code == 1 and outcome.stderr.contains("already in use")
-  other.signal(:term)
-  expect other.wait_for_exit(1s) == 0
 }
 
 test "a start on a port that's taken ends no search, and one that succeeds does so for good" {
@@ -1222,6 +1222,7 @@ test "a start on a port that's taken ends no search, and one that succeeds does 
     publish(["SOLD a"])
     send_sigterm()
     wait(2s)
+    take_port_9000()
     fail_to_start("{port_flags(8090, 9000)} --keep-saved 1")
     fail_to_start("{port_flags(9000, 7001)} --keep-saved 1")
     start_with_two_ports()
@@ -1233,6 +1234,69 @@ test "a start on a port that's taken ends no search, and one that succeeds does 
     send_sigterm()
     start_with_two_ports()
     expect is_error(send("fay", "RESUME {key}"), "bad_key")
+  })
+}
+
+// Port 9000 is taken.
+table Ports    | flags: Str                | can_open: Bool {
+  one          | "--listen 127.0.0.1:8090" | true
+  two          | "--listen 127.0.0.1:8090 --agent-listen 127.0.0.1:7001" | true
+  one_taken    | "--listen 127.0.0.1:9000" | false
+  buyers_taken | "--listen 127.0.0.1:9000 --agent-listen 127.0.0.1:7001" | false
+  agents_taken | "--listen 127.0.0.1:8090 --agent-listen 127.0.0.1:9000" | false
+  same_twice   | "--listen 127.0.0.1:8090 --agent-listen 127.0.0.1:8090" | false
+}
+
+type Hours = Int where 0 <= it <= 3
+data Start { ports: Ports, span_hours: Hours, is_an_hour_later: Bool }
+type Starts = List<Start> where it.size <= 4
+
+// A search that's no more than this many hours old is kept, with half an hour to spare.
+fn span_seconds(hours: Hours) -> Int { hours * 3_600 + 1_800 }
+
+// Starts the broker, sends the request as soon as it takes a connection, and stops it.
+fn first_reply(arguments: Str, request: Str) -> List<Text> {
+  broker = start_command(arguments)
+  var reply = List<Text>()
+  while reply.is_empty() and broker.exit_code() is none {
+    wait(50ms)
+    reply = send("eager", request)
+  }
+
+  close("eager")
+  broker.signal(:term)
+  expect broker.wait_for_exit(5s) == 0
+  reply
+}
+
+test "just the starts that succeed set the span, and each does so before it answers" (
+  first_span: Hours,
+  starts: Starts,
+) {
+  with_server(flags: ["--keep-saved", "{span_seconds(first_span)}"], () => {
+    key = key_after("OK 0 0", send("cy", "SAVE min:price"))
+    send_sigterm()
+    take_port_9000()
+    set_disk_fault(:slow(200ms), optional: true)  // A request has time to overtake the new span.
+
+    var span = first_span, age = 0, is_kept = true
+    for next in starts + [Start { ports: :two, span_hours: 3, is_an_hour_later: true }] {
+      if next.is_an_hour_later {
+        scenarios.move_clock(1h)
+        age += 1
+      }
+
+      arguments = "{next.ports.flags} --keep-saved {span_seconds(next.span_hours)}"
+      if not next.ports.can_open {
+        fail_to_start(arguments)
+        continue
+      }
+
+      is_kept = is_kept and age <= span and age <= next.span_hours
+      span = next.span_hours
+      reply = first_reply(arguments, "RESUME {key}")
+      expect if is_kept { reply == ["OK 0 0 changes"] } else { is_error(reply, "bad_key") }
+    }
   })
 }
 
