@@ -29,63 +29,80 @@ data Options is cli.Cli {
   keep_saved: Seconds = default_span_seconds,  // seconds that a search lasts after SAVE or SEEN
 }
 
-fn serve_port(
-  address: net.Address,
-  audience: Audience,
-  settings: talk.Settings,
-  on_open: concurrent fn(Int),
-) {
+fn Options.addresses(self) -> List<(Audience, net.Address)> {
+  agents = @agent_listen else return [(:everyone, @listen)]
+  [(:buyers, @listen), (:agents, agents)]
+}
+
+// A start opens every port, then applies --keep-saved, and only then answers requests. So one that
+// can't open a port changes nothing that's saved.
+shared port Startup = Progress { add_port, port, finish, is_finished }
+
+type Progress { ports: Map<Audience, Int> = Map(), is_over: Bool = false }
+
+const progressed = tasks.Notify.new()
+
+fn Progress.add_port(edit self, audience: Audience, port: Int) {
+  @ports[audience] = port
+  progressed.wake_all()
+}
+
+fn Progress.finish(edit self) {
+  @is_over = true
+  progressed.wake_all()
+}
+
+fn Progress.port(self, audience: Audience) -> Int? { @ports.get(audience) }
+fn Progress.is_finished(self) -> Bool { @is_over }
+
+fn serve_port(audience: Audience, address: net.Address, settings: talk.Settings) {
   has_listened = listener.serve(
     address.host,
     address.port,
     audience.listener_options(),
-    on_open,
-    connection => talk.handle_connection(edit connection, audience, settings),
+    port => Startup.add_port(audience, port),
+    connection => {
+      if not progressed.wait_until(() => Startup.is_finished()) { fail listener.EndReason.aborted }
+      talk.handle_connection(edit connection, audience, settings)
+    },
     talk.send_goodbye,
   )
   if not has_listened { tasks.quit(1) }
 }
 
-fn serve_together(address: net.Address, settings: talk.Settings) {
-  serve_port(address, :everyone, settings, port => say_listening(address, port))
-}
-
-shared port OpenPorts = PortNumbers { add }
-
-type PortNumbers { buyers: Int? = none, agents: Int? = none }
-
-// Returns the buyers' port and the agents', once both are open.
-fn PortNumbers.add(edit self, audience: Audience, port: Int) -> (Int, Int)? {
-  if audience is :agents { @agents = port } else { @buyers = port }
-  (try @buyers, try @agents)
-}
-
-fn serve_apart(buyers: net.Address, agents: net.Address, settings: talk.Settings) {
-  with OpenPorts = PortNumbers {} {
-    _ = tasks.map([(buyers, Audience.buyers), (agents, Audience.agents)], ((address, audience)) => {
-      serve_port(address, audience, settings, port => {
-        (buyer_port, agent_port) = OpenPorts.add(audience, port) else return
-        say_listening(buyers, buyer_port)
-        Console.line("agents on {agents.line_with_port(agent_port)}")
-      })
-    })
+fn finish_start(options: Options) {
+  addresses = options.addresses()
+  var ports = List<Int>()
+  for (audience, _) in addresses {
+    _ = progressed.wait_until(() => Startup.port(audience) is not none)
+    ports.push(Startup.port(audience) else return)  // A shutdown came first.
   }
-}
 
-fn serve(options: Options, settings: talk.Settings) {
-  match options.agent_listen {
-    none => serve_together(options.listen, settings)
-    some(agents) => serve_apart(options.listen, agents, settings)
+  keep_searches_for(Duration.from_seconds(options.keep_saved))
+  Startup.finish()
+  for i, (audience, address) in addresses {
+    place = address.line_with_port(ports[i])
+    Console.line(if audience is :agents { "agents on {place}" } else { "listening on {place}" })
   }
-}
-
-fn say_listening(address: net.Address, port: Int) {
-  Console.line("listening on {address.line_with_port(port)}")
 }
 
 fn keep_searches_for(span: Duration) {
   while database.state().searches.span != span {
     buyer.change_searches((searches, now) => searches.move_to_span(span, now))
+  }
+}
+
+fn serve(options: Options, settings: talk.Settings) {
+  with Startup = Progress {}, Lobby = lobby.Waiters.new() {
+    tasks.cancel_when(
+      () => {
+        finish_start(options)
+        lobby.follow_market()
+      },
+      () => _ = tasks.map(options.addresses(), ((audience, address)) => {
+        serve_port(audience, address, settings)
+      }),
+    )
   }
 }
 
@@ -103,11 +120,6 @@ fn main() {
 
   data: Path = options.data?.path() else "data"
   with saved_state.Store = database.open_in(data) {
-    database.upkeep().run(() => {
-      keep_searches_for(Duration.from_seconds(options.keep_saved))
-      with Lobby = lobby.Waiters.new() {
-        tasks.cancel_when(() => serve(options, settings), lobby.follow_market)
-      }
-    })
+    database.upkeep().run(() => serve(options, settings))
   }
 }

@@ -1300,6 +1300,15 @@ test "just the starts that succeed set the span, and each does so before it answ
   })
 }
 
+test "a start that can't save its span exits with 1, and announces no port" {
+  with_server(() => {
+    send_sigterm()
+    set_disk_fault(:full)
+    outcome = run_command("{port_flags(8090, 7001)} --keep-saved 1")
+    expect outcome.exit_code == 1 and outcome.stdout == ""
+  })
+}
+
 // ## Ruling homes out
 
 // Leaves out each home's facts.
