@@ -24,7 +24,7 @@ fn with_server(flags: List<Text> = [], scenario: fn()) {
 }
 
 // Returns the lines that arrive on the named connection within a second. It stays open.
-fn exchange(connection: Str, text: Str) -> List<Text> {
+fn exchange(connection: Str, text: [u8]) -> List<Text> {
   write_bytes(connection, text, 1s).bytes().utf8_lossy().lines().map(line => copy line)
 }
 
@@ -1468,4 +1468,32 @@ test "buyers who join before or during a batch get the model's notices, once and
 fn send_after(delay: Duration, connection: Str, request: Str) -> List<Text> {
   _ = tasks.sleep(delay)
   send(connection, request)
+}
+
+// ## Requests that aren't UTF-8
+
+fn send_bytes(connection: Str, request: [u8]) -> List<Text> {
+  exchange(connection, concat([request, "\n"]))
+}
+
+fn is_bad_text(line: Text) -> Bool { is_error([line], "bad_text") and line.contains("UTF-8") }
+
+test "an address in Latin-1 is rejected, and the agent's next request still runs" {
+  with_two_ports(() => {
+    _ = list("ann", "a", 300, 100)
+    facts = described("b", 400, 200).trim_suffix("1 Elm St")
+    replies = send_bytes("ann", concat(["LIST {facts}12 Pe", [0xf1], "a St\nSOLD a"]))
+    expect replies is [error, "OK 2"] and is_bad_text(error)
+    expect send("ann", "LIST {facts}12 Peña St") == ["OK 3"]
+    homes: List<Text> = ["OK 3 1", "HOME {facts}12 Peña St"]
+    expect send("cy", "SUBSCRIBE min:price") == homes
+
+    for text in ["SUBSCRIBE max:area not:", "SOLD "] {
+      expect send_bytes("cy", concat([text, [0xff]])) is [line] and is_bad_text(line)
+    }
+
+    expect send("cy", "SHOW") == homes
+    reply = write_bytes("cy", concat(["HELLO ", [0xff], "\n"]), 1s)
+    expect reply.bytes() == "ERR unknown there's no such command\n" and reply.is_closed()
+  })
 }
