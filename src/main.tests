@@ -1497,3 +1497,56 @@ test "an address in Latin-1 is rejected, and the agent's next request still runs
     expect reply.bytes() == "ERR unknown there's no such command\n" and reply.is_closed()
   })
 }
+
+// Whatever text is around it, none of these can be part of UTF-8.
+const bad_sequences: List<List<u8>> = [
+  [0xf1],                    // Latin-1
+  [0x80],                    // a continuation of nothing
+  [0xe2, 0x82],              // cut short
+  [0xc0, 0xa0],              // an overlong space
+  [0xed, 0xa0, 0x80],        // a surrogate
+  [0xf4, 0x90, 0x80, 0x80],  // past the last character
+]
+
+test "bad bytes in any request change nothing, and close the connection just if in its first word" (
+  seed: u32,
+) {
+  with_saved_search(key => {
+    var rng = random.new(seed)
+    requests: List<Text> = [
+      "AGENT 0123456789abcdef-bob",
+      "LIST {described("f", 1, 999)}",
+      "PRICE a 1",
+      "SOLD a",
+      "WITHDRAW a",
+      "SUBSCRIBE max:area",
+      "SHOW ",
+      "UNSUBSCRIBE ",
+      "SAVE max:area",
+      "RESUME {key}",
+      "SEEN 5",
+      "FORGET {key}",
+    ]
+
+    // Ann is signed in and bob isn't. Cy is subscribed and di isn't.
+    client = ["ann", "bob", "cy", "di"][rng.below(4)]
+    for i, request in requests {
+      bad = bad_sequences[rng.below(bad_sequences.size)]
+      spaced = request.replace(" ", [" ", "\t", "  "][rng.below(3)]).into_bytes()
+      (indent, command_size) = (" ".repeat(rng.below(2)), request.cut(' ').0.size)
+
+      late = rng.between(command_size + 1, spaced.size)
+      reply = send_bytes(client, concat([indent, spaced[..late], bad, spaced[late..]]))
+      expect reply is [line] and is_bad_text(line)
+
+      early = rng.between(0, command_size)
+      other = write_bytes("stranger{i}", concat([spaced[..early], bad, spaced[early..], "\n"]), 1s)
+      expect other.bytes() == "ERR unknown there's no such command\n" and other.is_closed()
+    }
+
+    expect is_error(send("bob", "SOLD a"), "not_agent")
+    expect is_error(send("di", "SHOW"), "not_subscribed")
+    expect send("cy", "SHOW")[1..] == first_list() and send("cy", "SEEN 5") == ["OK 5"]
+    expect send("ann", "SOLD a") == ["OK 6"]
+  })
+}
