@@ -1,6 +1,7 @@
 // Why a request was rejected. The client gets "ERR", the case's name and its explanation.
 pub table Rejection | explanation: Str {
   unknown           | "there's no such command"
+  bad_text          | "a request has to be in UTF-8"
   syntax            | "the command has the wrong words, or has them in the wrong order"
   wrong_port        | "agents and buyers each have a port, and that request is for the other one"
   bad_token         | "no agent has that token"

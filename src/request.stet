@@ -17,8 +17,14 @@ pub type Request =
   | seen(EventNumber)
   | forget(KeyHash)
 
+fn is_command(word: [u8]) -> Bool {
+  word is "AGENT" | "LIST" | "PRICE" | "SOLD" | "WITHDRAW"
+    or word is "SUBSCRIBE" | "SHOW" | "UNSUBSCRIBE" | "SAVE" | "RESUME" | "SEEN" | "FORGET"
+}
+
 pub fn parse(line: [u8]) -> Request {
-  text = line.utf8() else fail Rejection.unknown
+  if not (line.words().first() is some(first) and is_command(first)) { fail Rejection.unknown }
+  text = line.utf8() else fail Rejection.bad_text
   words = text.words().list()
   match words {
     ["AGENT", token] => :sign_in(token)
@@ -33,9 +39,7 @@ pub fn parse(line: [u8]) -> Request {
     ["RESUME", key] => :resume(parse_key(key))
     ["SEEN", event] => :seen(parse_number(event))
     ["FORGET", key] => :forget(parse_key(key))
-    ["AGENT" | "PRICE" | "SOLD" | "WITHDRAW", ..] => fail Rejection.syntax
-    ["SHOW" | "UNSUBSCRIBE" | "RESUME" | "SEEN" | "FORGET", ..] => fail Rejection.syntax
-    else => fail Rejection.unknown
+    else => fail Rejection.syntax
   }
 }
 

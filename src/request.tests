@@ -59,7 +59,7 @@ expect parse("SOLD m-1") == :change(:sell("m-1"))
 expect parse("SOLD M-1") == :change(:sell("M-1"))
 expect parse("WITHDRAW m-1") == :change(:withdraw("m-1"))
 expect parse("PRICE m-1 0") fails :bad_number
-expect parse(concat(["SOLD m-", [0xff]])) fails :unknown
+expect parse(concat(["SOLD m-", [0xff]])) fails :bad_text
 expect parse("SOLD m-1 m-2") fails :syntax
 
 test "a search has limits and preferences, in any order" {
