@@ -726,7 +726,7 @@ test "buyers who try an agent's token while that agent sells change nothing" {
   })
 }
 
-// ## Short tokens
+// ## Tokens
 
 // Starts the broker with this value of AGENTS, and a data folder that doesn't exist yet.
 fn with_agents(value: Str, scenario: fn(scenarios.HostProcess)) {
@@ -737,10 +737,13 @@ fn with_agents(value: Str, scenario: fn(scenarios.HostProcess)) {
   })
 }
 
+const size_rule = "each token has to be at least 16 bytes"
+const sending_rule = "each token has to fit in an AGENT request, with no spaces or other whitespace, and at most 4,090 bytes"
+
 // The message is all that it prints, so no part of the setting is shown.
-fn expect_refused_start(broker: scenarios.HostProcess) {
+fn expect_refused_start(broker: scenarios.HostProcess, rule: Str) {
   expect broker.exit_code() == 2 and broker.stdout() == ""
-  expect broker.stderr() == "error: AGENTS: each token has to be at least 16 bytes\n"
+  expect broker.stderr() == "error: AGENTS: {rule}\n"
   expect not has_data_folder()
 }
 
@@ -749,7 +752,10 @@ fn has_data_folder() -> Bool {
 }
 
 test "a token of 15 bytes stops the broker from starting" {
-  with_agents("ann:0123456789abcdef,bob:fedcba987654321", broker => expect_refused_start(broker))
+  with_agents(
+    "ann:0123456789abcdef,bob:fedcba987654321",
+    broker => expect_refused_start(broker, size_rule),
+  )
 }
 
 test "tokens of 16 bytes sign in" {
@@ -758,6 +764,26 @@ test "tokens of 16 bytes sign in" {
     expect send("bob", "AGENT fedcba9876543210") == ["OK bob"]
     expect has_data_folder()
   })
+}
+
+test "a token with a space, or of 4,091 bytes, stops the broker from starting" {
+  values: List<Text> = [
+    "bob:fedcba9876543210,ann:correct horse battery staple",
+    `{"correct\u0020horse-battery-staple":"ann"}`,
+    "ann:{"x".repeat(4_091)}",
+  ]
+  with_agents(values[each(0..3)], broker => expect_refused_start(broker, sending_rule))
+}
+
+test "a name may have a space, and a token 4,090 bytes" {
+  (phrase, longest) = ("correct-horse-battery-staple", "x".repeat(4_090))
+  cases: List<(Text, Text, Text)> = [
+    ("Ann Lee:{phrase}", phrase, "Ann Lee"),
+    (`{ "correct-horse-battery-staple" : "Ann Lee" }`, phrase, "Ann Lee"),
+    ("ann:{longest}", longest, "ann"),
+  ]
+  (value, token, name) = cases[each(0..3)]
+  with_agents(value, _ => { expect send("agent", "AGENT {token}") == ["OK {name}"] })
 }
 
 type Form = pairs | json | escaped_json
@@ -806,7 +832,10 @@ test "the broker starts just if every token has 16 bytes, and each then signs in
   needs_json = drawn.any(agent => agent.filler is :comma | :quote)
   setting = agents_setting(if form is :pairs and needs_json { :json } else { form }, entries)
   with_agents(setting, broker => {
-    if entries.any(((_, token)) => token.size < 16) { return expect_refused_start(broker) }
+    if entries.any(((_, token)) => token.size < 16) {
+      return expect_refused_start(broker, size_rule)
+    }
+
     for (name, token) in entries { expect send("agent", "AGENT {token}") == ["OK {name}"] }
   })
 }
