@@ -840,6 +840,30 @@ test "the broker starts just if every token has 16 bytes, and each then signs in
   })
 }
 
+test "if the broker starts, each token signs in, whatever it has in it" (form: Form, seed: u32) {
+  var rng = random.new(seed)
+  odd_chars = " \t\n\r\u{b}\u{c}\u{7f}\u{85}\u{a0}\u{2028}\u{feff}/=}é".char_list()
+  odd = if rng.below(3) == 0 { "x" } else { "{odd_chars[rng.below(odd_chars.size)]}" }
+  filler_size = [16, 4_090][rng.below(2)] + rng.below(3) - odd.size
+  before = [0, 8, filler_size][rng.below(3)]
+  odd_token = "x".repeat(before) + odd + "x".repeat(filler_size - before)
+  var entries: List<(Text, Text)> = [("ann", odd_token), ("bob", "fedcba9876543210")]
+  rng.shuffle(edit entries)
+
+  with_agents(agents_setting(form, entries), broker => {
+    if broker.exit_code() is some(code) {
+      expect code == 2 and not has_data_folder()
+      expect broker.stderr().starts_with("error: AGENTS: ") and not broker.stderr().contains("xx")
+
+      // There has to be a reason.
+      expect odd_token.size > 4_090 or odd.chars.any(c => c == ' ' or c.is_unsafe_to_print())
+      return
+    }
+
+    for (name, token) in entries { expect send(name, "AGENT {token}") == ["OK {name}"] }
+  })
+}
+
 test "AGENTS may list no tokens, but a malformed value is refused" {
   (value, exit_code) =
     each(("\{}", none), ("", some(2)), ("ann", some(2)), ("\{\"x\":\"ann\"", some(2)))
