@@ -14,6 +14,7 @@ import ./lobby
 import ./market { database, EventNumber, Market }
 import ./rejection { Rejection }
 import ./reply
+import ./request { max_line_size }
 import ./saved_searches { SavedSearch, SavedSearches }
 import ./search { Search }
 import ./search_key { KeyHash }
@@ -75,11 +76,7 @@ pub fn Buyer.show(edit self, edit connection: listener.Connection) -> Text {
 }
 
 // Returns the subscriber's next line, or none if they have to catch up first.
-pub fn Buyer.wait_in_lobby(
-  edit self,
-  edit connection: listener.Connection,
-  max_line_size: Size,
-) -> List<u8>? {
+pub fn Buyer.wait_in_lobby(edit self, edit connection: listener.Connection) -> List<u8>? {
   edit feed = @feed else panic("only a subscriber waits for news")
   seat = lobby.enter(feed.lookout())
   line = connection.read_line_or(max_line_size, seat.key, () => seat.is_due())

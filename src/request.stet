@@ -6,6 +6,8 @@ import ./rejection { Rejection }
 import ./search { Amount, Direction, Feature, Limit, Measure, Preference, Search }
 import ./search_key { KeyHash }
 
+pub const max_line_size = 4_096
+
 pub type Request =
   | sign_in(token: Text)
   | change(Change)

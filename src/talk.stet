@@ -10,11 +10,10 @@ import ./buyer { Buyer }
 import ./market { Change, database, EventNumber }
 import ./rejection { Rejection }
 import ./reply
-import ./request { Request }
+import ./request { max_line_size, Request }
 import ./saved_searches { SavedSearches }
 import ./tokens
 
-const max_line_size = 4_096
 const min_agent_connections = 64
 
 const options: listener.Options = listener.Options {
@@ -111,7 +110,7 @@ fn read_line_or_news(edit connection: listener.Connection, edit buyer: Buyer) ->
 
   // A subscriber may only listen. TCP keepalive drops a dead one.
   connection.idle_timeout = forever
-  buyer.wait_in_lobby(edit connection, max_line_size)
+  buyer.wait_in_lobby(edit connection)
 }
 
 fn Session.respond(

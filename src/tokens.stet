@@ -2,13 +2,23 @@
 import json
 import settings
 import server/config
+import ./request
 
 const min_token_size = 16
 
-// The library only warns of a short token, and keeps just its hash, so they're measured here.
+// The library accepts tokens that the broker can't, and keeps just their hashes, so they're checked
+// here.
 pub fn from_env() -> config.Tokens {
-  if settings.secret("AGENTS") is some(setting) and has_short_token(setting.expose()) {
+  tokens = if settings.secret("AGENTS") is some(setting) { tokens_in(setting.expose()) } else { [] }
+  if tokens.any(token => is_short(token)) {
     fail config.invalid("AGENTS", "each token has to be at least {min_token_size} bytes")
+  }
+
+  if not tokens.all(token => can_be_sent(token)) {
+    fail config.invalid(
+      "AGENTS",
+      "each token has to fit in an AGENT request, with no spaces or other whitespace, and at most 4,090 bytes",
+    )
   }
 
   config.tokens_from_env("AGENTS")
@@ -16,13 +26,20 @@ pub fn from_env() -> config.Tokens {
 
 // The setting is name:token pairs, or a JSON object from tokens to names. The library refuses
 // anything else.
-fn has_short_token(setting: Str) -> Bool {
+fn tokens_in(setting: Str) -> List<Text> {
   if not setting.trim_start().starts_with("\{") {
-    return setting.split(',').any(pair => pair.cut(':') is (_, some(token)) and is_short(token))
+    return setting.split(',').filter_map(pair => copy try pair.cut(':').1)
   }
 
-  document = json.parse(setting) catch _ { return false }
-  document.root().as_object() is some(members) and members.any(member => is_short(member.name))
+  document = json.parse(setting) catch _ { return [] }
+  members = document.root().as_object() else return []
+  members.map(member => copy member.name)
 }
 
 pub fn is_short(token: Str) -> Bool { token.size < min_token_size }
+
+fn can_be_sent(token: Str) -> Bool {
+  line = "AGENT {token}"
+  parsed = request.parse(line) catch _ { return false }
+  line.size <= request.max_line_size and parsed == :sign_in(token)
+}
