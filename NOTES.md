@@ -1,15 +1,14 @@
 # Notes
 
 ## Open questions about the spec
-- Should a ruled-out home still hide the homes that it beats? The ticket for `not:ID` says that the buyer's other lines stay as they are. But it also makes `not:ID` a limit, and by rule 2 a buyer never misses a home that's only beaten from outside their limits. Rule 2 is kept, so a ruled-out home beats nothing. If only b beats e, a search with `not:b` has e on its list, and hears of it as of any other home. Hiding e would take an exception to rule 2, and a way to displace it without `by=b`, which rule 13 forbids.
-- Should a request be allowed more than 4,096 bytes, now that a search can need them? 100 ids of 32 characters leave 387 bytes for a `SUBSCRIBE`'s other terms, which a dozen distances can pass. The ticket doesn't name that limit, so it stays, and such a line gets `BYE too_long`.
+There are none.
 
 ## Rules that must always hold
 1. I'm only told about a home that's available, is within my limits, and isn't beaten by another such home.
 2. I never miss a home like that. Homes that tie exactly are both on my list.
 3. A home is only displaced by one that's at least as good on every preference of mine, and better on one.
 4. After a sale, or any other change, my list is the one that a fresh subscription would get.
-5. The notices tell me of every change to my list, once and in order, and of nothing else. If I fall too far behind for that, I'm sent my whole list again.
+5. However fast an agent sends changes, the notices tell me of every change to my list, once and in order, and of nothing else. If I fall too far behind for that, I'm sent my whole list again.
 6. Once the broker has confirmed my listing, price change or sale, it isn't lost, and no one else can change my listing.
 7. When agents have their own port, no crowd of buyers stops me from connecting, signing in and reporting a sale.
 8. When agents have their own port, nothing sent to the buyers' port signs anyone in or changes a listing.
@@ -19,11 +18,14 @@
 12. Nobody without my key can read, move or delete my saved search.
 13. I'm never told of a home that I've ruled out.
 14. Ruling a home out changes nothing for any other search, or for the home's agent.
+15. A start that fails to open a port never costs me my saved search.
+16. If the broker starts, every token in `AGENTS` can sign its agent in.
 
 ## Other rules
 The owner has settled these:
 - Only the agent who listed a home can change it, whether by `PRICE`, `SOLD` or `WITHDRAW`. Buyers don't sign in.
-- A home outside a buyer's limits beats nothing.
+- A home outside a buyer's limits beats nothing, and that includes one that they've ruled out.
+- A request is at most 4,096 bytes, though a search that's within every count can need more. It then gets `BYE too_long`.
 - A list over `--max-list`, which is 5,000 by default, is refused or ended, and never cut short. The memory that a list takes while it's being sent is acceptable.
 - A subscription ends with its connection. A buyer who saved its search can resume it, and any other subscribes again.
 - For now, a listing's facts are its price, area, beds, baths, year, place and address, and it has to have them all. The first five are whole numbers, so there are no half baths. Price and area are in whatever units the brokerage agrees on.
@@ -44,10 +46,11 @@ These hold too:
 - An id can be listed again, by any agent, once its home is sold or withdrawn. `WITHDRAW` and then `LIST` is how to correct anything but a price.
 - A listing belongs to its agent's name, and not their token. To take over the listings of an agent who has left, give that name a new token and restart.
 - `AGENTS` may also be a JSON object from tokens to names, or `{}` for no agents. A token's length is that of the bytes that its agent sends, after any JSON escapes are decoded.
-- A short token is refused before a port or the data is opened, and the message shows no part of `AGENTS`, not even whose token it is.
+- A token that's short or can't be sent is refused before a port or the data is opened, and the message shows no part of `AGENTS`, not even whose token it is.
 - An id is 1 to 32 letters, digits and hyphens, and its case matters. An address is up to 200 bytes. A price is 1 to 2,000,000,000, an area 1 to 1,000,000, beds and baths 0 to 1,000, and a year 1 to 9,999. A limit is 0 to 2,000,000,000.
 - Blank lines are ignored. An unknown command, a refused token or a failed save closes the connection.
 - A malformed request gets its usual error on either port, and not `wrong_port`.
+- A client that connects while the broker is starting waits for its answer until every port is open and `--keep-saved` is applied.
 - Neither port borrows the other's room, so a client of a full one gets `BYE full` even if the other is empty.
 - A subscriber may stay silent for good, and anyone else for 10 minutes. A request has 30 seconds to arrive. A client that reads nothing for 60 seconds while the broker is waiting to send is disconnected.
 - A shutdown doesn't wait to work out the lists and notices that buyers are still owed, or to save their changes that are still in line. They get `BYE draining` in their place.

@@ -7,9 +7,9 @@ A broker that tells a home buyer about a listing only when no other available ho
     stet build
     AGENTS=ann:0123456789abcdef0123456789abcdef tmp/main --listen 127.0.0.1:7000 --agent-listen 127.0.0.1:7001
 
-`AGENTS` has a `name:token` for each agent, with commas between them. If any token is under 16 bytes, the broker refuses to start, with exit code 2. Make each from 16 random bytes, since nothing slows a guesser of long tokens. Listings and saved searches are kept in `./data`, or the folder that `--data` names. There's no TLS, so keep the broker on a private network or behind a proxy that adds it.
+`AGENTS` has a `name:token` for each agent, with commas between them. If any token is under 16 bytes, or can't be sent in an `AGENT` request because it has whitespace or is over 4,090 bytes, the broker refuses to start, with exit code 2. Make each from 16 random bytes, since nothing slows a guesser of long tokens. Listings and saved searches are kept in `./data`, or the folder that `--data` names. There's no TLS, so keep the broker on a private network or behind a proxy that adds it.
 
-Buyers connect to `--listen`, and agents to `--agent-listen`. Once both are open, the broker prints `listening on HOST:PORT` and then `agents on HOST:PORT`. Port 0 picks a free one. If either can't be opened, it exits with code 1.
+Buyers connect to `--listen`, and agents to `--agent-listen`. Once both are open, the broker prints `listening on HOST:PORT` and then `agents on HOST:PORT`. Port 0 picks a free one. If either can't be opened, it exits with code 1, and leaves the saved searches and their span as they were.
 
 **Keep the agents' port out of buyers' reach,** by a firewall or a private address. Anyone who can reach it can fill it, even without a token. If you leave out `--agent-listen`, one port serves everyone. Buyers can then try tokens there, and can take every connection, so that an agent gets `BYE full` and a home that has sold stays on their lists.
 
@@ -64,6 +64,8 @@ They hear no more of it, even if that id is listed again, and an id needn't be o
 ## The protocol
 A request is one line of UTF-8, of up to 4,096 bytes. Each change to the market is an *event*, and they're numbered from 1.
 
+**An agent should read every reply before closing,** since a change that wasn't confirmed may not be saved.
+
 | Request | Reply |
 |-|-|
 | `AGENT token` | `OK name`. The next four requests need this first |
@@ -78,6 +80,8 @@ A request is one line of UTF-8, of up to 4,096 bytes. Each change to the market 
 | `FORGET key` | `OK`, once it's on disk |
 
 With two ports, the agents' serves `AGENT`, `LIST`, `PRICE`, `SOLD` and `WITHDRAW`, and the buyers' serves the rest. A well-formed request on the wrong one gets `ERR wrong_port`, and the connection closes.
+
+A line whose first word isn't one of these commands gets `ERR unknown`, and the connection closes. Any other line that isn't UTF-8 gets `ERR bad_text`, on either port, and the connection stays open.
 
 A term is a limit (`measure<=N`, `measure>=N` or `not:id`) or a preference (`min:measure` or `max:measure`). A measure is `price`, `area`, `beds`, `baths`, `year` or `distance(LAT,LON)`, which is in meters as the crow flies. A search has up to 100 of `not:id`, counting repeats, up to 16 other limits, and 1 to 8 preferences. They can come in any order, and have to fit in one request.
 
@@ -101,6 +105,8 @@ The broker may also send these:
 ### Saved searches
 A search's *mark* is the last event that its buyer has seen. It starts at the event in the reply to `SAVE`, and only `SEEN` moves it, never back. `SAVE` and `RESUME` have the connection *follow* the search, until `UNSUBSCRIBE`, another subscription or `ENDED`. Several connections can follow one, and after a `FORGET` they go on as plain subscriptions. None of these requests is an event.
 
+**A buyer should send `SEEN` after every `RESUME` and notice,** even a `RESUME` with no changes. Otherwise their search can expire while it's in use, and `RESUME` won't report the sale of a home that arrived after their mark.
+
 `RESUME` compares the list at the mark with the list now, and only the second is held to `--max-list`. An id that was listed again is another home, so it can have two lines.
 1. First come the homes that left, in the old list's order. Each is `SOLD` or `WITHDRAWN`, or else `PRICED-OUT`, or else `DISPLACED` by the first home on the new list that beats it.
 2. The rest follow in the new list's order. A home is `REPRICED` if it's on both lists at different prices, `RESURFACED` if it joined and was available at the mark at today's price, and `ARRIVED` if it joined otherwise.
@@ -120,12 +126,13 @@ A home *belongs* on a buyer's list if it's available, meets every limit, and isn
 ### Proved
 Most of these are about what the broker works out. Reading a request and sending its answer are only tested.
 
-Of a buyer's list and notices (src/feed.stet and src/buyer.stet, in the words of src/feed_claims.stet):
+Of a buyer's list and notices (src/feed.stet, src/lookout.stet, src/lobby.stet and src/buyer.stet, in the words of src/feed_claims.stet):
 - A fresh list has each home that belongs, once, and no others. So does the list after each event, which makes it the one that a fresh subscription would get.
 - A list is found too long exactly when more homes belong on it than `--max-list`.
 - Each line of a notice is true, as the table above has it. So a `DISPLACED` home is beaten by the one that's named, which is on the list.
 - Each home that joins the list, leaves it or changes price on it has one line, and no other home has any. A buyer who applies the lines to their list gets the new list.
-- A subscription moves on by one event at a time, with the notice for that event. A buyer who is further behind than the broker remembers gets a fresh list for the same search.
+- A subscription catches up by one event at a time, with the notice for that event. A buyer who is further behind than the broker remembers gets a fresh list for the same search.
+- A waiting buyer only skips an event that leaves their list as it is. Once an event has been checked against the waiting buyers, each is either past it or marked to catch up.
 - An accepted `SUBSCRIBE` gets a fresh list for the search that was asked for.
 - A refused `SUBSCRIBE`, `SAVE` or `RESUME` leaves the old subscription as it was.
 
@@ -158,19 +165,22 @@ Of signing in (src/talk.stet):
 ### Where the proofs stop
 - They're about one step: if a list was right before an event, it's right after it. Stet's store is trusted to keep the data, and to give each step a later state of the same market.
 - They suppose that the saved market is consistent. An empty one is, and every change keeps it so, but opening the data only checks it for damage.
-- They cover the calls that return. A panic would close that client's connection, and isn't ruled out.
+- They cover the calls that return. A panic isn't ruled out. It would close that client's connection, or stop the broker if it came while an event was being checked against the waiting buyers.
 - They take the distance between two places as given, and assume that its formula returns.
 
 ### Only tested
 - Parsing a request, the formula for a distance, and turning a list or a notice into text: each line's words, their order, and that none is left out. Random runs compare every line with a plain model of the spec, for searches of every size, with buyers who lag and a broker that restarts. Others compare the changes since every remembered mark.
 - That each request reaches the code for it, what `SHOW` replies, and that a list gets `ERR too_broad` or `ENDED` just when it was found too long.
 - Which home `by=` names, when several would be true.
-- That what's written is sent, once and in order, and that a waiting buyer is woken for each event.
+- That what's written is sent, once and in order, and that each saved event is checked against the waiting buyers. That one who is marked to catch up is woken, and goes on from the last event that they skipped.
+- That subscribers who are owed no line don't hold up an agent's batch (test/silent_buyers.py), and that their lists leave memory for its changes (test/little_memory.py).
+- That a request that isn't UTF-8 gets `ERR bad_text`, changes nothing and leaves the connection open.
 - That `--max-list` and `--history` reach the code that applies them, and that the count of homes is right.
 - That a token signs in the right agent, the time limits, shutdowns, and clients that act at once or keep the broker busy.
 - That each port's connections are handled as that port's, that it serves its own requests, and that the others get `ERR wrong_port`.
 - That no crowd of buyers keeps an agent from connecting to their own port and reporting a sale (test/crowds.py and test/agent_room.py).
-- That a short token in `AGENTS` stops the broker from starting.
+- That a token in `AGENTS` that's short or can't be sent stops the broker from starting, and that every token signs in if it does start.
+- That a start that can't open a port changes no saved search, and one that succeeds applies `--keep-saved` before it answers.
 - That a confirmed or announced change, a buyer's included, survives a crash, a power failure or a failing disk.
 - That `SAVE` subscribes with and saves the terms that it was given, including the ids that they rule out, and replies with their list and key.
 - That other buyers still hear of a home that one has ruled out.
@@ -185,7 +195,19 @@ Stet's library only slows guesses of under 16 bytes, which can't be right, and n
 ## Size
 The market holds 100,000 available homes, and test/full_size.py runs the built broker with that many. Most events cost a buyer a few passes over their list. If a home on the list sells or gets dearer, the broker scans the market for that buyer, which takes about 15 ms at full size, or up to 55 ms with 100 homes ruled out. On four cores, a sale that was on every list reached 200 buyers in 1 s using 100 MB, and 2,000 in 10 s using 230 MB.
 
-Other clients are served meanwhile, which test/busy.py checks. Slow notices wait in one queue, and `SUBSCRIBE`, `SAVE`, `RESUME` and `SHOW` in another. Buyers' changes wait in a third, and go to the disk 64 at a time. In each, the clients' addresses take turns, so behind a proxy it's first come, first served.
+Subscribers slow an agent a little, even if they're owed no line, since each change is checked against all of them on the core that serves the connections. These are the times for 10,000 changes on one connection, with the replies read after each 100, on four cores of a shared machine:
+
+| Subscribers | Changes | Time |
+|-|-|-|
+| None | Listings | 6 s |
+| 200 of `beds>=5 min:price` | Listings with three beds | 7 s |
+| 2,000 of those | The same | 9 s |
+| 10,000 of those | The same | 18 s |
+| 2,000 who each want a home within 3 km of a place | Price cuts in a full market | 20 s |
+
+So 2,000 such subscribers add about 0.3 ms to a change, or 1.5 ms with a distance. A sale that was on all 2,000 lists then reached them in 0.6 s. A buyer costs more if they're woken, which happens when they're owed a line, and sometimes when they aren't if their list has over 256 homes.
+
+Other clients are served during the scans, which test/busy.py checks. Slow notices wait in one queue, and `SUBSCRIBE`, `SAVE`, `RESUME` and `SHOW` in another. Buyers' changes wait in a third, and go to the disk 64 at a time. In each, the clients' addresses take turns, so behind a proxy it's first come, first served.
 
 `RESUME` scans the market twice. The list at a mark has no limit, and its cost grows with the square of its length, apart from ties. With all 100,000 homes on it, that takes about 9 s of one core (test/longest_resume.py).
 
