@@ -1,4 +1,4 @@
-// A buyer's side of a connection. Each connection follows the saved events by itself, so a slow
+// A buyer's side of a connection. Each works out its own notices from the saved events, so a slow
 // buyer holds up nobody else, and no buyer hears of a change before it's on disk.
 part saving
 
