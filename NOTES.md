@@ -1,65 +1,66 @@
 # Notes
 
-## Open questions about the spec
-There are none.
-
 ## Rules that must always hold
-1. I'm only told about a home that's available, is within my limits, and isn't beaten by another such home.
-2. I never miss a home like that. Homes that tie exactly are both on my list.
+For a buyer:
+
+1. I'm only told about a home that's available, is within my limits, and isn't beaten by another such home. No line ever names a home that I've ruled out.
+2. I never miss a home like that, and homes that tie exactly are both on my list. So after a sale, or any other change, my list is the one that a fresh subscription would get.
 3. A home is only displaced by one that's at least as good on every preference of mine, and better on one.
-4. After a sale, or any other change, my list is the one that a fresh subscription would get.
-5. However fast an agent sends changes, the notices tell me of every change to my list, once and in order, and of nothing else. If I fall too far behind for that, I'm sent my whole list again.
-6. Once the broker has confirmed my listing, price change or sale, it isn't lost, and no one else can change my listing.
-7. When agents have their own port, no crowd of buyers stops me from connecting, signing in and reporting a sale.
-8. When agents have their own port, nothing sent to the buyers' port signs anyone in or changes a listing.
-9. No token of under 16 bytes ever signs anyone in.
-10. When I resume, the reply turns the list at my mark into the one that a fresh subscription would get, and each of its lines is true.
-11. My confirmed search and mark survive any restart or crash, until I forget the search or it expires.
-12. Nobody without my key can read, move or delete my saved search.
-13. I'm never told of a home that I've ruled out.
-14. Ruling a home out changes nothing for any other search, or for the home's agent.
-15. A start that fails to open a port never costs me my saved search.
-16. If the broker starts, every token in `AGENTS` can sign its agent in.
+4. However fast an agent sends changes, the notices tell me of every change to my list, once and in order, and of nothing else. If I fall too far behind for that, I'm sent my whole list again.
+5. When I resume, the reply turns the list at my mark into the one that a fresh subscription would get, and each of its lines is true.
+6. My confirmed search and mark survive any restart, crash or start that fails to open a port, until I forget the search or it expires.
+7. Nobody without my key can read, move or delete my saved search.
+8. When I rule a home out, nothing changes for any other search, or for the home's agent.
+
+For an agent:
+
+9. Once the broker has confirmed my listing, price change or sale, it isn't lost, and no one else can change my listing.
+10. When agents have their own port, nothing sent to the buyers' port signs anyone in or changes a listing, and no crowd of buyers stops me from connecting, signing in and reporting a sale.
+11. If the broker starts, every token in `AGENTS` can sign its agent in. No token of under 16 bytes ever signs anyone in.
 
 ## Other rules
-The owner has settled these:
-- Only the agent who listed a home can change it, whether by `PRICE`, `SOLD` or `WITHDRAW`. Buyers don't sign in.
-- A home outside a buyer's limits beats nothing, and that includes one that they've ruled out.
-- A request is at most 4,096 bytes, though a search that's within every count can need more. It then gets `BYE too_long`.
-- A list over `--max-list`, which is 5,000 by default, is refused or ended, and never cut short. The memory that a list takes while it's being sent is acceptable.
-- A subscription ends with its connection. A buyer who saved its search can resume it, and any other subscribes again.
-- For now, a listing's facts are its price, area, beds, baths, year, place and address, and it has to have them all. The first five are whole numbers, so there are no half baths. Price and area are in whatever units the brokerage agrees on.
-- One client may use up `--max-saved`. Everyone else then gets `ERR too_many` until a search is forgotten or expires.
-- A new `--keep-saved` applies to searches that are already saved, so a shorter span can end them at once. A longer one brings back none that had expired by the time of the restart.
 
-These hold too:
+### Listings
+- An id is 1 to 32 letters, digits and hyphens, and its case matters. An address is up to 200 bytes. A price is 1 to 2,000,000,000, an area 1 to 1,000,000, beds and baths 0 to 1,000, and a year 1 to 9,999. A limit is 0 to 2,000,000,000.
+- A listing has to have all of its facts. Its numbers are whole, so there are no half baths. Price and area are in whatever units the brokerage agrees on.
+- An id can be listed again, by any agent, once its home is sold or withdrawn. `WITHDRAW` and then `LIST` is how to correct anything but a price.
+- Setting the price that a home already has isn't an event, and its reply has the latest event's number.
+- A listing belongs to its agent's name, and not their token. To take over the listings of an agent who has left, give that name a new token and restart.
+
+### Searches
 - Distances are rounded to a whole meter before they're compared, so two homes can tie on one. Places are rounded to six decimal places.
+- A search can't have two preferences on one measure. Limits that contradict each other give an empty list.
+- All that follows `not:` in a term is its id, so `not:price<=5` is `bad_id`.
+- A home that's ruled out doesn't count toward `--max-list`.
+- A connection has one subscription, which ends when it does. A `SUBSCRIBE`, `SAVE` or `RESUME` replaces it, unless that's rejected.
+
+### Lists and notices
 - A list is in order of the first preference, then the second, and so on. Of exact ties, the one that has had its price longer comes first.
 - A notice names the event's own home first, then what it displaced, and then what resurfaced. The displaced homes are in the list's order, and so are those that resurfaced.
 - In a notice, when several homes beat one whose price has changed, `by=` names the first of them on the new list. Any other home is displaced by the event's own home.
 - A notice describes the market just after its event. A buyer who is behind may hear of a home that has since sold, and then hears of the sale.
-- A price change for a home on the list is a notice even if price isn't a preference. Setting the price that a home already has isn't an event, and its reply has the latest event's number.
-- A connection has one subscription. A `SUBSCRIBE`, `SAVE` or `RESUME` replaces it, unless that's rejected.
-- A search can't have two preferences on one measure. Limits that contradict each other give an empty list.
-- A home that's ruled out is outside the buyer's limits, so it doesn't count toward `--max-list`.
-- All that follows `not:` in a term is its id, so `not:price<=5` is `bad_id`.
-- An id can be listed again, by any agent, once its home is sold or withdrawn. `WITHDRAW` and then `LIST` is how to correct anything but a price.
-- A listing belongs to its agent's name, and not their token. To take over the listings of an agent who has left, give that name a new token and restart.
-- `AGENTS` may also be a JSON object from tokens to names, or `{}` for no agents. A token's length is that of the bytes that its agent sends, after any JSON escapes are decoded.
-- A token that's short or can't be sent is refused before a port or the data is opened, and the message shows no part of `AGENTS`, not even whose token it is.
-- An id is 1 to 32 letters, digits and hyphens, and its case matters. An address is up to 200 bytes. A price is 1 to 2,000,000,000, an area 1 to 1,000,000, beds and baths 0 to 1,000, and a year 1 to 9,999. A limit is 0 to 2,000,000,000.
-- Blank lines are ignored. An unknown command, a refused token or a failed save closes the connection.
-- A malformed request gets its usual error on either port, and not `wrong_port`.
-- A client that connects while the broker is starting waits for its answer until every port is open and `--keep-saved` is applied.
-- Neither port borrows the other's room, so a client of a full one gets `BYE full` even if the other is empty.
-- A subscriber may stay silent for good, and anyone else for 10 minutes. A request has 30 seconds to arrive. A client that reads nothing for 60 seconds while the broker is waiting to send is disconnected.
-- A shutdown doesn't wait to work out the lists and notices that buyers are still owed, or to save their changes that are still in line. They get `BYE draining` in their place.
+- A price change for a home on the list is a notice even if price isn't a preference.
 
-Of saved searches:
+### Saved searches
 - A `SAVE` that's both too broad and over `--max-saved` gets `too_broad`. A `SEEN` of too late an event gets `not_saved` if the search has been forgotten or has expired.
 - The replies that name an event for `SEEN` are those to `SAVE`, `RESUME`, `SHOW` and `SEEN` itself. An event that this subscription hasn't reached that way is `bad_event`, even if another connection has moved the mark past it.
-- A malformed key makes a malformed request, so it's `bad_key` on either port. An event that isn't a whole number under 2^63 is `bad_number`.
-- A home that's on both lists at the same price has no line, even if its price moved in between. It has still gone behind its exact ties, as `SHOW` shows.
+- An event that isn't a whole number under 2^63 is `bad_number`.
+- In a reply to `RESUME`, a home that's on both lists at the same price has no line, even if its price moved in between. It has still gone behind its exact ties, as `SHOW` shows.
 - `--max-saved` may be 0. `--keep-saved` is at least 1, so that nobody ends every search by taking 0 to mean no limit.
+- A new `--keep-saved` applies to searches that are already saved, so a shorter span can end them at once. A longer one brings back none that had expired by the time of the restart.
 - Expiry goes by the machine's clock. An expired search stays in the data until a later `SAVE` or a new span clears it away, so until then, setting the clock back revives it.
 - The data holds only a hash of each key, so a lost key can't be recovered.
+
+### Connections
+- Buyers don't sign in.
+- Blank lines are ignored. A refused token or a failed save closes the connection.
+- A request of over 4,096 bytes gets `BYE too_long`, even if it's a search that's within every count.
+- A malformed request gets its own error on either port, and not `wrong_port`. That includes `bad_key` for a malformed key.
+- Neither port borrows the other's room, so a client of a full one gets `BYE full` even if the other is empty.
+- A subscriber may stay silent for good, and anyone else for 10 minutes. A request has 30 seconds to arrive. A client that reads nothing for 60 seconds while the broker is waiting to send is disconnected.
+
+### Starting and stopping
+- `AGENTS` may also be a JSON object from tokens to names, or `{}` for no agents. A token's length is that of the bytes that its agent sends, after any JSON escapes are decoded.
+- A token that's short or can't be sent is refused before a port or the data is opened, and the message shows no part of `AGENTS`, not even whose token it is.
+- A client that connects while the broker is starting waits for its answer until every port is open and `--keep-saved` is applied.
+- A shutdown doesn't wait to work out the lists and notices that buyers are still owed, or to save their changes that are still in line. They get `BYE draining` in their place.
