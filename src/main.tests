@@ -10,44 +10,13 @@ import server/scenarios {
 }
 import ./model { Step, World }
 import ./samples { described }
+import ./scenes/steps {
+  agents, brief, exchange, first_list, ids_after, is_error, key_after, list, notices_after_stall,
+  port_flags, publish, receive, reconnect, send, sign_in, stall, start_with_two_ports, two_ports,
+  unknown_key, with_first_homes, with_saved_search, with_server, with_two_ports,
+}
 
 with scenarios
-
-const agents = "AGENTS=ann:0123456789abcdef-ann,bob:0123456789abcdef-bob"
-
-fn with_server(flags: List<Text> = [], scenario: fn()) {
-  settings: List<Text> = [agents, "--listen", "127.0.0.1:8090"]
-  scenarios.run(main, settings: settings + flags, () => {
-    sign_in("ann")
-    scenario()
-  })
-}
-
-// Returns the lines that arrive on the named connection within a second. It stays open.
-fn exchange(connection: Str, text: [u8]) -> List<Text> {
-  write_bytes(connection, text, 1s).bytes().utf8_lossy().lines().map(line => copy line)
-}
-
-fn send(connection: Str, request: Str) -> List<Text> { exchange(connection, "{request}\n") }
-fn receive(connection: Str) -> List<Text> { exchange(connection, "") }
-
-// Signs in on the connection that's named after the agent.
-fn sign_in(agent: Str) {
-  expect send(agent, "AGENT 0123456789abcdef-{agent}") == ["OK {agent}"]
-}
-
-fn reconnect(agent: Str) {
-  close(agent)
-  sign_in(agent)
-}
-
-fn list(agent: Str, id: Str, price: Int, area: Int) -> List<Text> {
-  send(agent, "LIST {described(id, price, area)}")
-}
-
-fn is_error(reply: [Text], name: Str) -> Bool {
-  reply is [line] and line.starts_with("ERR {name} ")
-}
 
 test "a confirmed listing survives a power failure" {
   with_server(() => {
@@ -339,26 +308,6 @@ test "a list that any change makes too long is ended, and one that just fits isn
   })
 }
 
-// Has a buyer stop reading while a home's price is cut 400 times, and then a home that it hid is
-// sold. The network only holds about 250 of the notices.
-fn stall(terms: Str) {
-  _ = list("ann", "hidden", 2_000, 100)
-  long_home = described("a", 1_000, 100) + "x".repeat(190)
-  _ = send("ann", "LIST {long_home}")
-  expect send("cy", "SUBSCRIBE {terms}")[0] == "OK 2 1"
-
-  cuts = List.filled_by(400, i => "PRICE a {999 - i}\n").join("")
-  replies = write_bytes("ann", cuts + "SOLD a\nPRICE hidden 1999\n", 10s)  // A save takes 4 ms.
-  expect replies.bytes().ends_with("OK 404\n")
-}
-
-// Returns what the buyer reads afterward.
-fn notices_after_stall(terms: Str = "min:price", meanwhile: [Text] = []) -> List<Text> {
-  stall(terms)
-  for request in meanwhile { expect send("ann", request)[0].starts_with("OK ") }
-  receive("cy")
-}
-
 test "a buyer who stops reading holds up nobody, and later gets every notice as it was then" {
   with_server(() => {
     lines = notices_after_stall()
@@ -499,21 +448,6 @@ test "the server agrees with the model, through restarts" (seed: u32, moves: Mov
   })
 }
 
-// The list that a buyer has after reading these lines.
-fn ids_after(lines: [Text]) -> List<Text> {
-  var ids = List<Text>()
-  for line in lines {
-    match line.words().list() {
-      ["OK" | "NOTICE", _, _] => {}
-      ["HOME" | "ARRIVED" | "RESURFACED", id, ..] => ids.push(id)
-      ["SOLD" | "DISPLACED", id, ..] => ids.remove(ids.find(copy id) else panic("it isn't listed"))
-      else => panic("an unexpected line")
-    }
-  }
-
-  ids.sorted()
-}
-
 test "buyers who subscribe while agents publish miss nothing, and hear nothing twice" {
   with_server(() => {
     sign_in("bob")
@@ -575,18 +509,6 @@ test "blank lines are ignored, and a request may arrive in parts with notices be
 }
 
 // ## A port for agents
-
-const two_ports: List<Text> = ["--listen", "127.0.0.1:8090", "--agent-listen", "127.0.0.1:7001"]
-
-// The connections named ann and bob go to the agents' port, and the rest to the buyers'.
-fn with_two_ports(flags: List<Text> = [], scenario: fn()) {
-  settings: List<Text> = [agents]
-  scenarios.run(main, settings: settings + two_ports + flags, () => {
-    for agent in ["ann", "bob"] { connect_to(agent, 7001) }
-    sign_in("ann")
-    scenario()
-  })
-}
 
 fn expect_wrong_port(connection: Str, requests: Str) {
   reply = write_bytes(connection, requests, 1s)
@@ -677,10 +599,6 @@ test "a shutdown says goodbye on both ports, and one port can then serve everyon
     expect exchange("di", "AGENT 0123456789abcdef-ann\nSOLD a\n")
       == ["OK ann", "OK 2", "NOTICE 2 1", "SOLD a"]
   })
-}
-
-fn port_flags(buyers_port: Int, agents_port: Int) -> Text {
-  "--listen 127.0.0.1:{buyers_port} --agent-listen 127.0.0.1:{agents_port}"
 }
 
 test "the broker prints the buyers' port and then the agents', even if the system chose them" {
@@ -872,55 +790,6 @@ test "AGENTS may list no tokens, but a malformed value is refused" {
 
 // ## Saved searches
 
-// Checks the first line of a reply to SAVE, and returns its key.
-fn key_after(prefix: Str, reply: [Text]) -> Text {
-  key = reply[0].strip_prefix("{prefix} key=") else panic("the search is saved")
-  expect key.size == 32 and key.bytes.all(c => "0123456789abcdef".has(c))
-  key
-}
-
-const first_homes: List<(Text, Int, Int)> = [
-  ("a", 300, 100),
-  ("b", 400, 200),
-  ("c", 500, 300),
-  ("d", 600, 400),
-  ("e", 450, 150),
-]
-
-// The list has all of them but e, which b beats.
-fn first_list() -> List<Text> {
-  first_homes[..4].map(((id, price, area)) => "HOME {described(id, price, area)}")
-}
-
-fn with_first_homes(flags: List<Text> = [], scenario: fn()) {
-  with_two_ports(flags, () => {
-    for (id, price, area) in first_homes { _ = list("ann", id, price, area) }
-    scenario()
-  })
-}
-
-// Ann lists the first homes, and cy saves a search at event 5. The scenario is given its key.
-fn with_saved_search(flags: List<Text> = [], scenario: fn(Str)) {
-  with_first_homes(flags, () => {
-    reply = send("cy", "SAVE price<=600 min:price max:area")
-    expect reply[1..] == first_list()
-    scenario(key_after("OK 5 4", reply))
-  })
-}
-
-fn publish(requests: [Text]) {
-  for request in requests {
-    expect send("ann", request) is [line] and line.starts_with("OK ")
-  }
-}
-
-fn start_with_two_ports(flags: List<Text> = []) {
-  start(two_ports + flags)
-  close("ann")
-  connect_to("ann", 7001)
-  sign_in("ann")
-}
-
 test "a buyer who resumes after a crash is told the net changes, and then gets notices" {
   with_saved_search(key => {
     close("cy")
@@ -997,8 +866,6 @@ test "a search whose list is too long stays saved, and resumes once it fits" {
     expect send("cy", "RESUME {key}") == ["OK 7 1 changes", "SOLD d"]
   })
 }
-
-const unknown_key = "0123456789abcdef0123456789abcdef"
 
 test "a rejected SAVE or RESUME leaves the subscription, and takes no room" {
   with_saved_search(flags: ["--max-list", "4", "--max-saved", "2"], _ => {
@@ -1363,9 +1230,6 @@ test "a start that can't save its span exits with 1, and announces no port" {
 }
 
 // ## Ruling homes out
-
-// Leaves out each home's facts.
-fn brief(lines: [Text]) -> List<Text> { lines.map(line => copy line.cut_text(" price=").0) }
 
 test "a buyer hears nothing of a home that they've ruled out, and other buyers still do" {
   with_first_homes(() => {
