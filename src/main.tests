@@ -12,8 +12,9 @@ import ./model { Step, World }
 import ./samples { described }
 import ./scenes/steps {
   agents, brief, exchange, first_list, ids_after, is_error, key_after, list, notices_after_stall,
-  port_flags, publish, receive, reconnect, send, sign_in, stall, start_with_two_ports, two_ports,
-  unknown_key, with_first_homes, with_saved_search, with_server, with_two_ports,
+  port_flags, publish, receive, reconnect, send, sign_in, stall, start_with_two_ports, is_ended,
+  leave_unread, race, words, unknown_key, with_first_homes, with_saved_search, with_server,
+  with_two_ports,
 }
 
 with scenarios
@@ -163,7 +164,8 @@ test "an agent can reprice, sell and withdraw their own listings" {
 test "when two agents list the same home at once, only one succeeds" {
   with_server(() => {
     sign_in("bob")
-    replies = simulate(only: [], () => tasks.map(["ann", "bob"], agent => list(agent, "a", 5, 1)))
+    listing = "LIST {described("a", 5, 1)}"
+    replies = race([("ann", listing), ("bob", listing)])
     expect replies.has(["OK 1"]) and replies.any(reply => is_error(reply, "exists"))
   })
 }
@@ -276,7 +278,7 @@ test "a list that's too long is refused or ended, and is never cut short" {
     for id in ["a", "b"] { _ = list("ann", id, 500, 100) }
     expect send("cy", "SUBSCRIBE min:price")[0] == "OK 2 2"
     _ = list("ann", "c", 500, 200)
-    expect receive("cy") is [line] and line.starts_with("ENDED too_broad ")
+    expect is_ended(receive("cy"))
     expect is_error(send("cy", "SHOW"), "not_subscribed")
 
     expect send("cy", "SUBSCRIBE min:price max:area")[0] == "OK 3 1"
@@ -301,7 +303,7 @@ test "a list that any change makes too long is ended, and one that just fits isn
       expect receive("cy")[0].starts_with("NOTICE 6 ")
       expect send("cy", "SHOW")[0] == "OK 6 3"
     } else {
-      expect receive("cy") is [line] and line.starts_with("ENDED too_broad ")
+      expect is_ended(receive("cy"))
       expect is_error(send("cy", "SHOW"), "not_subscribed")
       expect is_error(send("cy", subscribe), "too_broad")
     }
@@ -347,8 +349,7 @@ test "a shutdown doesn't wait for notices that need no scan either" {
   with_server(() => {
     _ = list("ann", "a", 500, 100)
     _ = send("cy", "SUBSCRIBE min:price")
-    _ = write_bytes("cy", "SHOW\n".repeat(1_000), 0s)  // The unread replies fill the network.
-    wait(1s)
+    leave_unread("SHOW", 1_000)
     _ = list("ann", "twin", 500, 100)
     lines = receive_during_shutdown("cy")
     expect lines.last_items(3) == ["OK 1 1", "HOME {described("a", 500, 100)}", "BYE draining"]
@@ -358,9 +359,7 @@ test "a shutdown doesn't wait for notices that need no scan either" {
 test "a buyer who reads nothing for a minute while there's more to send is disconnected" {
   (pause, is_dropped) = each((40s, false), (70s, true))
   with_server(() => {
-    _ = send("ann", "LIST {described("a", 1_000, 100)}{"x".repeat(190)}")
-    expect send("cy", "SUBSCRIBE min:price")[0] == "OK 1 1"
-    _ = write_bytes("ann", List.filled_by(400, i => "PRICE a {999 - i}\n").join(""), 10s)
+    stall("min:price")
     wait(pause)
     expect write_bytes("cy", "", 1s).is_closed() == is_dropped
   })
@@ -400,7 +399,7 @@ test "a fresh list after a stall keeps the buyer's limits and preferences" {
 test "a list that has grown too long during a stall is ended, and isn't reset" {
   with_server(flags: ["--history", "20", "--max-list", "1"], () => {
     lines = notices_after_stall(meanwhile: ["LIST {described("twin", 1_999, 100)}"])
-    expect lines[lines.size - 1].starts_with("ENDED too_broad ")
+    expect is_ended(lines.last_items(1))
     expect not lines.any(line => line.starts_with("RESET"))
     expect is_error(send("cy", "SHOW"), "not_subscribed")
   })
@@ -410,7 +409,7 @@ test "a list that's been reset is still ended when it grows too long" {
   with_server(flags: ["--history", "20", "--max-list", "1"], () => {
     expect notices_after_stall().has("RESET 404 1")
     _ = list("ann", "twin", 1_999, 100)
-    expect receive("cy") is [line] and line.starts_with("ENDED too_broad ")
+    expect is_ended(receive("cy"))
   })
 }
 
@@ -452,13 +451,12 @@ test "buyers who subscribe while agents publish miss nothing, and hear nothing t
   with_server(() => {
     sign_in("bob")
     for (id, price) in [("best", 400), ("next", 500)] { _ = list("ann", id, price, 100) }
-    requests = [
+    replies = race([
       ("ann", "SOLD best"),
       ("bob", "LIST {described("tie", 500, 100)}"),
       ("cy", "SUBSCRIBE min:price"),
       ("di", "SUBSCRIBE min:price max:area"),
-    ]
-    replies = simulate(only: [], () => tasks.map(requests, ((who, request)) => send(who, request)))
+    ])
     expect (replies[0] + replies[1]).sorted() == ["OK 3", "OK 4"]
     expect ids_after(replies[2] + receive("cy")) == ["next", "tie"]
     expect ids_after(replies[3] + receive("di")) == ["next", "tie"]
@@ -473,8 +471,7 @@ test "a SHOW that races a sale has the list that the notices before it lead to" 
     after = ["OK 3 1", "HOME {described("next", 500, 100)}"]
     expect send("cy", "SUBSCRIBE min:price") == before
 
-    requests = [("ann", "SOLD best"), ("cy", "SHOW")]
-    replies = simulate(only: [], () => tasks.map(requests, ((who, request)) => send(who, request)))
+    replies = race([("ann", "SOLD best"), ("cy", "SHOW")])
     lines = replies[1] + receive("cy")
     expect lines == before + notice or lines == notice + after
   })
@@ -593,7 +590,7 @@ test "a shutdown says goodbye on both ports, and one port can then serve everyon
     expect since.exit_codes() == [0] and checkpoint().at - since.at < 1000
     expect receive("ann") == ["BYE draining"] and receive("cy") == ["BYE draining"]
 
-    start(["--listen", "127.0.0.1:8090"])
+    start(words(port_flags(8090)))
     expect since.output() == "listening on 127.0.0.1:8090\n"
     expect send("di", "SUBSCRIBE min:price")[0] == "OK 1 1"
     expect exchange("di", "AGENT 0123456789abcdef-ann\nSOLD a\n")
@@ -633,12 +630,11 @@ test "if either port can't be opened, the broker exits with 1 and announces neit
 test "buyers who try an agent's token while that agent sells change nothing" {
   with_two_ports(() => {
     for (id, price) in [("best", 400), ("next", 500)] { _ = list("ann", id, price, 100) }
-    requests = [
+    replies = race([
       ("ann", "SOLD best"),
       ("eve", "AGENT 0123456789abcdef-ann\nSOLD next"),
       ("cy", "SUBSCRIBE min:price"),
-    ]
-    replies = simulate(only: [], () => tasks.map(requests, ((who, request)) => send(who, request)))
+    ])
     expect replies[0] == ["OK 3"] and is_error(replies[1], "wrong_port")
     expect ids_after(replies[2] + receive("cy")) == ["next"]
   })
@@ -854,7 +850,7 @@ test "a mark that's older than the history gets the whole list" {
 test "a search whose list is too long stays saved, and resumes once it fits" {
   with_saved_search(flags: ["--max-list", "4"], key => {
     _ = list("ann", "h", 200, 50)
-    expect receive("cy") is [line] and line.starts_with("ENDED too_broad ")
+    expect is_ended(receive("cy"))
     expect is_error(send("cy", "SEEN 5"), "not_saved")
     expect is_error(send("cy", "RESUME {key}"), "too_broad")
     publish(["SOLD d"])
@@ -891,7 +887,7 @@ test "a lower --max-saved drops no search" {
 
 test "when two buyers save at once into the last place, only one gets it" {
   with_server(flags: ["--max-saved", "1"], () => {
-    replies = simulate(only: [], () => tasks.map(["cy", "di"], it => send(it, "SAVE min:price")))
+    replies = race([("cy", "SAVE min:price"), ("di", "SAVE min:price")])
     [refused, accepted] = replies.sorted() else panic("there are two buyers")
     expect is_error(refused, "too_many")
     expect send("eve", "RESUME {key_after("OK 0 0", accepted)}") == ["OK 0 0 changes"]
@@ -963,8 +959,7 @@ test "SEEN takes an event once a notice or a reply on that connection has named 
 
 test "a reset names its event, and leaves the search followed and its mark alone" {
   with_saved_search(flags: ["--history", "1"], _ => {
-    _ = write_bytes("cy", "SEEN\n".repeat(2_000), 0s)  // The unread errors fill the network.
-    wait(1s)
+    leave_unread("SEEN", 2_000)  // It has no event, so each gets an error.
     publish(["PRICE e 451", "PRICE e 452"])
     expect receive("cy").has("RESET 7 4")
     expect exchange("cy", "SEEN 0\nSEEN 7\n") == ["OK 5", "OK 7"]
@@ -1004,8 +999,7 @@ test "connections that move one mark at once leave it at the later event" {
   with_saved_search(key => {
     publish(["SOLD c", "SOLD d"])
     for buyer in ["cy", "di"] { _ = send(buyer, "RESUME {key}") }
-    requests = [("cy", "SEEN 6"), ("di", "SEEN 7")]
-    replies = simulate(only: [], () => tasks.map(requests, ((who, request)) => send(who, request)))
+    replies = race([("cy", "SEEN 6"), ("di", "SEEN 7")])
     expect (replies[0] == ["OK 6"] or replies[0] == ["OK 7"]) and replies[1] == ["OK 7"]
     expect send("eve", "RESUME {key}") == ["OK 7 0 changes"]
   })
@@ -1013,8 +1007,7 @@ test "connections that move one mark at once leave it at the later event" {
 
 test "a SEEN that races a FORGET doesn't bring the search back" {
   with_saved_search(key => {
-    requests: List<(Text, Text)> = [("cy", "SEEN 5"), ("di", "FORGET {key}")]
-    replies = simulate(only: [], () => tasks.map(requests, ((who, request)) => send(who, request)))
+    replies = race([("cy", "SEEN 5"), ("di", "FORGET {key}")])
     expect (replies[0] == ["OK 5"] or is_error(replies[0], "not_saved")) and replies[1] == ["OK"]
     expect is_error(send("eve", "RESUME {key}"), "bad_key")
   })
@@ -1022,12 +1015,7 @@ test "a SEEN that races a FORGET doesn't bring the search back" {
 
 test "buyers who save or resume during a sale hear of it once" {
   with_saved_search(key => {
-    requests: List<(Text, Text)> = [
-      ("ann", "SOLD a"),
-      ("di", "RESUME {key}"),
-      ("eve", "SAVE min:price"),
-    ]
-    replies = simulate(only: [], () => tasks.map(requests, ((who, request)) => send(who, request)))
+    replies = race([("ann", "SOLD a"), ("di", "RESUME {key}"), ("eve", "SAVE min:price")])
     resumed = replies[1] + receive("di")
     expect resumed == ["OK 6 1 changes", "SOLD a"]
       or resumed == ["OK 5 0 changes", "NOTICE 6 1", "SOLD a"]
@@ -1126,7 +1114,7 @@ test "a new span applies to the searches that are saved, and brings back none th
 }
 
 fn take_port_9000() {
-  _ = start_command("--listen 127.0.0.1:9000 --data other")
+  _ = start_command("{port_flags(9000)} --data other")
   wait(1s)
 }
 
@@ -1158,13 +1146,13 @@ test "a start on a port that's taken ends no search, and one that succeeds does 
 }
 
 // Port 9000 is taken.
-table Ports    | flags: Str                | can_open: Bool {
-  one          | "--listen 127.0.0.1:8090" | true
-  two          | "--listen 127.0.0.1:8090 --agent-listen 127.0.0.1:7001" | true
-  one_taken    | "--listen 127.0.0.1:9000" | false
-  buyers_taken | "--listen 127.0.0.1:9000 --agent-listen 127.0.0.1:7001" | false
-  agents_taken | "--listen 127.0.0.1:8090 --agent-listen 127.0.0.1:9000" | false
-  same_twice   | "--listen 127.0.0.1:8090 --agent-listen 127.0.0.1:8090" | false
+table Ports    | buyers: Int | agents: Int? | can_open: Bool {
+  one          | 8090        | none         | true
+  two          | 8090        | 7001         | true
+  one_taken    | 9000        | none         | false
+  buyers_taken | 9000        | 7001         | false
+  agents_taken | 8090        | 9000         | false
+  same_twice   | 8090        | 8090         | false
 }
 
 type Hours = Int where 0 <= it <= 3
@@ -1206,8 +1194,10 @@ test "just the starts that succeed set the span, and each does so before it answ
         age += 1
       }
 
-      arguments = "{next.ports.flags} --keep-saved {span_seconds(next.span_hours)}"
-      if not next.ports.can_open {
+      ports = next.ports
+      arguments =
+        "{port_flags(ports.buyers, ports.agents)} --keep-saved {span_seconds(next.span_hours)}"
+      if not ports.can_open {
         fail_to_start(arguments)
         continue
       }
@@ -1311,8 +1301,7 @@ test "a ruled-out home doesn't count toward --max-list" {
 test "a ruled-out home is left out of a reset, and of the whole list for an old mark" {
   with_first_homes(flags: ["--history", "1"], () => {
     key = key_after("OK 5 3", send("cy", "SAVE min:price max:area not:c"))
-    _ = write_bytes("cy", "SEEN\n".repeat(2_000), 0s)  // The unread errors fill the network.
-    wait(1s)
+    leave_unread("SEEN", 2_000)  // It has no event, so each gets an error.
     publish(["PRICE c 499", "PRICE c 498"])
     lines = receive("cy").filter(line => not line.starts_with("ERR syntax "))
     expect brief(lines) == ["RESET 7 3", "HOME a", "HOME b", "HOME d"]
@@ -1322,8 +1311,7 @@ test "a ruled-out home is left out of a reset, and of the whole list for an old 
 
 test "ruling a home out as its price is cut changes nothing for its agent or another search" {
   with_saved_search(key => {
-    requests = [("ann", "PRICE a 290"), ("di", "SAVE min:price not:a")]
-    replies = simulate(only: [], () => tasks.map(requests, ((who, request)) => send(who, request)))
+    replies = race([("ann", "PRICE a 290"), ("di", "SAVE min:price not:a")])
     expect replies[0] == ["OK 6"]
     expect brief(replies[1] + receive("di"))[1..] == ["HOME b"]
     expect brief(receive("cy")) == ["NOTICE 6 1", "REPRICED a"]

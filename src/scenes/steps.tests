@@ -1,6 +1,7 @@
 // What the scenes in this folder share. A scene is a test that runs the real main on a simulated
 // network, disk and clock. Ann and bob are agents, and cy, di and the other names are buyers.
-import server/scenarios { close, connect_to, start, write_bytes }
+import tasks
+import server/scenarios { close, connect_to, start, wait, write_bytes }
 import ../main
 import ../samples { described }
 
@@ -8,15 +9,16 @@ import ../samples { described }
 
 pub const agents = "AGENTS=ann:0123456789abcdef-ann,bob:0123456789abcdef-bob"
 
-pub const two_ports: List<Text> = ["--listen", "127.0.0.1:8090", "--agent-listen", "127.0.0.1:7001"]
-
-pub fn port_flags(buyers_port: Int, agents_port: Int) -> Text {
-  "--listen 127.0.0.1:{buyers_port} --agent-listen 127.0.0.1:{agents_port}"
+// A scene's connections go to 8090, unless `connect_to` says otherwise.
+pub fn port_flags(buyers_port: Int, agents_port: Int? = none) -> Text {
+  buyers = "--listen 127.0.0.1:{buyers_port}"
+  if agents_port is some(port) { "{buyers} --agent-listen 127.0.0.1:{port}" } else { buyers }
 }
 
+pub fn words(flags: Str) -> List<Text> { flags.words().map(word => copy word) }
+
 pub fn with_server(flags: List<Text> = [], scenario: fn()) {
-  settings: List<Text> = [agents, "--listen", "127.0.0.1:8090"]
-  scenarios.run(main.main, settings: settings + flags, () => {
+  scenarios.run(main.main, settings: words("{agents} {port_flags(8090)}") + flags, () => {
     sign_in("ann")
     scenario()
   })
@@ -24,8 +26,7 @@ pub fn with_server(flags: List<Text> = [], scenario: fn()) {
 
 // The connections named ann and bob go to the agents' port, and the rest to the buyers'.
 pub fn with_two_ports(flags: List<Text> = [], scenario: fn()) {
-  settings: List<Text> = [agents]
-  scenarios.run(main.main, settings: settings + two_ports + flags, () => {
+  scenarios.run(main.main, settings: words("{agents} {port_flags(8090, 7001)}") + flags, () => {
     for agent in ["ann", "bob"] { connect_to(agent, 7001) }
     sign_in("ann")
     scenario()
@@ -33,7 +34,7 @@ pub fn with_two_ports(flags: List<Text> = [], scenario: fn()) {
 }
 
 pub fn start_with_two_ports(flags: List<Text> = []) {
-  start(two_ports + flags)
+  start(words(port_flags(8090, 7001)) + flags)
   close("ann")
   connect_to("ann", 7001)
   sign_in("ann")
@@ -69,6 +70,12 @@ pub fn publish(requests: [Text]) {
   }
 }
 
+// Sends each connection's request at the same time, and returns their replies. The test runs many
+// times, with the tasks in other orders.
+pub fn race(requests: [(Text, Text)]) -> List<List<Text>> {
+  simulate(only: [], () => tasks.map(requests, ((who, request)) => send(who, request)))
+}
+
 // ## Reading its lines
 
 pub fn is_error(reply: [Text], name: Str) -> Bool {
@@ -77,6 +84,8 @@ pub fn is_error(reply: [Text], name: Str) -> Bool {
 
 // Leaves out each home's facts.
 pub fn brief(lines: [Text]) -> List<Text> { lines.map(line => copy line.cut_text(" price=").0) }
+
+pub fn is_ended(lines: [Text]) -> Bool { lines is [line] and line.starts_with("ENDED too_broad ") }
 
 // The list that a buyer has after reading these lines.
 pub fn ids_after(lines: [Text]) -> List<Text> {
@@ -134,6 +143,12 @@ pub fn with_saved_search(flags: List<Text> = [], scenario: fn(Str)) {
 pub const unknown_key = "0123456789abcdef0123456789abcdef"
 
 // ## A buyer who stops reading
+
+// Has cy repeat a request, and leave the replies to fill the network.
+pub fn leave_unread(request: Str, count: Size) {
+  _ = write_bytes("cy", "{request}\n".repeat(count), 0s)
+  wait(1s)
+}
 
 // Has a buyer stop reading while a home's price is cut 400 times, and then a home that it hid is
 // sold. The network only holds about 250 of the notices.
