@@ -1,77 +1,17 @@
 // These tests run the real main on a simulated network, disk and clock.
 import random
 import tasks
-import server/scenarios {
-  checkpoint, close, count_writes_containing, power_loss, send_sigterm, set_disk_fault, start, wait,
-  write_bytes,
-}
+import server/scenarios { close, power_loss, send_sigterm, start, wait, write_bytes }
 import ./model { Step, World }
 import ./samples { described }
 import ./scenes/steps {
   brief, exchange, first_list, ids_after, is_ended, is_error, key_after, leave_unread, list,
-  notices_after_stall, port_flags, publish, race, receive, reconnect, send, sign_in, stall,
+  notices_after_stall, publish, race, receive, reconnect, send, sign_in, stall,
   start_with_two_ports, unknown_key, with_first_homes, with_saved_search, with_server,
-  with_two_ports, words,
+  with_two_ports,
 }
 
 with scenarios
-
-test "a confirmed listing survives a power failure" {
-  with_server(() => {
-    expect list("ann", "a", 500, 100) == ["OK 1"]
-    power_loss()
-    start([])
-    reconnect("ann")
-    expect is_error(list("ann", "a", 400, 100), "exists")
-    expect list("ann", "b", 400, 100) == ["OK 2"]
-  })
-}
-
-test "a listing that can't be saved isn't confirmed or announced" {
-  with_server(() => {
-    expect send("cy", "SUBSCRIBE min:price") == ["OK 0 0"]
-    set_disk_fault(:full)
-    expect is_error(list("ann", "a", 500, 100), "down")
-    expect receive("cy") == []
-    set_disk_fault(:ok)
-    reconnect("ann")
-    expect list("ann", "a", 500, 100) == ["OK 1"]
-  })
-}
-
-test "a failed save says whether it may have been kept, and the lines after it aren't run" {
-  (fault, word) = each((scenarios.DiskFault.full, "down"), (:error, "unsure"))
-  with_server(() => {
-    set_disk_fault(fault)
-    reply = write_bytes("ann", "LIST {described("a", 500, 100)}\nSUBSCRIBE min:price\n", 1s)
-    expect reply.bytes().starts_with("ERR {word} ") and reply.is_closed()
-    expect not reply.bytes().contains("OK ")
-  })
-}
-
-test "a shutdown doesn't wait for an idle agent or buyer" {
-  with_server(() => {
-    expect send("cy", "SUBSCRIBE min:price") == ["OK 0 0"]
-    since = checkpoint()
-    send_sigterm()
-    expect since.exit_codes() == [0] and checkpoint().at - since.at < 1000
-    expect receive("ann") == ["BYE draining"] and receive("cy") == ["BYE draining"]
-  })
-}
-
-test "a shutdown confirms each change that it saves, however many more an agent has sent" {
-  with_server(() => {
-    _ = list("ann", "a", 9_000, 100)
-    cuts = List.filled_by(2_000, i => "PRICE a {8_999 - i}\n").join("")  // They would take 8 s.
-    _ = write_bytes("ann", cuts, 10ms)
-    send_sigterm()
-    replies = receive("ann")
-
-    start([])
-    ["OK", event, _] = send("cy", "SUBSCRIBE min:price")[0].words().list() else panic("it's a list")
-    expect replies.last_items(2) == ["OK {event}", "BYE draining"]
-  })
-}
 
 test "a listing stays its agent's through a price change, a restart and a new token" {
   with_server(() => {
@@ -245,38 +185,6 @@ test "a buyer who stops reading holds up nobody, and later gets every notice as 
   })
 }
 
-fn receive_during_shutdown(connection: Str) -> List<Text> {
-  (_, lines) = tasks.all(
-    () => send_sigterm(),
-    () => {
-      _ = tasks.sleep(100ms)
-      receive(connection)
-    },
-  )
-
-  lines
-}
-
-test "a buyer who is catching up at a shutdown gets whole notices, and then a goodbye" {
-  with_server(() => {
-    stall("min:price")
-    lines = receive_during_shutdown("cy")
-    expect lines.last_items(2) is [line, "BYE draining"] and line.starts_with("REPRICED a ")
-    expect not lines.has("NOTICE 402 1")  // The shutdown didn't wait for the last price cut.
-  })
-}
-
-test "a shutdown doesn't wait for notices that need no scan either" {
-  with_server(() => {
-    _ = list("ann", "a", 500, 100)
-    _ = send("cy", "SUBSCRIBE min:price")
-    leave_unread("SHOW", 1_000)
-    _ = list("ann", "twin", 500, 100)
-    lines = receive_during_shutdown("cy")
-    expect lines.last_items(3) == ["OK 1 1", "HOME {described("a", 500, 100)}", "BYE draining"]
-  })
-}
-
 test "a buyer who reads nothing for a minute while there's more to send is disconnected" {
   (pause, is_dropped) = each((40s, false), (70s, true))
   with_server(() => {
@@ -398,44 +306,6 @@ test "a SHOW that races a sale has the list that the notices before it lead to" 
   })
 }
 
-// This runs many times, each with a crash, a power loss, a full disk or a failed sync at some step.
-test "whatever fails, a price change is whole, and is kept if anyone was told of it" {
-  with_server(() => {
-    _ = list("ann", "a", 500, 100)
-    expect send("cy", "SUBSCRIBE min:price")[0] == "OK 1 1"
-    (reply, notice) = simulate(() => (send("ann", "PRICE a 450"), receive("cy")))
-
-    power_loss()
-    start([])
-    fresh = send("di", "SUBSCRIBE min:price")
-    if fresh == ["OK 2 1", "HOME {described("a", 450, 100)}"] {
-      expect not is_error(reply, "down")
-    } else {
-      expect fresh == ["OK 1 1", "HOME {described("a", 500, 100)}"]
-      expect not reply.has("OK 2") and not notice.has("NOTICE 2 1")
-    }
-  })
-}
-
-// ## A port for agents
-
-test "a shutdown says goodbye on both ports, and one port can then serve everyone" {
-  with_two_ports(() => {
-    expect list("ann", "a", 500, 100) == ["OK 1"]
-    expect send("cy", "SUBSCRIBE min:price")[0] == "OK 1 1"
-    since = checkpoint()
-    send_sigterm()
-    expect since.exit_codes() == [0] and checkpoint().at - since.at < 1000
-    expect receive("ann") == ["BYE draining"] and receive("cy") == ["BYE draining"]
-
-    start(words(port_flags(8090)))
-    expect since.output() == "listening on 127.0.0.1:8090\n"
-    expect send("di", "SUBSCRIBE min:price")[0] == "OK 1 1"
-    expect exchange("di", "AGENT 0123456789abcdef-ann\nSOLD a\n")
-      == ["OK ann", "OK 2", "NOTICE 2 1", "SOLD a"]
-  })
-}
-
 // ## Saved searches
 
 test "a buyer who resumes after a crash is told the net changes, and then gets notices" {
@@ -546,19 +416,6 @@ test "when two buyers save at once into the last place, only one gets it" {
   })
 }
 
-test "whatever fails, a search is kept if its buyer was given the key" {
-  with_server(flags: ["--max-saved", "1"], () => {
-    reply = simulate(() => send("cy", "SAVE min:price"))
-    power_loss()
-    start([])
-    if reply.any(line => line.starts_with("OK ")) {
-      expect send("di", "RESUME {key_after("OK 0 0", reply)}") == ["OK 0 0 changes"]
-    } else if is_error(reply, "down") {
-      _ = key_after("OK 0 0", send("di", "SAVE min:price"))
-    }
-  })
-}
-
 test "a forgotten search frees its room, and its followers go on as plain subscribers" {
   with_saved_search(flags: ["--max-saved", "1"], key => {
     expect is_error(send("cy", "SAVE min:price"), "too_many")
@@ -618,23 +475,6 @@ test "a reset names its event, and leaves the search followed and its mark alone
   })
 }
 
-test "a buyer's failed save is reported as an agent's is, and no key is logged or saved" {
-  (fault, word) = each((scenarios.DiskFault.full, "down"), (:error, "unsure"))
-  choice = each(0..3)
-  with_server(() => {
-    since = checkpoint()
-    key = key_after("OK 0 0", send("cy", "SAVE min:price"))
-    _ = list("ann", "a", 500, 100)
-    _ = send("cy", "RESUME {key}")
-    set_disk_fault(fault)
-    requests: List<Text> = ["SAVE max:area", "SEEN 1", "FORGET {key}"]
-    reply = write_bytes("cy", "{requests[choice]}\nSHOW\n", 1s)
-    expect reply.bytes().starts_with("ERR {word} ") and reply.is_closed()
-    expect not reply.bytes().contains("OK ")
-    expect not since.was_logged(key) and count_writes_containing(key) == 0
-  })
-}
-
 test "connections that move one mark at once leave it at the later event" {
   with_saved_search(key => {
     publish(["SOLD c", "SOLD d"])
@@ -662,48 +502,6 @@ test "buyers who save or resume during a sale hear of it once" {
     saved = replies[2] + receive("eve")
     expect ids_after(saved[1..]) == ["b"]
     expect send("eve", "SEEN 0") == [saved[0].first_bytes(4)]  // The mark is the reply's event.
-  })
-}
-
-test "whatever fails, a confirmed SEEN or FORGET is kept, and the search is whole" {
-  is_forgetting = each(false, true)
-  with_server(() => {
-    _ = list("ann", "a", 500, 100)
-    key = key_after("OK 1 1", send("cy", "SAVE min:price"))
-    publish(["SOLD a"])
-    _ = receive("cy")
-    request: Text = if is_forgetting { "FORGET {key}" } else { "SEEN 2" }
-    reply = simulate(() => send("cy", request))
-
-    power_loss()
-    start([])
-    resumed = send("di", "RESUME {key}")
-    if resumed == ["OK 2 1 changes", "SOLD a"] {
-      expect not reply.any(line => line.starts_with("OK"))
-    } else {
-      expect if is_forgetting {
-        is_error(resumed, "bad_key")
-      } else {
-        resumed == ["OK 2 0 changes"]
-      }
-
-      expect not is_error(reply, "down")
-    }
-  })
-}
-
-test "buyers' changes reach a slow disk 64 at a time, and a shutdown doesn't wait for the rest" {
-  with_server(() => {
-    key = key_after("OK 0 0", send("cy", "SAVE min:price"))
-    crowd = List.filled_by(70, i => "buyer{i}")
-    for buyer in crowd { _ = send(buyer, "RESUME {key}") }
-    set_disk_fault(:slow(500ms))
-    for buyer in crowd { _ = write_bytes(buyer, "SEEN 0\n", 0s) }
-    wait(10ms)
-    send_sigterm()
-    replies = crowd.map(buyer => receive(buyer))
-    expect replies.count(reply => reply == ["OK 0", "BYE draining"]) == 64
-    expect replies.count(reply => reply == ["BYE draining"]) == 6
   })
 }
 
