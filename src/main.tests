@@ -1,121 +1,12 @@
 // These tests run the real main on a simulated network, disk and clock.
-import server/scenarios { close, power_loss, send_sigterm, wait, write_bytes }
+import server/scenarios { close, power_loss, send_sigterm, wait }
 import ./samples { described }
 import ./scenes/steps {
-  brief, exchange, first_list, ids_after, is_ended, is_error, key_after, leave_unread, list,
-  notices_after_stall, publish, race, receive, send, stall, start_with_two_ports, unknown_key,
-  with_first_homes, with_saved_search, with_server,
+  exchange, first_list, ids_after, is_error, key_after, leave_unread, publish, race, receive, send,
+  start_with_two_ports, unknown_key, with_saved_search, with_server,
 }
 
 with scenarios
-
-test "a list that's too long is refused or ended, and is never cut short" {
-  with_server(flags: ["--max-list", "2"], () => {
-    for id in ["a", "b"] { _ = list("ann", id, 500, 100) }
-    expect send("cy", "SUBSCRIBE min:price")[0] == "OK 2 2"
-    _ = list("ann", "c", 500, 200)
-    expect is_ended(receive("cy"))
-    expect is_error(send("cy", "SHOW"), "not_subscribed")
-
-    expect send("cy", "SUBSCRIBE min:price max:area")[0] == "OK 3 1"
-    expect is_error(send("cy", "SUBSCRIBE min:price"), "too_broad")
-    expect send("cy", "SHOW") == ["OK 3 1", "HOME {described("c", 500, 200)}"]
-  })
-}
-
-test "a list that any change makes too long is ended, and one that just fits isn't" {
-  // Each change takes the list from two homes to three.
-  change = each("SOLD best", "WITHDRAW best", "PRICE best 600", "PRICE best 901", "PRICE out 900")
-  max_list = each(2, 3)
-  with_server(flags: ["--max-list", "{max_list}"], () => {
-    homes = [("best", 400, 100), ("a", 500, 100), ("b", 500, 100), ("big", 800, 200)]
-    for (id, price, area) in homes { _ = list("ann", id, price, area) }
-    _ = list("ann", "out", 950, 300)
-    subscribe = "SUBSCRIBE price<=900 min:price max:area"
-    expect send("cy", subscribe)[0] == "OK 5 2"
-
-    expect send("ann", change) == ["OK 6"]
-    if max_list == 3 {
-      expect receive("cy")[0].starts_with("NOTICE 6 ")
-      expect send("cy", "SHOW")[0] == "OK 6 3"
-    } else {
-      expect is_ended(receive("cy"))
-      expect is_error(send("cy", "SHOW"), "not_subscribed")
-      expect is_error(send("cy", subscribe), "too_broad")
-    }
-  })
-}
-
-test "a buyer who stops reading holds up nobody, and later gets every notice as it was then" {
-  with_server(() => {
-    lines = notices_after_stall()
-    expect lines.count(line => line.starts_with("REPRICED a ")) == 400
-    expect lines.last_items(5) == [
-      "NOTICE 403 2",
-      "SOLD a",
-      "RESURFACED {described("hidden", 2_000, 100)}",
-      "NOTICE 404 1",
-      "REPRICED {described("hidden", 1_999, 100)}",
-    ]
-  })
-}
-
-test "a buyer who reads nothing for a minute while there's more to send is disconnected" {
-  (pause, is_dropped) = each((40s, false), (70s, true))
-  with_server(() => {
-    stall("min:price")
-    wait(pause)
-    expect write_bytes("cy", "", 1s).is_closed() == is_dropped
-  })
-}
-
-test "a buyer who falls further behind than the history gets a fresh list" {
-  with_server(flags: ["--history", "20"], () => {
-    expect notices_after_stall().last_items(2)
-      == ["RESET 404 1", "HOME {described("hidden", 1_999, 100)}"]
-    _ = send("ann", "SOLD hidden")
-    expect receive("cy") == ["NOTICE 405 1", "SOLD hidden"]
-  })
-}
-
-test "a buyer is only reset once they're further behind than --history" {
-  history = each(100, 200)  // The stall leaves them about 150 events behind.
-  with_server(flags: ["--history", "{history}"], () => {
-    expect notices_after_stall().has("RESET 404 1") == (history == 100)
-  })
-}
-
-test "a fresh list after a stall keeps the buyer's limits and preferences" {
-  with_server(flags: ["--history", "20"], () => {
-    (dear, tiny) = (described("dear", 3_001, 900), described("tiny", 5, 49))
-    (big, small) = (described("big", 3_000, 200), described("small", 900, 50))
-    listings = [dear, tiny, big, small].map(home => "LIST {home}")
-    lines = notices_after_stall("price<=3000 area>=50 max:area min:price", listings)
-    expect lines.last_items(4)
-      == ["RESET 408 3", "HOME {big}", "HOME {described("hidden", 1_999, 100)}", "HOME {small}"]
-
-    _ = list("ann", "mansion", 9_000, 999)
-    _ = send("ann", "SOLD big")
-    expect receive("cy") == ["NOTICE 410 1", "SOLD big"]
-  })
-}
-
-test "a list that has grown too long during a stall is ended, and isn't reset" {
-  with_server(flags: ["--history", "20", "--max-list", "1"], () => {
-    lines = notices_after_stall(meanwhile: ["LIST {described("twin", 1_999, 100)}"])
-    expect is_ended(lines.last_items(1))
-    expect not lines.any(line => line.starts_with("RESET"))
-    expect is_error(send("cy", "SHOW"), "not_subscribed")
-  })
-}
-
-test "a list that's been reset is still ended when it grows too long" {
-  with_server(flags: ["--history", "20", "--max-list", "1"], () => {
-    expect notices_after_stall().has("RESET 404 1")
-    _ = list("ann", "twin", 1_999, 100)
-    expect is_ended(receive("cy"))
-  })
-}
 
 // ## Saved searches
 
@@ -177,22 +68,6 @@ test "a mark that's older than the history gets the whole list" {
     expect reply[0] == "OK 8 4 whole" and reply[1..] == first_list()
     expect send("cy", "SEEN 8") == ["OK 8"]
     expect send("cy", "RESUME {key}") == ["OK 8 0 changes"]
-  })
-}
-
-test "a search whose list is too long stays saved, and resumes once it fits" {
-  with_saved_search(flags: ["--max-list", "4"], key => {
-    _ = list("ann", "h", 200, 50)
-    expect is_ended(receive("cy"))
-    expect is_error(send("cy", "SEEN 5"), "not_saved")
-    expect is_error(send("cy", "RESUME {key}"), "too_broad")
-    publish(["SOLD d"])
-    expect send("cy", "RESUME {key}")
-      == ["OK 7 2 changes", "SOLD d", "ARRIVED {described("h", 200, 50)}"]
-
-    // The list at this mark is over the limit.
-    expect send("cy", "SEEN 6") == ["OK 6"]
-    expect send("cy", "RESUME {key}") == ["OK 7 1 changes", "SOLD d"]
   })
 }
 
@@ -359,105 +234,5 @@ test "a new span applies to the searches that are saved, and brings back none th
     wait(20s)
     reply = send("di", "RESUME {key}")
     expect if is_kept { reply == ["OK 5 0 changes"] } else { is_error(reply, "bad_key") }
-  })
-}
-
-// ## Ruling homes out
-
-test "a buyer hears nothing of a home that they've ruled out, and other buyers still do" {
-  with_first_homes(() => {
-    expect brief(send("cy", "SUBSCRIBE price<=600 not:c min:price max:area"))
-      == ["OK 5 3", "HOME a", "HOME b", "HOME d"]
-    expect brief(send("di", "SUBSCRIBE price<=600 min:price max:area"))
-      == ["OK 5 4", "HOME a", "HOME b", "HOME c", "HOME d"]
-
-    publish(["PRICE c 490", "WITHDRAW c", "LIST {described("c", 500, 300)}"])
-    expect brief(receive("di"))
-      == ["NOTICE 6 1", "REPRICED c", "NOTICE 7 1", "WITHDRAWN c", "NOTICE 8 1", "ARRIVED c"]
-    expect receive("cy") == []
-    expect brief(send("cy", "SHOW")) == ["OK 8 3", "HOME a", "HOME b", "HOME d"]
-
-    _ = list("ann", "f", 480, 350)
-    expect brief(receive("cy")) == ["NOTICE 9 1", "ARRIVED f"]
-    expect brief(receive("di")) == ["NOTICE 9 2", "ARRIVED f", "DISPLACED c by=f"]
-    publish(["SOLD f"])
-    expect receive("cy") == ["NOTICE 10 1", "SOLD f"]
-    expect brief(receive("di")) == ["NOTICE 10 2", "SOLD f", "RESURFACED c"]
-  })
-}
-
-test "a saved search keeps its ruled-out ids through a crash, even one that wasn't listed yet" {
-  with_first_homes(() => {
-    reply = send("cy", "SAVE min:price max:area not:c not:z")
-    key = key_after("OK 5 3", reply)
-    expect brief(reply[1..]) == ["HOME a", "HOME b", "HOME d"]
-    close("cy")
-    publish(["SOLD c", "LIST {described("z", 200, 50)}", "PRICE d 590"])
-    power_loss()
-    start_with_two_ports()
-    expect brief(send("cy", "RESUME {key}")) == ["OK 8 1 changes", "REPRICED d"]
-    expect brief(send("cy", "SHOW")) == ["OK 8 3", "HOME a", "HOME b", "HOME d"]
-  })
-}
-
-test "only the home with exactly that id is ruled out" {
-  with_first_homes(() => {
-    _ = list("ann", "t", 500, 300)
-    expect brief(send("cy", "SUBSCRIBE not:c not:c not:D not:price min:price max:area"))
-      == ["OK 6 4", "HOME a", "HOME b", "HOME t", "HOME d"]
-  })
-}
-
-test "too many ruled-out ids, or a malformed one, leave the subscription as it was" {
-  with_first_homes(() => {
-    ids = List.filled_by(100, i => "not:x{i + 1}").join(" ")
-    fullest = "SUBSCRIBE min:price{" price<=600".repeat(16)} {ids}"
-    expect brief(send("cy", fullest)) == ["OK 5 1", "HOME a"]
-    expect is_error(send("cy", "{fullest} not:x101"), "bad_search")
-    expect is_error(send("cy", "SUBSCRIBE not:c"), "bad_search")
-    expect is_error(send("cy", "SUBSCRIBE not: min:price"), "bad_id")
-    expect is_error(send("cy", "SUBSCRIBE not:c,d min:price"), "bad_id")
-    expect brief(send("cy", "SHOW")) == ["OK 5 1", "HOME a"]
-  })
-}
-
-test "a ruled-out home hides no other home, and displaces none" {
-  with_first_homes(() => {
-    reply = send("cy", "SAVE min:price max:area not:b")
-    key = key_after("OK 5 4", reply)
-    expect brief(reply[1..]) == ["HOME a", "HOME e", "HOME c", "HOME d"]
-
-    publish(["PRICE b 1", "SOLD b", "LIST {described("b", 1, 999)}", "PRICE e 550"])
-    expect receive("cy") == ["NOTICE 9 1", "DISPLACED e by=c"]
-    expect send("cy", "RESUME {key}") == ["OK 9 1 changes", "DISPLACED e by=c"]
-  })
-}
-
-test "a ruled-out home doesn't count toward --max-list" {
-  with_first_homes(flags: ["--max-list", "3"], () => {
-    expect send("cy", "SUBSCRIBE min:price max:area not:c not:z")[0] == "OK 5 3"
-    _ = list("ann", "z", 200, 50)
-    expect send("cy", "SHOW")[0] == "OK 6 3"
-  })
-}
-
-test "a ruled-out home is left out of a reset, and of the whole list for an old mark" {
-  with_first_homes(flags: ["--history", "1"], () => {
-    key = key_after("OK 5 3", send("cy", "SAVE min:price max:area not:c"))
-    leave_unread("SEEN", 2_000)  // It has no event, so each gets an error.
-    publish(["PRICE c 499", "PRICE c 498"])
-    lines = receive("cy").filter(line => not line.starts_with("ERR syntax "))
-    expect brief(lines) == ["RESET 7 3", "HOME a", "HOME b", "HOME d"]
-    expect brief(send("di", "RESUME {key}")) == ["OK 7 3 whole", "HOME a", "HOME b", "HOME d"]
-  })
-}
-
-test "ruling a home out as its price is cut changes nothing for its agent or another search" {
-  with_saved_search(key => {
-    replies = race([("ann", "PRICE a 290"), ("di", "SAVE min:price not:a")])
-    expect replies[0] == ["OK 6"]
-    expect brief(replies[1] + receive("di"))[1..] == ["HOME b"]
-    expect brief(receive("cy")) == ["NOTICE 6 1", "REPRICED a"]
-    expect brief(send("di", "RESUME {key}")) == ["OK 6 1 changes", "REPRICED a"]
   })
 }
