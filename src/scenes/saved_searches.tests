@@ -1,14 +1,47 @@
-// These tests run the real main on a simulated network, disk and clock.
+// Saving a search, resuming it, moving its mark, and how it ends.
 import server/scenarios { close, power_loss, send_sigterm, wait }
-import ./samples { described }
-import ./scenes/steps {
+import ../samples { described }
+import ./steps {
   exchange, first_list, ids_after, is_error, key_after, leave_unread, publish, race, receive, send,
   start_with_two_ports, unknown_key, with_saved_search, with_server,
 }
 
 with scenarios
 
-// ## Saved searches
+// ## SAVE
+
+test "a rejected SAVE or RESUME leaves the subscription, and takes no room" {
+  with_saved_search(flags: ["--max-list", "4", "--max-saved", "2"], _ => {
+    expect is_error(send("cy", "SAVE min:beds"), "too_broad")
+    _ = key_after("OK 5 1", send("di", "SAVE min:price"))
+    expect is_error(send("cy", "SAVE min:beds"), "too_broad")
+    expect is_error(send("cy", "SAVE min:price"), "too_many")
+    expect is_error(send("cy", "RESUME {unknown_key}"), "bad_key")
+    expect send("cy", "SHOW")[1..] == first_list()
+    expect send("cy", "SEEN 5") == ["OK 5"]
+  })
+}
+
+test "a lower --max-saved drops no search" {
+  with_saved_search(first => {
+    second = key_after("OK 5 1", send("di", "SAVE min:price"))
+    send_sigterm()
+    start_with_two_ports(["--max-saved", each("0", "1")])
+    expect is_error(send("eve", "SAVE min:price"), "too_many")
+    for key in [first, second] { expect send("eve", "RESUME {key}") == ["OK 5 0 changes"] }
+  })
+}
+
+test "when two buyers save at once into the last place, only one gets it" {
+  with_server(flags: ["--max-saved", "1"], () => {
+    replies = race([("cy", "SAVE min:price"), ("di", "SAVE min:price")])
+    [refused, accepted] = replies.sorted() else panic("there are two buyers")
+    expect is_error(refused, "too_many")
+    expect send("eve", "RESUME {key_after("OK 0 0", accepted)}") == ["OK 0 0 changes"]
+  })
+}
+
+// ## RESUME
 
 test "a buyer who resumes after a crash is told the net changes, and then gets notices" {
   with_saved_search(key => {
@@ -71,71 +104,19 @@ test "a mark that's older than the history gets the whole list" {
   })
 }
 
-test "a rejected SAVE or RESUME leaves the subscription, and takes no room" {
-  with_saved_search(flags: ["--max-list", "4", "--max-saved", "2"], _ => {
-    expect is_error(send("cy", "SAVE min:beds"), "too_broad")
-    _ = key_after("OK 5 1", send("di", "SAVE min:price"))
-    expect is_error(send("cy", "SAVE min:beds"), "too_broad")
-    expect is_error(send("cy", "SAVE min:price"), "too_many")
-    expect is_error(send("cy", "RESUME {unknown_key}"), "bad_key")
-    expect send("cy", "SHOW")[1..] == first_list()
-    expect send("cy", "SEEN 5") == ["OK 5"]
-  })
-}
-
-test "a lower --max-saved drops no search" {
-  with_saved_search(first => {
-    second = key_after("OK 5 1", send("di", "SAVE min:price"))
-    send_sigterm()
-    start_with_two_ports(["--max-saved", each("0", "1")])
-    expect is_error(send("eve", "SAVE min:price"), "too_many")
-    for key in [first, second] { expect send("eve", "RESUME {key}") == ["OK 5 0 changes"] }
-  })
-}
-
-test "when two buyers save at once into the last place, only one gets it" {
-  with_server(flags: ["--max-saved", "1"], () => {
-    replies = race([("cy", "SAVE min:price"), ("di", "SAVE min:price")])
-    [refused, accepted] = replies.sorted() else panic("there are two buyers")
-    expect is_error(refused, "too_many")
-    expect send("eve", "RESUME {key_after("OK 0 0", accepted)}") == ["OK 0 0 changes"]
-  })
-}
-
-test "a forgotten search frees its room, and its followers go on as plain subscribers" {
-  with_saved_search(flags: ["--max-saved", "1"], key => {
-    expect is_error(send("cy", "SAVE min:price"), "too_many")
-    bad_key = send("cy", "RESUME nonsense")
-    expect is_error(bad_key, "bad_key") and send("cy", "FORGET {unknown_key}") == bad_key
-    expect send("cy", "SEEN 5") == ["OK 5"]
-
-    expect send("di", "FORGET {key}") == ["OK"]
-    for command in ["FORGET", "RESUME"] { expect send("di", "{command} {key}") == bad_key }
-    reply = send("di", "SAVE min:price")
-    expect key_after("OK 5 1", reply) != key and reply[1..] == first_list()[..1]
-
-    for event in [5, 99] { expect is_error(send("cy", "SEEN {event}"), "not_saved") }
-    expect send("ann", "SOLD d") == ["OK 6"]
-    expect receive("cy") == ["NOTICE 6 1", "SOLD d"]
-  })
-}
-
-test "a connection that stops following a search can't move its mark, and leaves it saved" {
-  request = each("UNSUBSCRIBE", "SUBSCRIBE min:price", "SAVE min:price")
+test "buyers who save or resume during a sale hear of it once" {
   with_saved_search(key => {
-    publish(["SOLD d"])
-    _ = send("cy", request)
-    reply = send("cy", "SEEN 6")
-    expect if request.starts_with("SAVE") {
-      reply == ["OK 6"]
-    } else {
-      is_error(reply, "not_saved")
-    }
-
-    expect is_error(send("di", "SEEN 0"), "not_saved")
-    expect send("di", "RESUME {key}") == ["OK 6 1 changes", "SOLD d"]
+    replies = race([("ann", "SOLD a"), ("di", "RESUME {key}"), ("eve", "SAVE min:price")])
+    resumed = replies[1] + receive("di")
+    expect resumed == ["OK 6 1 changes", "SOLD a"]
+      or resumed == ["OK 5 0 changes", "NOTICE 6 1", "SOLD a"]
+    saved = replies[2] + receive("eve")
+    expect ids_after(saved[1..]) == ["b"]
+    expect send("eve", "SEEN 0") == [saved[0].first_bytes(4)]  // The mark is the reply's event.
   })
 }
+
+// ## SEEN
 
 test "SEEN takes an event once a notice or a reply on that connection has named it" {
   with_saved_search(key => {
@@ -161,6 +142,23 @@ test "a reset names its event, and leaves the search followed and its mark alone
   })
 }
 
+test "a connection that stops following a search can't move its mark, and leaves it saved" {
+  request = each("UNSUBSCRIBE", "SUBSCRIBE min:price", "SAVE min:price")
+  with_saved_search(key => {
+    publish(["SOLD d"])
+    _ = send("cy", request)
+    reply = send("cy", "SEEN 6")
+    expect if request.starts_with("SAVE") {
+      reply == ["OK 6"]
+    } else {
+      is_error(reply, "not_saved")
+    }
+
+    expect is_error(send("di", "SEEN 0"), "not_saved")
+    expect send("di", "RESUME {key}") == ["OK 6 1 changes", "SOLD d"]
+  })
+}
+
 test "connections that move one mark at once leave it at the later event" {
   with_saved_search(key => {
     publish(["SOLD c", "SOLD d"])
@@ -171,23 +169,31 @@ test "connections that move one mark at once leave it at the later event" {
   })
 }
 
+// ## FORGET
+
+test "a forgotten search frees its room, and its followers go on as plain subscribers" {
+  with_saved_search(flags: ["--max-saved", "1"], key => {
+    expect is_error(send("cy", "SAVE min:price"), "too_many")
+    bad_key = send("cy", "RESUME nonsense")
+    expect is_error(bad_key, "bad_key") and send("cy", "FORGET {unknown_key}") == bad_key
+    expect send("cy", "SEEN 5") == ["OK 5"]
+
+    expect send("di", "FORGET {key}") == ["OK"]
+    for command in ["FORGET", "RESUME"] { expect send("di", "{command} {key}") == bad_key }
+    reply = send("di", "SAVE min:price")
+    expect key_after("OK 5 1", reply) != key and reply[1..] == first_list()[..1]
+
+    for event in [5, 99] { expect is_error(send("cy", "SEEN {event}"), "not_saved") }
+    expect send("ann", "SOLD d") == ["OK 6"]
+    expect receive("cy") == ["NOTICE 6 1", "SOLD d"]
+  })
+}
+
 test "a SEEN that races a FORGET doesn't bring the search back" {
   with_saved_search(key => {
     replies = race([("cy", "SEEN 5"), ("di", "FORGET {key}")])
     expect (replies[0] == ["OK 5"] or is_error(replies[0], "not_saved")) and replies[1] == ["OK"]
     expect is_error(send("eve", "RESUME {key}"), "bad_key")
-  })
-}
-
-test "buyers who save or resume during a sale hear of it once" {
-  with_saved_search(key => {
-    replies = race([("ann", "SOLD a"), ("di", "RESUME {key}"), ("eve", "SAVE min:price")])
-    resumed = replies[1] + receive("di")
-    expect resumed == ["OK 6 1 changes", "SOLD a"]
-      or resumed == ["OK 5 0 changes", "NOTICE 6 1", "SOLD a"]
-    saved = replies[2] + receive("eve")
-    expect ids_after(saved[1..]) == ["b"]
-    expect send("eve", "SEEN 0") == [saved[0].first_bytes(4)]  // The mark is the reply's event.
   })
 }
 
