@@ -2,8 +2,8 @@
 import server/scenarios { power_loss, start }
 import ../samples { described }
 import ./steps {
-  brief, exchange, is_error, list, race, receive, send, sign_in, start_with_two_ports, with_server,
-  with_two_ports,
+  brief, exchange, is_error, list, publish, race, receive, send, sign_in, start_with_two_ports,
+  with_server, with_two_ports,
 }
 
 with scenarios
@@ -19,6 +19,14 @@ test "an agent can reprice, sell and withdraw their own listings" {
     expect is_error(send("ann", "PRICE a 400"), "missing")
     expect list("bob", "a", 500, 100) == ["OK 4"]
     expect send("bob", "WITHDRAW a") == ["OK 5"]
+  })
+}
+
+test "an address is all that follows the first address=" {
+  with_server(() => {
+    home = described("a", 300, 100).replace("1 Elm St", "Unit 2 address=rear")
+    publish(["LIST {home}"])
+    expect send("cy", "SUBSCRIBE min:price") == ["OK 1 1", "HOME {home}"]
   })
 }
 

@@ -2,8 +2,8 @@
 import server/scenarios { close, power_loss, send_sigterm, wait }
 import ../samples { described }
 import ./steps {
-  exchange, first_list, ids_after, is_error, key_after, leave_unread, publish, race, receive, send,
-  start_with_two_ports, unknown_key, with_saved_search, with_server,
+  brief, exchange, first_list, ids_after, is_error, key_after, leave_unread, list, publish, race,
+  receive, send, start_with_two_ports, unknown_key, with_saved_search, with_server,
 }
 
 with scenarios
@@ -88,6 +88,20 @@ test "an id that was listed again has two lines, and a price that came back has 
       "ARRIVED {described("e", 350, 150)}",
       "ARRIVED {b}",
     ]
+  })
+}
+
+test "a home whose price came back has no line, but has gone behind its tie" {
+  with_server(() => {
+    for id in ["a", "b"] { _ = list("ann", id, 300, 100) }
+    reply = send("cy", "SAVE min:price")
+    key = key_after("OK 2 2", reply)
+    expect brief(reply[1..]) == ["HOME a", "HOME b"]
+    close("cy")
+
+    expect send("ann", "PRICE a 310\nPRICE a 300\nPRICE b 300") == ["OK 3", "OK 4", "OK 4"]
+    expect send("cy", "RESUME {key}") == ["OK 4 0 changes"]
+    expect brief(send("cy", "SHOW")) == ["OK 4 2", "HOME b", "HOME a"]
   })
 }
 

@@ -5,11 +5,36 @@ import server/scenarios {
 }
 import ../main
 import ./steps {
-  agents, is_error, key_after, list, port_flags, publish, send, sign_in, start_with_two_ports,
-  with_server, with_two_ports,
+  agents, has_folder, is_error, key_after, list, port_flags, publish, send, sign_in,
+  start_with_two_ports, with_server, with_two_ports, words,
 }
 
 with scenarios
+
+// ## Options and data
+
+test "an option that's out of range exits with 2, and makes no data folder" {
+  option =
+    each("--max-list 0", "--max-list 10001", "--history 0", "--history 100001", "--keep-saved 0")
+  scenarios.run(main.main, autostart: false, settings: [agents], () => {
+    expect run_command("{port_flags(8090)} --data listings {option}").exit_code == 2
+    expect not has_folder("listings")
+  })
+}
+
+test "the broker starts with the largest --max-list and --history" {
+  with_server(flags: words("--data listings --max-list 10000 --history 100000"), () => {
+    expect has_folder("listings")
+  })
+}
+
+test "a second broker on the same data exits with 3, and the first goes on" {
+  with_server(() => {
+    expect list("ann", "a", 300, 100) == ["OK 1"]
+    expect run_command(port_flags(9000)).exit_code == 3
+    expect send("ann", "SOLD a") == ["OK 2"]
+  })
+}
 
 // ## Opening the ports
 

@@ -1,5 +1,6 @@
 // What the scenes in this folder share. A scene is a test that runs the real main on a simulated
 // network, disk and clock. Ann and bob are agents, and cy, di and the other names are buyers.
+import io
 import tasks
 import server/scenarios { close, connect_to, start, wait, write_bytes }
 import ../main
@@ -39,6 +40,9 @@ pub fn start_with_two_ports(flags: List<Text> = []) {
   connect_to("ann", 7001)
   sign_in("ann")
 }
+
+// A scene begins with an empty data/, so name another folder to see whether the broker makes it.
+pub fn has_folder(path: Path) -> Bool { scenarios.main_host().run_function(() => io.exists(path)) }
 
 // ## Talking to it
 

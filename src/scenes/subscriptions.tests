@@ -1,11 +1,11 @@
 // A buyer's list, and the notices that keep it up to date.
 import random
 import tasks
-import server/scenarios { close, power_loss, start }
+import server/scenarios { close, power_loss, start, write_bytes }
 import ../model { Step, World }
 import ../samples { described }
 import ./steps {
-  exchange, ids_after, is_error, list, publish, race, receive, reconnect, send, sign_in,
+  brief, exchange, ids_after, is_error, list, publish, race, receive, reconnect, send, sign_in,
   with_server, with_two_ports,
 }
 
@@ -34,6 +34,31 @@ test "a subscription gets the unbeaten homes within its limits, best first" {
       "HOME big price=700 area=200 beds=3 baths=2 year=1990 at=47.6,-122.3"
         + " distance(47.61,-122.33)=2509 address=1 Elm St",
     ]
+  })
+}
+
+test "distances are compared in whole meters, and shown only if they're preferences" {
+  with_server(() => {
+    a = described("a", 300, 100).replace("47.6,", "47.601002,")
+    b = described("b", 300, 100).replace("47.6,", "47.601,")
+    c = described("c", 300, 100).replace("47.6,", "47.601005,")
+    publish([a, b, c].map(home => "LIST {home}"))
+
+    shown = " distance(47.6,-122.3)=111 address="
+    expect send("cy", "SUBSCRIBE min:distance(47.6,-122.3)")
+      == ["OK 3 2", "HOME {a.replace(" address=", shown)}", "HOME {b.replace(" address=", shown)}"]
+    expect send("cy", "SUBSCRIBE distance(47.6,-122.3)>=112 min:price") == ["OK 3 1", "HOME {c}"]
+  })
+}
+
+test "limits may contradict each other, but no two preferences may round to one place" {
+  with_server(() => {
+    _ = list("ann", "a", 300, 100)
+    expect send("cy", "SUBSCRIBE min:price")[0] == "OK 1 1"
+    expect send("cy", "SUBSCRIBE price<=299 price>=301 min:price") == ["OK 1 0"]
+    twice = "min:distance(1,1) max:distance(1.0,1.0000001)"
+    expect is_error(send("cy", "SUBSCRIBE {twice}"), "bad_search")
+    expect send("cy", "SHOW") == ["OK 1 0"]
   })
 }
 
@@ -94,6 +119,19 @@ test "a listing that displaces many homes names each, and the list goes on from 
     arrival: List<Text> = ["NOTICE {count + 1} {count + 1}", "ARRIVED {best}"]
     expect receive("cy") == arrival + ids.map(id => "DISPLACED {id} by=best")
     expect send("cy", "SHOW") == ["OK {count + 1} 1", "HOME {best}"]
+  })
+}
+
+test "a buyer with a long list hears nothing of beaten homes, until one resurfaces" {
+  with_server(() => {
+    homes = List.filled_by(300, i => described("m{i + 1}", 101 + i, 101 + i))
+    listings = homes.map(home => "LIST {home}\n").join("")
+    expect write_bytes("ann", listings, 10s).bytes().ends_with("OK 300\n")
+    reply = send("cy", "SUBSCRIBE min:price max:area")
+    expect reply[0] == "OK 300 300" and reply[1..] == homes.map(home => "HOME {home}")
+
+    publish(["LIST {described("x", 400, 399)}", "LIST {described("y", 401, 400)}", "SOLD m300"])
+    expect brief(receive("cy")) == ["NOTICE 303 2", "SOLD m300", "RESURFACED y"]
   })
 }
 

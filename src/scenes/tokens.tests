@@ -1,10 +1,9 @@
 // Signing in, and the values of AGENTS that the broker starts with.
-import io
 import json
 import random
 import server/scenarios { checkpoint, count_writes_containing, start_command, wait, write_bytes }
 import ../main
-import ./steps { is_error, list, port_flags, send, sign_in, with_server }
+import ./steps { has_folder, is_error, list, port_flags, send, sign_in, with_server }
 
 with scenarios
 
@@ -56,11 +55,7 @@ const sending_rule = "each token has to fit in an AGENT request, with no spaces 
 fn expect_refused_start(broker: scenarios.HostProcess, rule: Str) {
   expect broker.exit_code() == 2 and broker.stdout() == ""
   expect broker.stderr() == "error: AGENTS: {rule}\n"
-  expect not has_data_folder()
-}
-
-fn has_data_folder() -> Bool {
-  scenarios.main_host().run_function(() => io.exists("listings"))
+  expect not has_folder("listings")
 }
 
 test "a token of 15 bytes stops the broker from starting" {
@@ -74,7 +69,7 @@ test "tokens of 16 bytes sign in" {
   with_agents("ann:0123456789abcdef,bob:fedcba9876543210", _ => {
     expect send("ann", "AGENT 0123456789abcdef") == ["OK ann"]
     expect send("bob", "AGENT fedcba9876543210") == ["OK bob"]
-    expect has_data_folder()
+    expect has_folder("listings")
   })
 }
 
@@ -96,6 +91,21 @@ test "a name may have a space, and a token 4,090 bytes" {
   ]
   (value, token, name) = cases[each(0..3)]
   with_agents(value, _ => { expect send("agent", "AGENT {token}") == ["OK {name}"] })
+}
+
+test "an agent may have two tokens, and each acts for them" {
+  with_agents("ann:0123456789abcdef,ann:fedcba9876543210", _ => {
+    expect send("first", "AGENT 0123456789abcdef") == ["OK ann"]
+    expect send("second", "AGENT fedcba9876543210") == ["OK ann"]
+    expect list("first", "a", 300, 100) == ["OK 1"]
+    expect send("second", "SOLD a") == ["OK 2"]
+  })
+}
+
+test "two agents can't share a token" {
+  with_agents("ann:0123456789abcdef,bob:0123456789abcdef", broker => {
+    expect broker.exit_code() == 2
+  })
 }
 
 test "AGENTS may list no tokens, but a malformed value is refused" {
@@ -172,7 +182,7 @@ test "if the broker starts, each token signs in, whatever it has in it" (form: F
 
   with_agents(agents_setting(form, entries), broker => {
     if broker.exit_code() is some(code) {
-      expect code == 2 and not has_data_folder()
+      expect code == 2 and not has_folder("listings")
       expect broker.stderr().starts_with("error: AGENTS: ") and not broker.stderr().contains("xx")
 
       // There has to be a reason.
