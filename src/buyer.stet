@@ -13,7 +13,7 @@ import ./helpers
 import ./lobby
 import ./market { database, EventNumber, Market }
 import ./rejection { Rejection }
-import ./reply
+import ./reply { ListKind }
 import ./request { max_line_size }
 import ./saved_searches { SavedSearch, SavedSearches }
 import ./search { Search }
@@ -39,11 +39,11 @@ pub fn Buyer.subscribe(edit self, edit connection: listener.Connection, search: 
     @feed is some(feed)
       and feed.search == search
       and feed.max_size == @max_list_size
-      and any state: Market { is_fresh_list(result, "OK", feed, state, "") }
+      and any state: Market { is_fresh_list(result, :asked, feed, state) }
   }
 
   state = database.state()
-  (feed, text) = @new_list(edit connection, :requests, state, search, "OK") catch TooLong(_) {
+  (feed, text) = @new_list(edit connection, :requests, state, search, :asked) catch TooLong(_) {
     fail Rejection.too_broad
   }
 
@@ -62,17 +62,17 @@ fn Buyer.stop(edit self) { self = Buyer(@max_list_size) }
 pub fn Buyer.unsubscribe(edit self) -> Text {
   if @feed is none { fail Rejection.not_subscribed }
   @stop()
-  "OK\n"
+  reply.ok()
 }
 
 pub fn Buyer.show(edit self, edit connection: listener.Connection) -> Text {
   // Or the list's homes might have been forgotten.
-  claim before reply.whole_list(_, shown, source, _) { source.remembers(shown.last_event) }
+  claim before reply.whole_list(_, shown, source) { source.remembers(shown.last_event) }
 
   state = @catch_up(edit connection)
   feed = @feed else fail Rejection.not_subscribed
   @last_named = feed.last_event
-  helpers.run(edit connection, :requests, () => reply.whole_list("OK", feed, state))
+  helpers.run(edit connection, :requests, () => reply.whole_list(:asked, feed, state))
 }
 
 // Returns the subscriber's next line, or none if they have to catch up first.
@@ -125,7 +125,7 @@ fn Buyer.take_step(edit self, edit connection: listener.Connection, state: Marke
           and now.max_size == was.max_size
           and if state.is_valid() and was.is_right_for(state) { now.is_right_for(state) }
       } else {
-        now.max_size == @max_list_size and is_fresh_list(result, "RESET", now, state, "")
+        now.max_size == @max_list_size and is_fresh_list(result, :reset, now, state)
       }
   }
 
@@ -136,7 +136,7 @@ fn Buyer.take_step(edit self, edit connection: listener.Connection, state: Marke
 
   edit feed = @feed else panic("only a subscriber takes steps")
   if not state.remembers(feed.last_event) {
-    (fresh, text) = @new_list(edit connection, :notices, state, copy feed.search, "RESET")
+    (fresh, text) = @new_list(edit connection, :notices, state, copy feed.search, :reset)
     @feed = fresh
     return text
   }
@@ -186,39 +186,32 @@ fn Buyer.new_list(
   queue: helpers.Queue,
   state: Market,
   search: Search,
-  word: Str,
-  suffix: Str = "",
+  kind: ListKind,
 ) -> (Feed, Text) {
   claim if succeeds {
-    is_fresh_list(result.1, word, result.0, state, suffix)
+    is_fresh_list(result.1, kind, result.0, state)
       and result.0.search == search
       and result.0.max_size == @max_list_size
   }
 
-  helpers.run(edit connection, queue, () => fresh_list(state, search, @max_list_size, word, suffix))
+  helpers.run(edit connection, queue, () => fresh_list(state, search, @max_list_size, kind))
 }
 
-fn fresh_list(
-  state: Market,
-  search: Search,
-  max_size: Size,
-  word: Str,
-  suffix: Str,
-) -> (Feed, Text) {
+fn fresh_list(state: Market, search: Search, max_size: Size, kind: ListKind) -> (Feed, Text) {
   claim if succeeds {
-    is_fresh_list(result.1, word, result.0, state, suffix)
+    is_fresh_list(result.1, kind, result.0, state)
       and result.0.search == search
       and result.0.max_size == max_size
   }
 
   feed = Feed(state, search, max_size)
-  text = reply.whole_list(word, feed, state, suffix)
+  text = reply.whole_list(kind, feed, state)
   (feed, text)
 }
 
 // The feed is right for the market's latest event, and the text is written from it.
-spec fn is_fresh_list(text: Str, word: Str, feed: Feed, state: Market, suffix: Str) -> Bool {
+spec fn is_fresh_list(text: Str, kind: ListKind, feed: Feed, state: Market) -> Bool {
   feed.last_event == state.last_event
     and feed.is_right_for(state)
-    and text == reply.whole_list(word, feed, state, suffix)
+    and text == reply.whole_list(kind, feed, state)
 }

@@ -85,7 +85,7 @@ fn follow_random_market(edit rng: random.Rng) {
 
   var feed = Feed(market, search_in(wish.request()), 99)
   for _ in 0..60 {
-    expect lines(reply.whole_list("OK", feed, market)) == wish.whole_list(world, feed.last_event)
+    expect lines(reply.whole_list(:asked, feed, market)) == wish.whole_list(world, feed.last_event)
     take_step(edit world, edit market, model.random_step(edit rng), lag)
     if market.last_event - feed.last_event < lag { continue }
     notice = feed.next_notice(market)

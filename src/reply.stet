@@ -1,19 +1,55 @@
 // The lines that the broker sends. README.md describes them.
+import server/listener
 import ./feed { Feed, News, Notice }
 import ./home { Home }
 import ./market { EventNumber, Market }
 import ./rejection { Rejection }
 import ./search { Search }
 
+pub fn ok() -> Text { "OK\n" }
+pub fn signed_in(agent: Str) -> Text { "OK {agent}\n" }
+
+// An agent's change, or a buyer's mark, is on disk as of this event.
+pub fn confirmed(event: EventNumber) -> Text { "OK {event}\n" }
+
 pub fn error(reason: Rejection) -> Text { "ERR {reason.name} {reason.explanation}\n" }
+
+pub fn failed_save(had_no_effect: Bool) -> Text {
+  if had_no_effect {
+    "ERR down the change wasn't saved\n"
+  } else {
+    "ERR unsure the change may or may not have been saved\n"
+  }
+}
+
+// Returns none if the client has gone, or may be partway through a reply.
+pub fn goodbye(reason: listener.EndReason) -> Text? {
+  match reason {
+    :full | :draining | :idle | :too_long => "BYE {reason.name}\n"
+    :stopped(_) | :closed | :aborted => none
+  }
+}
 
 // The broker has ended a subscription.
 pub fn ended(reason: Rejection) -> Text { "ENDED {reason.name} {reason.explanation}\n" }
 
-// A buyer's whole list, under a line that begins with `word` and ends with `suffix`.
-pub fn whole_list(word: Str, feed: Feed, market: Market, suffix: Str = "") -> Text {
+// Why a buyer is sent their whole list.
+pub type ListKind =
+  | asked             // They sent SUBSCRIBE or SHOW.
+  | saved(key: Text)  // They sent SAVE.
+  | resumed           // They sent RESUME, and their mark is older than the history.
+  | reset             // They fell further behind than the history.
+
+pub fn whole_list(kind: ListKind, feed: Feed, market: Market) -> Text {
   homes = feed.homes(market)
-  var text = "{word} {feed.last_event} {homes.size}{suffix}\n"
+  (event, count) = (feed.last_event, homes.size)
+  var text = match kind {
+    :asked => "OK {event} {count}\n"
+    :saved(key) => "OK {event} {count} key={key}\n"
+    :resumed => "OK {event} {count} whole\n"
+    :reset => "RESET {event} {count}\n"
+  }
+
   for home in homes { text.add("HOME {describe(home, feed.search)}\n") }
   text
 }

@@ -13,14 +13,12 @@ pub fn Buyer.save(
   claim never uses saved_state.Database.change except [change_searches]
 
   key_text = search_key.random_key()
-  suffix = " key={key_text}"
   (feed, text) = @new_list(
     edit connection,
     :requests,
     database.state(),
     search,
-    "OK",
-    suffix,
+    :saved(key_text),
   ) catch TooLong(_) {
     fail Rejection.too_broad
   }
@@ -66,13 +64,11 @@ fn resumed_list(state: Market, saved: SavedSearch, max_size: Size) -> (Feed, Tex
           and result.1 == reply.changes(state.last_event, news, saved.search)
       }
     } else {
-      is_fresh_list(result.1, "OK", result.0, state, " whole")
+      is_fresh_list(result.1, :resumed, result.0, state)
     }
   }
 
-  if not state.remembers(saved.mark) {
-    return fresh_list(state, saved.search, max_size, "OK", " whole")
-  }
+  if not state.remembers(saved.mark) { return fresh_list(state, saved.search, max_size, :resumed) }
 
   feed = Feed(state, saved.search, max_size)
   text = reply.changes(feed.last_event, feed.changes_since(state, saved.mark), feed.search)
@@ -96,7 +92,7 @@ pub fn Buyer.mark_seen(
 
   // The reply names the mark, which another connection may have moved further.
   @last_named = max(@last_named, mark)
-  "OK {mark}\n"
+  reply.confirmed(mark)
 }
 
 pub fn forget(edit connection: listener.Connection, key: KeyHash) -> Text {
@@ -105,7 +101,7 @@ pub fn forget(edit connection: listener.Connection, key: KeyHash) -> Text {
   claim if succeeds { change_searches returned _ }
 
   change_in_turn(edit connection, (searches, now) => searches.remove(key, now))
-  "OK\n"
+  reply.ok()
 }
 
 // The store makes changes in order, so an agent's waits behind any that buyers have begun.

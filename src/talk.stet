@@ -125,11 +125,11 @@ fn Session.respond(
     :sign_in(token) => {
       name = agent_with_token(token, connection.socket, settings.tokens)
       @agent = name
-      "OK {name}\n"
+      reply.signed_in(name)
     }
     :change(change) => {
       agent = @agent else fail Rejection.not_agent
-      "OK {save_change(agent, change, settings.market_limits)}\n"
+      reply.confirmed(save_change(agent, change, settings.market_limits))
     }
     :subscribe(search) => @buyer.subscribe(edit connection, search)
     :show => @buyer.show(edit connection)
@@ -168,19 +168,12 @@ fn agent_with_token(token: Str, socket: net.Conn, known: config.Tokens) -> Text 
   }
 }
 
-fn report_failed_save(failure: error.Error) -> Str {
+fn report_failed_save(failure: error.Error) -> Text {
   Log.line("can't save a change: {failure}")
-  if failure.had_no_effect() {
-    "ERR down the change wasn't saved\n"
-  } else {
-    "ERR unsure the change may or may not have been saved\n"
-  }
+  reply.failed_save(failure.had_no_effect())
 }
 
 // The listener calls this whenever a connection ends, unless handle_connection returned normally.
 pub fn send_goodbye(socket: net.Conn, reason: listener.EndReason) {
-  match reason {
-    :full | :draining | :idle | :too_long => _ = Net.write(socket, "BYE {reason.name}\n")
-    :stopped(_) | :closed | :aborted => {}
-  }
+  if reply.goodbye(reason) is some(line) { _ = Net.write(socket, line) }
 }
