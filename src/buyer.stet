@@ -6,10 +6,9 @@ import tasks
 import server/listener
 import server/rules
 import server/saved_state
-import server/slots
 import ./feed { Feed, News, Notice, tells_changes_since, tells_the_change }
 import ./frontier { TooLong }
-import ./helpers
+import ./queues
 import ./lobby
 import ./market { database, EventNumber, Market }
 import ./rejection { Rejection }
@@ -72,7 +71,7 @@ pub fn Buyer.show(edit self, edit connection: listener.Connection) -> Text {
   state = @catch_up(edit connection)
   feed = @feed else fail Rejection.not_subscribed
   @last_named = feed.last_event
-  helpers.run(edit connection, :requests, () => reply.whole_list(:asked, feed, state))
+  queues.compute(edit connection, :requests, () => reply.whole_list(:asked, feed, state))
 }
 
 // Returns the subscriber's next line, or none if they have to catch up first.
@@ -143,7 +142,7 @@ fn Buyer.take_step(edit self, edit connection: listener.Connection, state: Marke
 
   if feed.is_next_quick(state) { return announce_next(edit feed, state) }
 
-  (advanced, text) = helpers.run(edit connection, :notices, () => {
+  (advanced, text) = queues.compute(edit connection, :notices, () => {
     var next = copy feed
     written = announce_next(edit next, state)
     (next, written)
@@ -183,7 +182,7 @@ spec fn is_next_notice(text: Str, feed: Feed, state: Market) -> Bool {
 fn Buyer.new_list(
   self,
   edit connection: listener.Connection,
-  queue: helpers.Queue,
+  queue: queues.Queue,
   state: Market,
   search: Search,
   kind: ListKind,
@@ -194,7 +193,7 @@ fn Buyer.new_list(
       and result.0.max_size == @max_list_size
   }
 
-  helpers.run(edit connection, queue, () => fresh_list(state, search, @max_list_size, kind))
+  queues.compute(edit connection, queue, () => fresh_list(state, search, @max_list_size, kind))
 }
 
 fn fresh_list(state: Market, search: Search, max_size: Size, kind: ListKind) -> (Feed, Text) {

@@ -39,7 +39,7 @@ pub fn Buyer.resume(edit self, edit connection: listener.Connection, key: KeyHas
 
   state = database.state()
   saved = state.searches.get(key, Clock.now()) else fail Rejection.bad_key
-  (feed, text) = helpers.run(edit connection, :requests, () => {
+  (feed, text) = queues.compute(edit connection, :requests, () => {
     resumed_list(state, saved, @max_list_size)
   }) catch TooLong(_) {
     fail Rejection.too_broad
@@ -104,23 +104,13 @@ pub fn forget(edit connection: listener.Connection, key: KeyHash) -> Text {
   reply.ok()
 }
 
-// The store makes changes in order, so an agent's waits behind any that buyers have begun.
-const max_changes_at_once = 64
-
-// The clients' addresses take turns, and a shutdown doesn't wait for those still in line.
 fn change_in_turn<R: Copy + Owned>(
   edit connection: listener.Connection,
   change: pure fn(edit SavedSearches, Moment) -> R fails Rejection,
 ) -> R {
   claim if succeeds { change_searches returned _ }
 
-  connection.flush()
-  slots.run_when_free("saves", change_slot_count, forever, () => change_searches(change))
-    else fail helpers.reason_for_no_turn()
-}
-
-fn change_slot_count() -> Int? {
-  if listener.is_draining() { none } else { max_changes_at_once }
+  queues.run_in_turn(edit connection, :saves, () => change_searches(change))
 }
 
 // Returns once the change is on disk. It's given only the searches, so it can't touch a listing.
