@@ -4,7 +4,6 @@ part saving
 
 import tasks
 import server/listener
-import server/rules
 import server/saved_state
 import ./feed { Feed, News, Notice, tells_changes_since, tells_the_change }
 import ./frontier { TooLong }

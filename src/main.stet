@@ -9,7 +9,6 @@ import system
 import tasks
 import server/listener
 import server/saved_state
-import ./buyer
 import ./lobby { Lobby }
 import ./market { database, HistorySize }
 import ./saved_searches { default_span_seconds }
@@ -78,17 +77,11 @@ fn finish_start(options: Options) {
     ports.push(Startup.port(audience) else return)  // A shutdown came first.
   }
 
-  keep_searches_for(Duration.from_seconds(options.keep_saved))
+  saved_searches.keep_for(Duration.from_seconds(options.keep_saved))
   Startup.finish()
   for i, (audience, address) in addresses {
     place = address.line_with_port(ports[i])
     Console.line(if audience is :agents { "agents on {place}" } else { "listening on {place}" })
-  }
-}
-
-fn keep_searches_for(span: Duration) {
-  while database.state().searches.span != span {
-    buyer.change_searches((searches, now) => searches.move_to_span(span, now))
   }
 }
 

@@ -1,14 +1,15 @@
-// The searches that buyers have saved. They're stored with the market, but no change to them is an
+// The searches that buyers have saved. They're stored with the market, but no write to them is an
 // event.
+import server/rules
 import server/store
-import ./market { EventNumber }
+import ./market { database, EventNumber }
 import ./rejection { Rejection }
 import ./search { Search }
 import ./search_key { KeyHash }
 
 pub const default_span_seconds = 180 * 24 * 60 * 60
 
-// Agents wait while a change runs, so each one clears away only this many expired searches.
+// Agents wait while a write runs, so each one clears away only this many expired searches.
 const batch_size = 1_000
 
 pub data SavedSearch {
@@ -114,12 +115,28 @@ fn SavedSearches.clear_expired(edit self, now: Moment) -> Size {
   expired.size
 }
 
-// The store checks this after every change.
+// The store checks this after every write.
 pub fn SavedSearches.only_moves_marks_forward(self, before: SavedSearches) -> Bool {
   @by_key.all_changes(before.by_key, (_, was, now) => match (was, now) {
     (some(old_row), some(row)) => row.search == old_row.search and row.mark >= old_row.mark
     (none, _) | (_, none) => true
   })
+}
+
+// ## Writing to the store
+
+// Returns once the edit is on disk. It's given only the searches, so it can't touch a listing.
+pub fn write<R: Copy + Owned>(
+  make_edit: pure fn(edit SavedSearches, Moment) -> R fails Rejection,
+) -> R {
+  database.change(rules.no_caller(), (state, tx) => make_edit(edit state.searches, tx.now))
+}
+
+// Sets how long a search lasts, which applies to those that are already saved too.
+pub fn keep_for(span: Duration) {
+  while database.state().searches.span != span {
+    write((searches, now) => searches.move_to_span(span, now))
+  }
 }
 
 // ## The claims' words

@@ -8,9 +8,9 @@ pub fn Buyer.save(
   search: Search,
   max_saved: Size,
 ) -> Text {
-  claim if fails { identical(self, old self) } else { change_searches returned _ }
+  claim if fails { identical(self, old self) } else { saved_searches.write returned _ }
   claim SavedSearches.mark_seen never called and SavedSearches.remove never called
-  claim never uses saved_state.Database.change except [change_searches]
+  claim never uses saved_state.Database.change except [saved_searches.write]
 
   key_text = search_key.random_key()
   (feed, text) = @new_list(
@@ -24,7 +24,7 @@ pub fn Buyer.save(
   }
 
   key = search_key.hash(key_text)
-  change_in_turn(
+  write_in_turn(
     edit connection,
     (searches, now) => searches.add(key, search, feed.last_event, max_saved, now),
   )
@@ -35,7 +35,7 @@ pub fn Buyer.save(
 pub fn Buyer.resume(edit self, edit connection: listener.Connection, key: KeyHash) -> Text {
   claim if fails { identical(self, old self) } else { @followed == key }
   claim before resumed_list(_, resumed, _) { SavedSearches.get(_, key, _) returned some(resumed) }
-  claim change_searches never called
+  claim saved_searches.write never called
 
   state = database.state()
   saved = state.searches.get(key, Clock.now()) else fail Rejection.bad_key
@@ -82,10 +82,10 @@ pub fn Buyer.mark_seen(
 ) -> Text {
   claim before SavedSearches.mark_seen(_, moved, _, _, _) { old @followed == moved }
   claim SavedSearches.add never called and SavedSearches.remove never called
-  claim if succeeds { change_searches returned _ }
+  claim if succeeds { saved_searches.write returned _ }
 
   key = @followed else fail Rejection.not_saved
-  mark = change_in_turn(
+  mark = write_in_turn(
     edit connection,
     (searches, now) => searches.mark_seen(key, event, @last_named, now),
   )
@@ -98,24 +98,17 @@ pub fn Buyer.mark_seen(
 pub fn forget(edit connection: listener.Connection, key: KeyHash) -> Text {
   claim before SavedSearches.remove(_, removed, _) { removed == key }
   claim SavedSearches.add never called and SavedSearches.mark_seen never called
-  claim if succeeds { change_searches returned _ }
+  claim if succeeds { saved_searches.write returned _ }
 
-  change_in_turn(edit connection, (searches, now) => searches.remove(key, now))
+  write_in_turn(edit connection, (searches, now) => searches.remove(key, now))
   reply.ok()
 }
 
-fn change_in_turn<R: Copy + Owned>(
+fn write_in_turn<R: Copy + Owned>(
   edit connection: listener.Connection,
-  change: pure fn(edit SavedSearches, Moment) -> R fails Rejection,
+  make_edit: pure fn(edit SavedSearches, Moment) -> R fails Rejection,
 ) -> R {
-  claim if succeeds { change_searches returned _ }
+  claim if succeeds { saved_searches.write returned _ }
 
-  queues.run_in_turn(edit connection, :saves, () => change_searches(change))
-}
-
-// Returns once the change is on disk. It's given only the searches, so it can't touch a listing.
-pub fn change_searches<R: Copy + Owned>(
-  change: pure fn(edit SavedSearches, Moment) -> R fails Rejection,
-) -> R {
-  database.change(rules.no_caller(), (state, tx) => change(edit state.searches, tx.now))
+  queues.run_in_turn(edit connection, :saves, () => saved_searches.write(make_edit))
 }

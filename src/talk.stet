@@ -65,7 +65,7 @@ pub fn handle_connection(
 ) {
   // A listing is only changed in the name of the agent whose token this connection gave last.
   claim before save_change(agent: name) { last agent_with_token returned name }
-  claim never uses saved_state.Database.change except [save_change, buyer.change_searches]
+  claim never uses saved_state.Database.change except [save_change, saved_searches.write]
 
   // Nothing that's sent to the buyers' port has a token checked, or changes a listing.
   claim if audience is :buyers {
