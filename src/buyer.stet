@@ -5,7 +5,8 @@ part saving
 import tasks
 import server/listener
 import server/saved_state
-import ./feed { Feed, News, Notice, tells_changes_since, tells_the_change }
+import ./compose { is_fresh_list, is_next_notice }
+import ./feed { Feed }
 import ./frontier { TooLong }
 import ./queues
 import ./lobby
@@ -13,7 +14,7 @@ import ./market { database, EventNumber, Market }
 import ./rejection { Rejection }
 import ./reply { ListKind }
 import ./request { max_line_size }
-import ./saved_searches { SavedSearch, SavedSearches }
+import ./saved_searches { SavedSearches }
 import ./search { Search }
 import ./search_key { KeyHash }
 
@@ -139,43 +140,16 @@ fn Buyer.take_step(edit self, edit connection: listener.Connection, state: Marke
     return text
   }
 
-  if feed.is_next_quick(state) { return announce_next(edit feed, state) }
+  if feed.is_next_quick(state) { return compose.next_notice(edit feed, state) }
 
   (advanced, text) = queues.compute(edit connection, :notices, () => {
     var next = copy feed
-    written = announce_next(edit next, state)
+    written = compose.next_notice(edit next, state)
     (next, written)
   })
 
   feed = advanced
   text
-}
-
-// Moves a feed on by one event, and writes the notice for it.
-fn announce_next(edit feed: Feed, state: Market) -> Text {
-  spec was = (old feed)
-  spec is_in_step = state.is_valid() and was.is_right_for(state)
-  claim if succeeds {
-    feed.last_event == was.last_event + 1
-      and feed.search == was.search
-      and feed.max_size == was.max_size
-      and if is_in_step {
-        feed.is_right_for(state) and is_next_notice(result, was, state)
-      }
-  }
-
-  notice = feed.next_notice(state)
-  feed.advance(notice)
-  reply.notice(notice, feed.search)
-}
-
-// The text is written from a notice that tells just what the feed's next event did to its list.
-spec fn is_next_notice(text: Str, feed: Feed, state: Market) -> Bool {
-  any told: Notice {
-    told.event == feed.last_event + 1
-      and tells_the_change(told.news, state, told.event, feed.search)
-      and text == reply.notice(told, feed.search)
-  }
 }
 
 fn Buyer.new_list(
@@ -192,24 +166,9 @@ fn Buyer.new_list(
       and result.0.max_size == @max_list_size
   }
 
-  queues.compute(edit connection, queue, () => fresh_list(state, search, @max_list_size, kind))
-}
-
-fn fresh_list(state: Market, search: Search, max_size: Size, kind: ListKind) -> (Feed, Text) {
-  claim if succeeds {
-    is_fresh_list(result.1, kind, result.0, state)
-      and result.0.search == search
-      and result.0.max_size == max_size
-  }
-
-  feed = Feed(state, search, max_size)
-  text = reply.whole_list(kind, feed, state)
-  (feed, text)
-}
-
-// The feed is right for the market's latest event, and the text is written from it.
-spec fn is_fresh_list(text: Str, kind: ListKind, feed: Feed, state: Market) -> Bool {
-  feed.last_event == state.last_event
-    and feed.is_right_for(state)
-    and text == reply.whole_list(kind, feed, state)
+  queues.compute(
+    edit connection,
+    queue,
+    () => compose.fresh_list(state, search, @max_list_size, kind),
+  )
 }

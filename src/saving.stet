@@ -34,45 +34,22 @@ pub fn Buyer.save(
 
 pub fn Buyer.resume(edit self, edit connection: listener.Connection, key: KeyHash) -> Text {
   claim if fails { identical(self, old self) } else { @followed == key }
-  claim before resumed_list(_, resumed, _) { SavedSearches.get(_, key, _) returned some(resumed) }
+  claim before compose.resumed_list(_, resumed, _) {
+    SavedSearches.get(_, key, _) returned some(resumed)
+  }
+
   claim saved_searches.write never called
 
   state = database.state()
   saved = state.searches.get(key, Clock.now()) else fail Rejection.bad_key
   (feed, text) = queues.compute(edit connection, :requests, () => {
-    resumed_list(state, saved, @max_list_size)
+    compose.resumed_list(state, saved, @max_list_size)
   }) catch TooLong(_) {
     fail Rejection.too_broad
   }
 
   @start(feed, followed: key)
   text
-}
-
-fn resumed_list(state: Market, saved: SavedSearch, max_size: Size) -> (Feed, Text) {
-  claim if succeeds {
-    result.0.search == saved.search
-      and result.0.max_size == max_size
-      and result.0.last_event == state.last_event
-      and result.0.is_right_for(state)
-  }
-
-  claim if succeeds and state.is_valid() {
-    if state.remembers(saved.mark) {
-      any news: List<News> {
-        tells_changes_since(news, state, saved.mark, saved.search)
-          and result.1 == reply.changes(state.last_event, news, saved.search)
-      }
-    } else {
-      is_fresh_list(result.1, :resumed, result.0, state)
-    }
-  }
-
-  if not state.remembers(saved.mark) { return fresh_list(state, saved.search, max_size, :resumed) }
-
-  feed = Feed(state, saved.search, max_size)
-  text = reply.changes(feed.last_event, feed.changes_since(state, saved.mark), feed.search)
-  (feed, text)
 }
 
 pub fn Buyer.mark_seen(
