@@ -1,161 +1,45 @@
-// A buyer's side of a connection. Each works out its own notices from the saved events, so a slow
-// buyer holds up nobody else, and no buyer hears of a change before it's on disk.
+// Answers a buyer's requests. Those about saved searches are in saving.stet.
 part saving
 
-import tasks
 import server/listener
 import server/saved_state
-import ./compose { is_fresh_list, is_next_notice }
+import ./compose { is_fresh_list }
 import ./feed { Feed }
 import ./frontier { TooLong }
-import ./queues
-import ./lobby
 import ./market { database, EventNumber, Market }
+import ./queues
 import ./rejection { Rejection }
 import ./reply { ListKind }
-import ./request { max_line_size }
 import ./saved_searches { SavedSearches }
 import ./search { Search }
 import ./search_key { KeyHash }
+import ./subscription { Subscription }
 
-pub type Buyer {
-  feed: Feed? = none,
-  followed: KeyHash? = none,  // The subscription's saved search, which may since have been deleted.
-  last_named: EventNumber = 0,  // The latest event that the subscription's lines have named.
-  max_list_size: Size,
-}
+pub type Buyer { subscription: Subscription? = none, max_list_size: Size }
 
 pub fn Buyer.new(max_list_size: Size) -> Buyer { Buyer { max_list_size } }
 
-// The last event that the buyer is up to date with, or none if they aren't subscribed.
-pub fn Buyer.last_event(self) -> Int? { @feed?.last_event }
+pub fn Buyer.is_subscribed(self) -> Bool { @subscription is not none }
 
 // Replaces any earlier subscription, unless this one is rejected.
 pub fn Buyer.subscribe(edit self, edit connection: listener.Connection, search: Search) -> Text {
   claim if fails { identical(self, old self) }
   claim never uses saved_state.Database.change
   claim if succeeds {
-    @feed is some(feed)
+    @subscription?.feed is some(feed)
       and feed.search == search
       and feed.max_size == @max_list_size
       and any state: Market { is_fresh_list(result, :asked, feed, state) }
   }
 
-  state = database.state()
-  (feed, text) = @new_list(edit connection, :requests, state, search, :asked) catch TooLong(_) {
-    fail Rejection.too_broad
-  }
-
-  @start(feed, followed: none)
-  text
-}
-
-fn Buyer.start(edit self, take feed: Feed, followed: KeyHash?) {
-  @last_named = feed.last_event
-  @feed = feed
-  @followed = followed
-}
-
-fn Buyer.stop(edit self) { self = Buyer(@max_list_size) }
-
-pub fn Buyer.unsubscribe(edit self) -> Text {
-  if @feed is none { fail Rejection.not_subscribed }
-  @stop()
-  reply.ok()
-}
-
-pub fn Buyer.show(edit self, edit connection: listener.Connection) -> Text {
-  // Or the list's homes might have been forgotten.
-  claim before reply.whole_list(_, shown, source) { source.remembers(shown.last_event) }
-
-  state = @catch_up(edit connection)
-  feed = @feed else fail Rejection.not_subscribed
-  @last_named = feed.last_event
-  queues.compute(edit connection, :requests, () => reply.whole_list(:asked, feed, state))
-}
-
-// Returns the subscriber's next line, or none if they have to catch up first.
-pub fn Buyer.wait_in_lobby(edit self, edit connection: listener.Connection) -> List<u8>? {
-  edit feed = @feed else panic("only a subscriber waits for news")
-  seat = lobby.enter(feed.lookout())
-  line = connection.read_line_or(max_line_size, seat.key, () => seat.is_due())
-  feed.skip_to(seat.leave())
-  line
-}
-
-// Sends the notices for all that has been saved so far. Returns a market that remembers the
-// buyer's last event.
-pub fn Buyer.catch_up(edit self, edit connection: listener.Connection) -> Frozen<Market> {
-  claim if succeeds and @feed is some(feed) { result.remembers(feed.last_event) }
-
-  goal = database.state().last_event
-  loop {
-    state = database.state()
-    last_event = @last_event() else return state
-    if last_event >= goal and state.remembers(last_event) { return state }
-
-    // All that's been sent is complete, so a shutdown can say goodbye here.
-    connection.mark_idle()
-    if listener.is_draining() { fail listener.EndReason.draining }
-
-    text = @take_step(edit connection, state) catch TooLong(_) {
-      @stop()
-      reply.ended(:too_broad)
-    }
-
-    if not text.is_empty() {
-      connection.send(text)
-      if @feed is some(feed) { @last_named = max(@last_named, feed.last_event) }
-    }
-
-    if not tasks.yield_now() { fail listener.EndReason.aborted }
-  }
-}
-
-// Returns what to send for the next event. A buyer who is so far behind that the market has
-// forgotten it gets a fresh list instead.
-fn Buyer.take_step(edit self, edit connection: listener.Connection, state: Market) -> Text {
-  // The subscription keeps its search, even through a reset, and stays right.
-  claim if succeeds and old @feed is some(was) {
-    @feed is some(now)
-      and now.search == was.search
-      and if state.remembers(was.last_event) {
-        now.last_event == was.last_event + 1
-          and now.max_size == was.max_size
-          and if state.is_valid() and was.is_right_for(state) { now.is_right_for(state) }
-      } else {
-        now.max_size == @max_list_size and is_fresh_list(result, :reset, now, state)
-      }
-  }
-
-  // The text is the notice for the next event.
-  claim if succeeds and old @feed is some(was) and state.remembers(was.last_event) {
-    if state.is_valid() and was.is_right_for(state) { is_next_notice(result, was, state) }
-  }
-
-  edit feed = @feed else panic("only a subscriber takes steps")
-  if not state.remembers(feed.last_event) {
-    (fresh, text) = @new_list(edit connection, :notices, state, copy feed.search, :reset)
-    @feed = fresh
-    return text
-  }
-
-  if feed.is_next_quick(state) { return compose.next_notice(edit feed, state) }
-
-  (advanced, text) = queues.compute(edit connection, :notices, () => {
-    var next = copy feed
-    written = compose.next_notice(edit next, state)
-    (next, written)
-  })
-
-  feed = advanced
+  (feed, text) = @new_list(edit connection, database.state(), search, :asked)
+  @subscription = Subscription(feed, followed: none)
   text
 }
 
 fn Buyer.new_list(
   self,
   edit connection: listener.Connection,
-  queue: queues.Queue,
   state: Market,
   search: Search,
   kind: ListKind,
@@ -166,9 +50,43 @@ fn Buyer.new_list(
       and result.0.max_size == @max_list_size
   }
 
-  queues.compute(
-    edit connection,
-    queue,
-    () => compose.fresh_list(state, search, @max_list_size, kind),
-  )
+  queues.compute(edit connection, :requests, () => {
+    compose.fresh_list(state, search, @max_list_size, kind)
+  }) catch TooLong(_) {
+    fail Rejection.too_broad
+  }
+}
+
+pub fn Buyer.unsubscribe(edit self) -> Text {
+  if not @is_subscribed() { fail Rejection.not_subscribed }
+  @subscription = none
+  reply.ok()
+}
+
+pub fn Buyer.show(edit self, edit connection: listener.Connection) -> Text {
+  // Or the list's homes might have been forgotten.
+  claim before reply.whole_list(_, shown, source) { source.remembers(shown.last_event) }
+
+  state = @catch_up(edit connection)
+  edit current = @subscription else fail Rejection.not_subscribed
+  current.note_named(current.feed.last_event)
+  queues.compute(edit connection, :requests, () => reply.whole_list(:asked, current.feed, state))
+}
+
+// Sends any notices that the buyer is owed, and ends a subscription whose list has grown too long.
+pub fn Buyer.catch_up(edit self, edit connection: listener.Connection) -> Frozen<Market> {
+  claim if succeeds and @subscription?.feed is some(feed) { result.remembers(feed.last_event) }
+
+  edit current = @subscription else return database.state()
+  current.catch_up(edit connection) catch TooLong(_) {
+    @subscription = none
+    connection.send(reply.ended(:too_broad))
+    database.state()
+  }
+}
+
+// Returns the subscriber's next line, or none if they have to catch up first.
+pub fn Buyer.wait_for_line(edit self, edit connection: listener.Connection) -> List<u8>? {
+  edit current = @subscription else panic("only a subscriber waits for news")
+  current.wait_in_lobby(edit connection)
 }

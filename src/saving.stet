@@ -13,27 +13,18 @@ pub fn Buyer.save(
   claim never uses saved_state.Database.change except [saved_searches.write]
 
   key_text = search_key.random_key()
-  (feed, text) = @new_list(
-    edit connection,
-    :requests,
-    database.state(),
-    search,
-    :saved(key_text),
-  ) catch TooLong(_) {
-    fail Rejection.too_broad
-  }
-
+  (feed, text) = @new_list(edit connection, database.state(), search, :saved(key_text))
   key = search_key.hash(key_text)
   write_in_turn(
     edit connection,
     (searches, now) => searches.add(key, search, feed.last_event, max_saved, now),
   )
-  @start(feed, followed: key)
+  @subscription = Subscription(feed, followed: key)
   text
 }
 
 pub fn Buyer.resume(edit self, edit connection: listener.Connection, key: KeyHash) -> Text {
-  claim if fails { identical(self, old self) } else { @followed == key }
+  claim if fails { identical(self, old self) } else { @subscription?.followed == key }
   claim before compose.resumed_list(_, resumed, _) {
     SavedSearches.get(_, key, _) returned some(resumed)
   }
@@ -48,7 +39,7 @@ pub fn Buyer.resume(edit self, edit connection: listener.Connection, key: KeyHas
     fail Rejection.too_broad
   }
 
-  @start(feed, followed: key)
+  @subscription = Subscription(feed, followed: key)
   text
 }
 
@@ -57,18 +48,19 @@ pub fn Buyer.mark_seen(
   edit connection: listener.Connection,
   event: EventNumber,
 ) -> Text {
-  claim before SavedSearches.mark_seen(_, moved, _, _, _) { old @followed == moved }
+  claim before SavedSearches.mark_seen(_, moved, _, _, _) { (old @subscription)?.followed == moved }
   claim SavedSearches.add never called and SavedSearches.remove never called
   claim if succeeds { saved_searches.write returned _ }
 
-  key = @followed else fail Rejection.not_saved
+  edit current = @subscription else fail Rejection.not_saved
+  key = current.followed else fail Rejection.not_saved
   mark = write_in_turn(
     edit connection,
-    (searches, now) => searches.mark_seen(key, event, @last_named, now),
+    (searches, now) => searches.mark_seen(key, event, current.last_named, now),
   )
 
   // The reply names the mark, which another connection may have moved further.
-  @last_named = max(@last_named, mark)
+  current.note_named(mark)
   reply.confirmed(mark)
 }
 

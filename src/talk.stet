@@ -103,14 +103,14 @@ pub fn handle_connection(
 // Returns none if the client is a subscriber, and has to catch up first.
 fn read_line_or_news(edit connection: listener.Connection, edit buyer: Buyer) -> List<u8>? {
   connection.mark_idle()  // A shutdown doesn't wait for a connection that is between requests.
-  if buyer.last_event() is none {
+  if not buyer.is_subscribed() {
     connection.idle_timeout = options.idle_timeout
     return connection.read_line(max_line_size)
   }
 
   // A subscriber may only listen. TCP keepalive drops a dead one.
   connection.idle_timeout = forever
-  buyer.wait_in_lobby(edit connection)
+  buyer.wait_for_line(edit connection)
 }
 
 fn Session.respond(
