@@ -3,7 +3,7 @@ part changes, change_claims, change_lemmas, feed_claims, feed_lemmas, lookout, n
 
 import ./frontier { AllEntries, Difference, dominates, Entry, has_no_repeats, is_frontier }
 import ./home { Home, HomeId }
-import ./market { EndReason, Event, EventNumber, Market, OfferNumber }
+import ./market { EndReason, EventRecord, EventNumber, Market, OfferNumber }
 import ./search { Search }
 
 pub type Feed {
@@ -134,8 +134,8 @@ pub type Notice {
 
 // Whether the next event needs no scan of the market, and has only a short notice.
 pub fn Feed.is_next_quick(self, market: Market) -> Bool {
-  event = market.event(@last_event + 1)
-  frontier.is_quick(@entries, entry_gone(event, @search), entry_come(event, @search))
+  record = market.record_of(@last_event + 1)
+  frontier.is_quick(@entries, entry_gone(record, @search), entry_come(record, @search))
 }
 
 // The market has to remember the feed's last event, and have a later one.
@@ -155,9 +155,9 @@ pub fn Feed.next_notice(self, market: Market) -> Notice {
   }
 
   event = @last_event + 1
-  next = market.event(event)
-  gone = entry_gone(next, @search)
-  come = entry_come(next, @search)
+  record = market.record_of(event)
+  gone = entry_gone(record, @search)
+  come = entry_come(record, @search)
 
   spec rivals = rivals_after(@rivals, gone, come)
   prove if is_in_step {
@@ -191,7 +191,7 @@ pub fn Feed.next_notice(self, market: Market) -> Notice {
     @max_size,
     all,
   )
-  effect = Effect { event, gone, come, difference }
+  effect = Effect { record, gone, come, difference }
   prove if is_in_step {
     effect.is_exact(market, @search) and effect.leads_to_list(@entries, market, @search)
   } by {
@@ -203,32 +203,34 @@ pub fn Feed.next_notice(self, market: Market) -> Notice {
 }
 
 // The offer that the event ended, if it was within the buyer's limits.
-fn entry_gone(event: Event, search: Search) -> Entry? {
+fn entry_gone(record: EventRecord, search: Search) -> Entry? {
   claim every market: Market {
-    if market.is_valid() and market.had(event) { is_gone(result, market, event.number, search) }
+    if market.is_valid() and market.had(record) { is_gone(result, market, record.event, search) }
   }
 
-  (number, offer) = try event.ended
+  (number, offer) = try record.ended
   search.entry(number, offer.home)
 }
 
 // The offer that the event made, if it's within the buyer's limits.
-fn entry_come(event: Event, search: Search) -> Entry? {
+fn entry_come(record: EventRecord, search: Search) -> Entry? {
   claim every market: Market {
-    if market.is_valid() and market.had(event) { is_come(result, market, event.number, search) }
+    if market.is_valid() and market.had(record) { is_come(result, market, record.event, search) }
   }
 
-  search.entry(event.number, (try event.made).home)
+  search.entry(record.event, (try record.made).home)
 }
 
 // What an event does to a list. `gone` and `come` are the event's own offers, on the list or not.
-data Effect { event: EventNumber, gone: Entry?, come: Entry?, difference: Difference }
+data Effect { record: EventRecord, gone: Entry?, come: Entry?, difference: Difference }
 
 // The home that the event is about comes first, and then what it did to the others.
 fn Feed.news_of(self, market: Market, effect: Effect) -> List<News> {
   spec is_known =
     effect.is_exact(market, @search) and effect.leads_to_list(@entries, market, @search)
-  claim if is_known { tells_the_change(result, market, effect.event, @search) }
+  claim if is_known {
+    tells_the_change(result, market, effect.record.event, @search)
+  }
 
   var news = @own_news(market, effect)
   displaced = @displaced_news(market, effect)
@@ -238,7 +240,7 @@ fn Feed.news_of(self, market: Market, effect: Effect) -> List<News> {
   spec third = resurfaced
   news.append(displaced)
   news.append(resurfaced)
-  prove if is_known { tells_the_change(news, market, effect.event, @search) } by {
+  prove if is_known { tells_the_change(news, market, effect.record.event, @search) } by {
     parts_tell_the_change(news, first, second, third, effect, market, @search)
   }
 
@@ -250,12 +252,13 @@ fn Feed.own_news(self, market: Market, effect: Effect) -> List<News> {
   spec is_known =
     effect.is_exact(market, @search) and effect.leads_to_list(@entries, market, @search)
   claim if is_known {
-    tells_of(result, effect.own_entries(), market, effect.event, @search)
+    tells_of(result, effect.own_entries(), market, effect.record.event, @search)
   }
 
-  Effect { event, gone, come, difference } = effect
+  Effect { record, gone, come, difference } = effect
+  spec event = record.event
   was_on_list = difference.removed.any(entry => gone == entry)
-  if market.offer_made_by(event) is some(offer) and difference.added.any(entry => come == entry) {
+  if record.made is some(offer) and difference.added.any(entry => come == entry) {
     line: News = if was_on_list { :repriced(offer.home) } else { :arrived(offer.home) }
     prove if is_known {
       tells_of([line], effect.own_entries(), market, event, @search)
@@ -267,14 +270,14 @@ fn Feed.own_news(self, market: Market, effect: Effect) -> List<News> {
   }
 
   if not was_on_list { return [] }
-  (_, offer) = market.offer_ended_by(event) else panic("the event ended an offer")
+  (_, offer) = record.ended else panic("the event ended an offer")
   winner = come.map(loser => market.home_of(@best_that_beats(loser, difference).offer).id)
   reason = offer.end?.reason else panic("the event ended this offer")
   line = departure(offer.home.id, reason, winner)
   prove if is_known {
     gone is some(leaver)
       and market.home_in(leaver.offer) == offer.home
-      and market.reason_ended_by(effect.event, leaver.offer) == reason
+      and market.reason_ended_by(event, leaver.offer) == reason
   }
 
   prove if is_known and come is some(loser) {
@@ -293,14 +296,14 @@ fn Feed.own_news(self, market: Market, effect: Effect) -> List<News> {
 fn Feed.displaced_news(self, market: Market, effect: Effect) -> List<News> {
   spec is_known = effect.is_exact(market, @search)
   claim if is_known {
-    tells_of(result, effect.displaced(), market, effect.event, @search)
+    tells_of(result, effect.displaced(), market, effect.record.event, @search)
   }
 
-  winner = market.offer_made_by(effect.event) else return []
+  winner = effect.record.made else return []
   losers = in_order(market, effect.difference.removed.filter(entry => effect.gone != entry))
   news: List<News> = losers.map(loser => :displaced(loser.id, by: winner.home.id))
   prove if is_known {
-    tells_of(news, effect.displaced(), market, effect.event, @search)
+    tells_of(news, effect.displaced(), market, effect.record.event, @search)
   } by {
     displacing_is_news(news, losers, winner.home, effect, market, @search)
   }
@@ -311,13 +314,13 @@ fn Feed.displaced_news(self, market: Market, effect: Effect) -> List<News> {
 fn Feed.resurfaced_news(self, market: Market, effect: Effect) -> List<News> {
   spec is_known = effect.is_exact(market, @search)
   claim if is_known {
-    tells_of(result, effect.resurfaced(), market, effect.event, @search)
+    tells_of(result, effect.resurfaced(), market, effect.record.event, @search)
   }
 
   homes = in_order(market, effect.difference.added.filter(entry => effect.come != entry))
   news: List<News> = homes.map(home => :resurfaced(home))
   prove if is_known {
-    tells_of(news, effect.resurfaced(), market, effect.event, @search)
+    tells_of(news, effect.resurfaced(), market, effect.record.event, @search)
   } by {
     resurfacing_is_news(news, homes, effect, market, @search)
   }

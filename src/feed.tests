@@ -114,7 +114,7 @@ test "an event is skipped just if the model has no notice for it" (seed: u32) {
     if event == lookout.last_event { continue }
 
     owed = wish.notice(world, event)
-    is_skipped = lookout.skip_if_quiet(market.event(event))
+    is_skipped = lookout.skip_if_quiet(market.record_of(event))
     expect is_skipped == owed.is_empty()
     if is_skipped { continue }
 
@@ -138,7 +138,7 @@ test "a long list's lookout skips no sale from it, though it only has some of th
 
 fn skips(take lookout: Lookout, take market: Market, change: Change) -> Bool {
   market.apply("ann", change)
-  lookout.skip_if_quiet(market.event(market.last_event))
+  lookout.skip_if_quiet(market.record_of(market.last_event))
 }
 
 // ## Changes since a mark

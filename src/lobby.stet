@@ -40,10 +40,15 @@ fn Waiters.move_on(edit self, market: Market) -> EventNumber {
   claim result == @last_event >= market.last_event
 
   while @last_event < market.last_event {
-    event = if market.remembers(@last_event) { some(market.event(@last_event + 1)) } else { none }
+    record = if market.remembers(@last_event) {
+      some(market.record_of(@last_event + 1))
+    } else {
+      none
+    }
+
     for key, edit waiter in @by_key {
       if waiter.is_due or waiter.lookout.last_event > @last_event { continue }
-      if event is some(known) and waiter.lookout.skip_if_quiet(known) { continue }
+      if record is some(known) and waiter.lookout.skip_if_quiet(known) { continue }
       waiter.is_due = true
       key.wake_all()
     }

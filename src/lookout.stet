@@ -34,30 +34,30 @@ pub fn Feed.lookout(self) -> Lookout {
 }
 
 // Moves past the next event if that's sure to leave the list as it is, and returns whether it did.
-pub fn Lookout.skip_if_quiet(edit self, event: Event) -> Bool {
-  require event.number == @last_event + 1
+pub fn Lookout.skip_if_quiet(edit self, record: EventRecord) -> Bool {
+  require record.event == @last_event + 1
 
   spec was = (old self)
-  claim if result { @last_event == event.number } else { identical(self, was) }
+  claim if result { @last_event == record.event } else { identical(self, was) }
 
   // The buyer misses no line.
   claim every feed: Feed {
     every market: Market {
-      if result and market.is_valid() and market.had(event) and was.vouches_for(feed, market) {
-        @vouches_for(feed, market) and tells_the_change([], market, event.number, feed.search)
+      if result and market.is_valid() and market.had(record) and was.vouches_for(feed, market) {
+        @vouches_for(feed, market) and tells_the_change([], market, record.event, feed.search)
       }
     }
   }
 
-  gone = entry_gone(event, @search)
-  come = entry_come(event, @search)
+  gone = entry_gone(record, @search)
+  come = entry_come(record, @search)
   if @may_be_unbeaten(gone) or @may_be_unbeaten(come) { return false }
-  @last_event = event.number
+  @last_event = record.event
   @rivals = proof_only(rivals_after(@rivals, gone, come))
   prove every feed: Feed {
     every market: Market {
-      if market.is_valid() and market.had(event) and was.vouches_for(feed, market) {
-        @vouches_for(feed, market) and tells_the_change([], market, event.number, feed.search)
+      if market.is_valid() and market.had(record) and was.vouches_for(feed, market) {
+        @vouches_for(feed, market) and tells_the_change([], market, record.event, feed.search)
       }
     }
   } by {

@@ -209,9 +209,7 @@ pub fn Market.home_of(self, offer: OfferNumber) -> Home {
   @offers.get(offer)?.home else panic("an offer stays while the event that ended it is remembered")
 }
 
-pub fn Market.offer_made_by(self, event: EventNumber) -> Frozen<Offer>? { @offers.get(event) }
-
-pub fn Market.offer_ended_by(self, event: EventNumber) -> (OfferNumber, Frozen<Offer>)? {
+fn Market.offer_ended_by(self, event: EventNumber) -> (OfferNumber, Frozen<Offer>)? {
   claim if result is some((number, offer)) { identical(@offers.row(number), some(offer)) }
   claim every number: OfferNumber {
     (@offers.row(number)?.end?.event == event) == (result is some((found, _)) and found == number)
@@ -220,13 +218,17 @@ pub fn Market.offer_ended_by(self, event: EventNumber) -> (OfferNumber, Frozen<O
   @offers.find(it => it.ended_by, event)
 }
 
-// What an event did. It can be looked up once, and shown to many buyers.
-pub data Event { number: EventNumber, ended: (OfferNumber, Frozen<Offer>)?, made: Frozen<Offer>? }
+// The offers that an event ended and made. It can be looked up once, and shown to many buyers.
+pub data EventRecord {
+  event: EventNumber,
+  ended: (OfferNumber, Frozen<Offer>)?,
+  made: Frozen<Offer>?,
+}
 
-pub fn Market.event(self, number: EventNumber) -> Event {
-  claim result.number == number and if number > 0 { @had(result) }
+pub fn Market.record_of(self, event: EventNumber) -> EventRecord {
+  claim result.event == event and if event > 0 { @had(result) }
 
-  Event { number, ended: @offer_ended_by(number), made: @offer_made_by(number) }
+  EventRecord { event, ended: @offer_ended_by(event), made: @offers.get(event) }
 }
 
 // The offers that had been made by an event. The homes that were available just after it are those

@@ -19,14 +19,16 @@ pub spec fn Market.reason_ended_by(self, event: Int, number: OfferNumber) -> End
   if @offers.row(number)?.end is some(end) and end.event == event { end.reason } else { none }
 }
 
-// The event ended and made just those offers.
-pub spec fn Market.had(self, event: Event) -> Bool {
-  event.number > 0
-    and event.made?.home == @home_in(event.number)
-    and (if event.ended is some((number, offer)) { @home_in(number) == offer.home })
+// The event ended and made just the offers that its record has.
+pub spec fn Market.had(self, record: EventRecord) -> Bool {
+  record.event > 0
+    and record.made?.home == @home_in(record.event)
+    and (if record.ended is some((number, offer)) {
+      @home_in(number) == offer.home and @reason_ended_by(record.event, number) == offer.end?.reason
+    })
     and every number: OfferNumber {
-      (@reason_ended_by(event.number, number) is not none)
-        == (event.ended is some((ended, _)) and ended == number)
+      (@reason_ended_by(record.event, number) is not none)
+        == (record.ended is some((ended, _)) and ended == number)
     }
 }
 

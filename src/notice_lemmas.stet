@@ -5,24 +5,24 @@ part of feed
 spec fn Effect.is_exact(self, market: Market, search: Search) -> Bool {
   opaque
 
+  event = @record.event
   removed = @difference.removed
   added = @difference.added
   market.is_valid()
-    and is_gone(@gone, market, @event, search)
-    and is_come(@come, market, @event, search)
+    and market.had(@record)
+    and is_gone(@gone, market, event, search)
+    and is_come(@come, market, event, search)
     and has_no_repeats(removed)
     and has_no_repeats(added)
-    and (every entry in removed { competes(entry, market, @event - 1, search) })
-    and (every entry in added { competes(entry, market, @event, search) })
+    and (every entry in removed { competes(entry, market, event - 1, search) })
+    and (every entry in added { competes(entry, market, event, search) })
     and (every offer: OfferNumber {
       has_offer(removed, offer)
-        == (belongs(market, @event - 1, search, offer)
-          and not belongs(market, @event, search, offer))
+        == (belongs(market, event - 1, search, offer) and not belongs(market, event, search, offer))
     })
     and (every offer: OfferNumber {
       has_offer(added, offer)
-        == (belongs(market, @event, search, offer)
-          and not belongs(market, @event - 1, search, offer))
+        == (belongs(market, event, search, offer) and not belongs(market, event - 1, search, offer))
     })
     and (every entry in removed {
       @gone == entry or (@come is some(winner) and added.has(winner) and dominates(winner, entry))
@@ -31,7 +31,8 @@ spec fn Effect.is_exact(self, market: Market, search: Search) -> Bool {
 
 spec fn Effect.leads_to_list(self, entries: [Entry], market: Market, search: Search) -> Bool {
   every entry in @difference.applied_to(entries) {
-    competes(entry, market, @event, search) and belongs(market, @event, search, entry.offer)
+    competes(entry, market, @record.event, search)
+      and belongs(market, @record.event, search, entry.offer)
   }
 }
 
@@ -43,14 +44,13 @@ proof fn effect_is_exact(
   market: Market,
   search: Search,
 ) {
-  spec event = effect.event
+  spec event = effect.record.event
   spec removed = effect.difference.removed
   spec added = effect.difference.added
   spec next = effect.difference.applied_to(entries)
 
-  require market.is_valid(),
-    is_gone(effect.gone, market, event, search),
-    is_come(effect.come, market, event, search)
+  require market.is_valid(), market.had(effect.record)
+  require is_gone(effect.gone, market, event, search), is_come(effect.come, market, event, search)
   require are_contenders(before, market, event - 1, search), is_frontier(entries, before)
   require are_contenders(after, market, event, search),
     is_frontier(next, after),
@@ -142,7 +142,7 @@ spec fn tells_of(
 }
 
 proof fn arrival_is_news(line: News, home: Home, effect: Effect, state: Market, search: Search) {
-  spec event = effect.event
+  spec event = effect.record.event
 
   require effect.is_exact(state, search), state.home_in(event) == home
   require effect.come is some(newcomer) and effect.difference.added.has(newcomer)
@@ -187,7 +187,7 @@ proof fn departure_is_news(
   state: Market,
   search: Search,
 ) {
-  spec event = effect.event
+  spec event = effect.record.event
 
   require effect.is_exact(state, search), line == departure(id, reason, winner)
   require effect.gone is some(leaver)
@@ -225,7 +225,7 @@ proof fn displacing_is_news(
   state: Market,
   wanted: Search,
 ) {
-  spec event = effect.event
+  spec event = effect.record.event
 
   require effect.is_exact(state, wanted),
     are_homes_of(losers, effect.displaced(), state),
@@ -260,7 +260,7 @@ proof fn resurfacing_is_news(
   state: Market,
   search: Search,
 ) {
-  spec event = effect.event
+  spec event = effect.record.event
 
   require effect.is_exact(state, search), are_homes_of(homes, effect.resurfaced(), state)
   require news.size == homes.size, every i, home in homes { news[i] == :resurfaced(home) }
@@ -288,7 +288,7 @@ proof fn lines_follow_homes(news: [News], homes: [Home], entries: [Entry], marke
 
 // The homes that are displaced or resurface were available both before and after the event.
 proof fn others_stay_available(effect: Effect, state: Market, search: Search) {
-  spec event = effect.event
+  spec event = effect.record.event
 
   require effect.is_exact(state, search)
 
@@ -342,7 +342,7 @@ proof fn parts_join(
 }
 
 proof fn parts_share_no_id(effect: Effect, state: Market, search: Search) {
-  spec event = effect.event
+  spec event = effect.record.event
 
   require effect.is_exact(state, search)
 
@@ -378,7 +378,7 @@ proof fn parts_tell_the_change(
   market: Market,
   search: Search,
 ) {
-  spec event = effect.event
+  spec event = effect.record.event
 
   require effect.is_exact(market, search),
     tells_of(own, effect.own_entries(), market, event, search)
@@ -414,7 +414,7 @@ proof fn all_parts_suffice(
   market: Market,
   search: Search,
 ) {
-  spec event = effect.event
+  spec event = effect.record.event
 
   require effect.is_exact(market, search), tells_of(news, entries, market, event, search)
   require every entry in effect.difference.removed { entries.has(entry) }
