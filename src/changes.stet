@@ -50,12 +50,6 @@ fn list_at(market: Market, event: EventNumber, search: Search) -> List<Entry> {
   entries
 }
 
-fn ranked(entries: [Entry]) -> List<Entry> {
-  claim if has_no_repeats(entries) { frontier.has_each_once(result, entries) }
-
-  entries.sorted_by(rank)
-}
-
 // A search's list at its mark and its list now, each in order.
 data Lists { search: Search, mark: EventNumber, before: List<Entry>, now: List<Entry> }
 

@@ -73,7 +73,7 @@ pub fn Feed.homes(self, market: Market) -> List<Home> {
     contenders_have_different_ids(@entries, market, @last_event, @search)
   }
 
-  in_order(market, @entries)
+  ranked_homes(market, @entries)
 }
 
 // The homes that were available just after an event, and within the buyer's limits.
@@ -103,10 +103,16 @@ fn contenders(market: Market, event: EventNumber, search: Search) -> List<Entry>
   entries
 }
 
-fn in_order(market: Market, entries: [Entry]) -> List<Home> {
+fn ranked_homes(market: Market, entries: [Entry]) -> List<Home> {
   claim are_homes_of(result, entries, market)
 
-  entries.sorted_by(rank).map(entry => market.home_of(entry.offer))
+  ranked(entries).map(entry => market.home_of(entry.offer))
+}
+
+fn ranked(entries: [Entry]) -> List<Entry> {
+  claim if has_no_repeats(entries) { frontier.has_each_once(result, entries) }
+
+  entries.sorted_by(rank)
 }
 
 // Lists go by the first preference, then by the second, and so on. Of exact ties, the older offer
@@ -300,7 +306,7 @@ fn Feed.displaced_news(self, market: Market, effect: Effect) -> List<News> {
   }
 
   winner = effect.record.made else return []
-  losers = in_order(market, effect.difference.removed.filter(entry => effect.gone != entry))
+  losers = ranked_homes(market, effect.difference.removed.filter(entry => effect.gone != entry))
   news: List<News> = losers.map(loser => :displaced(loser.id, by: winner.home.id))
   prove if is_known {
     tells_of(news, effect.displaced(), market, effect.record.event, @search)
@@ -317,7 +323,7 @@ fn Feed.resurfaced_news(self, market: Market, effect: Effect) -> List<News> {
     tells_of(result, effect.resurfaced(), market, effect.record.event, @search)
   }
 
-  homes = in_order(market, effect.difference.added.filter(entry => effect.come != entry))
+  homes = ranked_homes(market, effect.difference.added.filter(entry => effect.come != entry))
   news: List<News> = homes.map(home => :resurfaced(home))
   prove if is_known {
     tells_of(news, effect.resurfaced(), market, effect.record.event, @search)
