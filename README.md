@@ -142,7 +142,7 @@ Of the market (src/market.stet):
 - No change rewrites the past that the broker remembers, so a buyer who is behind sees the market as it was.
 - No id is on the market twice, and a home is only listed, repriced or taken off in its own agent's name. The store also checks both on every change.
 
-Of the changes since a mark, which `RESUME` tells (src/changes.stet, in the words of src/change_claims.stet):
+Of the changes since a mark, which `RESUME` tells (src/resume.stet, in the words of src/resume_claims.stet):
 - Each line is true, as it's described above. Each home that left the list, joined it or is on it at another price has one line, and no other home has any. Those that left come first.
 - A buyer who applies the lines to the list at their mark has the homes that a fresh subscription would get, with today's facts. It has to be the list at the mark, without any notices that they've read since.
 - If the broker no longer remembers the mark, it works out a fresh list instead.

@@ -1,6 +1,6 @@
 // Works out a buyer's list or notice, and writes it. Each function returns or edits the feed that
 // goes with its text, and none waits, so each can run on a helper thread.
-import ./feed { Feed, News, Notice, tells_changes_since, tells_the_change }
+import ./feed { Feed, News, Notice, tells_news_since, tells_news_at }
 import ./market { Market }
 import ./reply { ListKind }
 import ./saved_searches { SavedSearch }
@@ -48,18 +48,18 @@ pub fn resumed_list(state: Market, saved: SavedSearch, max_size: Size) -> (Feed,
   claim if succeeds and state.is_valid() {
     if state.remembers(saved.mark) {
       any news: List<News> {
-        tells_changes_since(news, state, saved.mark, saved.search)
-          and result.1 == reply.changes(state.last_event, news, saved.search)
+        tells_news_since(news, state, saved.mark, saved.search)
+          and result.1 == reply.resumed(state.last_event, news, saved.search)
       }
     } else {
-      is_fresh_list(result.1, :resumed, result.0, state)
+      is_fresh_list(result.1, :old_mark, result.0, state)
     }
   }
 
-  if not state.remembers(saved.mark) { return fresh_list(state, saved.search, max_size, :resumed) }
+  if not state.remembers(saved.mark) { return fresh_list(state, saved.search, max_size, :old_mark) }
 
   feed = Feed(state, saved.search, max_size)
-  text = reply.changes(feed.last_event, feed.changes_since(state, saved.mark), feed.search)
+  text = reply.resumed(feed.last_event, feed.news_since(state, saved.mark), feed.search)
   (feed, text)
 }
 
@@ -76,7 +76,7 @@ pub spec fn is_fresh_list(text: Str, kind: ListKind, feed: Feed, state: Market) 
 pub spec fn is_next_notice(text: Str, feed: Feed, state: Market) -> Bool {
   any told: Notice {
     told.event == feed.last_event + 1
-      and tells_the_change(told.news, state, told.event, feed.search)
+      and tells_news_at(told.news, state, told.event, feed.search)
       and text == reply.notice(told, feed.search)
   }
 }

@@ -1,5 +1,5 @@
-// One buyer's subscription: their list of unbeaten homes, as it was just after some event.
-part changes, change_claims, change_lemmas, feed_claims, feed_lemmas, lookout, notice_lemmas
+// One buyer's list of unbeaten homes, as it was just after some event.
+part feed_claims, feed_lemmas, lookout, notice_lemmas, resume, resume_claims, resume_lemmas
 
 import ./frontier { AllEntries, Difference, dominates, Entry, has_no_repeats, is_frontier }
 import ./home { Home, HomeId }
@@ -151,7 +151,7 @@ pub fn Feed.next_notice(self, market: Market) -> Notice {
   spec is_in_step = market.is_valid() and @is_right_for(market)
   claim if succeeds { result.event == @last_event + 1 }
   claim if is_in_step and succeeds { result.keeps_right(self, market) }
-  claim if is_in_step and succeeds { tells_the_change(result.news, market, result.event, @search) }
+  claim if is_in_step and succeeds { tells_news_at(result.news, market, result.event, @search) }
 
   // It's refused just when a fresh subscription would be.
   claim every offers: List<OfferNumber> {
@@ -234,9 +234,7 @@ data Effect { record: EventRecord, gone: Entry?, come: Entry?, difference: Diffe
 fn Feed.news_of(self, market: Market, effect: Effect) -> List<News> {
   spec is_known =
     effect.is_exact(market, @search) and effect.leads_to_list(@entries, market, @search)
-  claim if is_known {
-    tells_the_change(result, market, effect.record.event, @search)
-  }
+  claim if is_known { tells_news_at(result, market, effect.record.event, @search) }
 
   var news = @own_news(market, effect)
   displaced = @displaced_news(market, effect)
@@ -246,8 +244,8 @@ fn Feed.news_of(self, market: Market, effect: Effect) -> List<News> {
   spec third = resurfaced
   news.append(displaced)
   news.append(resurfaced)
-  prove if is_known { tells_the_change(news, market, effect.record.event, @search) } by {
-    parts_tell_the_change(news, first, second, third, effect, market, @search)
+  prove if is_known { tells_news_at(news, market, effect.record.event, @search) } by {
+    parts_tell_news_at(news, first, second, third, effect, market, @search)
   }
 
   news

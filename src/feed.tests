@@ -1,5 +1,5 @@
 import random
-import ./market { Change, Limits }
+import ./market { Change, Capacity }
 import ./model { Step, World }
 import ./reply
 import ./request
@@ -67,7 +67,7 @@ test "of several homes that beat a repriced one, the first on the list is named"
 // Takes a step in both the model and the market.
 fn take_step(edit world: World, edit market: Market, step: Step, history: Size) {
   :change(change) = request.parse(world.take_step(step)) else panic("that's a change")
-  market.apply("ann", change, Limits { history })
+  market.apply("ann", change, Capacity { history })
   expect market.last_event == world.last_event()
 }
 
@@ -141,44 +141,44 @@ fn skips(take lookout: Lookout, take market: Market, change: Change) -> Bool {
   lookout.skip_if_quiet(market.record_of(market.last_event))
 }
 
-// ## Changes since a mark
+// ## The news since a mark
 
 // At the mark, a and b are on the list. The one that a hides is c, and d is over the limit.
-fn changes_after(changes: [Change]) -> List<News> {
+fn news_since_mark(changes: [Change]) -> List<News> {
   homes = [home("a", 500, 100), home("b", 700, 200), home("c", 550, 90), home("d", 900, 300)]
   var market = Market.new()
   for change in homes.map(it => Change.list(it)) + changes { market.apply("ann", change) }
   feed = Feed(market, search_in("SUBSCRIBE price<=800 min:price max:area"), 99)
-  feed.changes_since(market, mark: 4)
+  feed.news_since(market, mark: 4)
 }
 
 test "whatever was undone since the mark has no line" {
-  expect changes_after([]) == []
-  expect changes_after([:reprice("a", 900), :reprice("a", 1), :reprice("a", 500)]) == []
-  expect changes_after([:list(home("e", 1, 999)), :sell("e")]) == []
+  expect news_since_mark([]) == []
+  expect news_since_mark([:reprice("a", 900), :reprice("a", 1), :reprice("a", 500)]) == []
+  expect news_since_mark([:list(home("e", 1, 999)), :sell("e")]) == []
 }
 
 test "a home resurfaces if it's back at the price that it had at the mark" {
-  expect changes_after([:reprice("c", 560), :sell("a")])
+  expect news_since_mark([:reprice("c", 560), :sell("a")])
     == [:sold("a"), :arrived(home("c", 560, 90))]
-  expect changes_after([:reprice("c", 560), :sell("a"), :reprice("c", 550)])
+  expect news_since_mark([:reprice("c", 560), :sell("a"), :reprice("c", 550)])
     == [:sold("a"), :resurfaced(home("c", 550, 90))]
 }
 
 test "an id that was listed again is another home" {
   (a, c) = (home("a", 500, 100), home("c", 550, 90))
-  expect changes_after([:sell("a"), :list(a)]) == [:sold("a"), :arrived(a)]
-  expect changes_after([:withdraw("a"), :list(a), :sell("a"), :withdraw("c"), :list(c)])
+  expect news_since_mark([:sell("a"), :list(a)]) == [:sold("a"), :arrived(a)]
+  expect news_since_mark([:withdraw("a"), :list(a), :sell("a"), :withdraw("c"), :list(c)])
     == [:withdrawn("a"), :arrived(c)]
 }
 
 test "a home is displaced by the first that beats it at today's price" {
   (e, f) = (home("e", 750, 250), home("f", 760, 260))
-  expect changes_after([:list(f), :list(e), :reprice("b", 790)])
+  expect news_since_mark([:list(f), :list(e), :reprice("b", 790)])
     == [:displaced("b", "e"), :arrived(e), :arrived(f)]
 }
 
-test "the changes since each remembered event are the model's" (seed: u32) {
+test "the news since each remembered event is the model's" (seed: u32) {
   var rng = random.new(seed), world = World.new(), market = Market.new()
   history = rng.between(1, 40)
   for _ in 0..5 {
@@ -189,8 +189,8 @@ test "the changes since each remembered event are the model's" (seed: u32) {
     wish = model.random_wish(edit rng)
     feed = Feed(market, search_in(wish.request()), 99)
     for mark in max(feed.last_event - history, 0)..=feed.last_event {
-      news = feed.changes_since(market, mark)
-      expect lines(reply.changes(feed.last_event, news, feed.search)) == wish.changes(world, mark)
+      news = feed.news_since(market, mark)
+      expect lines(reply.resumed(feed.last_event, news, feed.search)) == wish.changes(world, mark)
     }
   }
 }

@@ -75,7 +75,7 @@ pub spec fn Notice.keeps_right(self, feed: Feed, market: Market) -> Bool {
 }
 
 // Each line is true, each home that joined or left the list has a line, and no home has two.
-pub spec fn tells_the_change(
+pub spec fn tells_news_at(
   news: [News],
   market: Market,
   event: EventNumber,
@@ -101,7 +101,7 @@ pub proof fn reader_has_the_list(
   event: EventNumber,
   search: Search,
 ) {
-  require market.is_valid(), event > 0, tells_the_change(news, market, event, search)
+  require market.is_valid(), event > 0, tells_news_at(news, market, event, search)
 
   spec is_added = any line in news { line.added_home() == home }
   spec is_kept = is_on_list(home, market, event - 1, search)
@@ -124,7 +124,7 @@ pub proof fn notice_names_nothing_ruled_out(
   event: EventNumber,
   search: Search,
 ) {
-  require market.is_valid(), tells_the_change(news, market, event, search)
+  require market.is_valid(), tells_news_at(news, market, event, search)
   claim every line in news { not line.names_any(search.ruled_out) }
 }
 

@@ -202,7 +202,7 @@ proof fn quiet_event_is_no_news(
   require identical(after, Lookout { ..before, last_event: number, rivals: after.rivals })
   require after.rivals == rivals_after(before.rivals, gone, come)
 
-  claim after.vouches_for(feed, market) and tells_the_change([], market, number, feed.search)
+  claim after.vouches_for(feed, market) and tells_news_at([], market, number, feed.search)
 
   prove are_contenders(before.rivals, market, number - 1, feed.search)
   prove is_gone(gone, market, number, feed.search)

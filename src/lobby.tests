@@ -1,5 +1,5 @@
 import ./feed { Feed }
-import ./market { Limits }
+import ./market { Capacity }
 import ./request
 import ./samples { home }
 
@@ -10,9 +10,9 @@ fn lookout_for(market: Market, terms: Str) -> Lookout {
   Feed(market, search, 99).lookout()
 }
 
-fn list_at(edit market: Market, prices: [Int], limits: Limits = Limits {}) {
+fn list_at(edit market: Market, prices: [Int], capacity: Capacity = Capacity {}) {
   for price in prices {
-    market.apply("ann", :list(home("m{price}", price, 100)), limits)
+    market.apply("ann", :list(home("m{price}", price, 100)), capacity)
   }
 }
 
@@ -48,7 +48,7 @@ test "no event is skipped once the market has forgotten it" {
   list_at(edit market, [500])
   seat = enter(lookout_for(market, "price<=500 min:price"))
   market.apply("ann", :sell("m500"))
-  list_at(edit market, [900], Limits { history: 1 })
+  list_at(edit market, [900], Capacity { history: 1 })
   _ = Lobby.move_on(market)
   expect seat.is_due() and seat.leave().last_event == 1
 }

@@ -44,7 +44,7 @@ pub fn Lookout.skip_if_quiet(edit self, record: EventRecord) -> Bool {
   claim every feed: Feed {
     every market: Market {
       if result and market.is_valid() and market.had(record) and was.vouches_for(feed, market) {
-        @vouches_for(feed, market) and tells_the_change([], market, record.event, feed.search)
+        @vouches_for(feed, market) and tells_news_at([], market, record.event, feed.search)
       }
     }
   }
@@ -57,7 +57,7 @@ pub fn Lookout.skip_if_quiet(edit self, record: EventRecord) -> Bool {
   prove every feed: Feed {
     every market: Market {
       if market.is_valid() and market.had(record) and was.vouches_for(feed, market) {
-        @vouches_for(feed, market) and tells_the_change([], market, record.event, feed.search)
+        @vouches_for(feed, market) and tells_news_at([], market, record.event, feed.search)
       }
     }
   } by {

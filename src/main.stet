@@ -106,7 +106,7 @@ fn main() {
   options = cli.read<Options>("unbeaten")
   settings = talk.Settings {
     tokens: tokens.from_env(),
-    market_limits: market.Limits { history: options.history },
+    capacity: market.Capacity { history: options.history },
     max_list_size: options.max_list,
     max_saved: options.max_saved,
   }

@@ -12,11 +12,12 @@ import ./saved_searches { SavedSearches }
 
 pub type HistorySize = Int where 1 <= it <= 100_000
 
-pub data Limits {
+pub data Capacity {
   homes: Size = 100_000,          // How many may be available at once.
   history: HistorySize = 10_000,  // How many of the latest events are remembered.
 }
 
+// What an agent asks for.
 pub type Change = list(Home) | reprice(HomeId, Price) | sell(HomeId) | withdraw(HomeId)
 
 // Each change to the market is an event, and events are numbered from 1.
@@ -98,7 +99,7 @@ pub fn Market.new() -> Market { Market {} }
 // ## Changes
 
 // Makes one event, unless the change is to the price that the home already has.
-pub fn Market.apply(edit self, agent: Str, change: Change, limits: Limits = Limits {}) {
+pub fn Market.apply(edit self, agent: Str, change: Change, capacity: Capacity = Capacity {}) {
   spec before = (old self)
   spec was_valid = before.is_valid()
   claim if was_valid { @is_valid() and @keeps_past_of(before) }
@@ -108,7 +109,7 @@ pub fn Market.apply(edit self, agent: Str, change: Change, limits: Limits = Limi
   claim if was_valid {
     succeeds
       == if change is :list(home) {
-        before.home_count < limits.homes
+        before.home_count < capacity.homes
           and every number: OfferNumber { before.open_offer(number)?.home.id != home.id }
       } else {
         any number: OfferNumber {
@@ -136,7 +137,7 @@ pub fn Market.apply(edit self, agent: Str, change: Change, limits: Limits = Limi
   match change {
     :list(home) => {
       if @offers.count_by(it => it.available, home.id) > 0 { fail Rejection.exists }
-      if @home_count >= limits.homes { fail Rejection.full }
+      if @home_count >= capacity.homes { fail Rejection.full }
       @make_offer(event, Offer { home, agent })
     }
     :reprice(id, price) => {
@@ -155,7 +156,7 @@ pub fn Market.apply(edit self, agent: Str, change: Change, limits: Limits = Limi
   prove if was_valid { @keeps_past_of(before) }
   prove if was_valid { @shows(before, agent, change) }
   spec changed = self
-  @forget_old_events(limits.history)
+  @forget_old_events(capacity.history)
   prove if was_valid { @is_valid() and @keeps_past_of(changed) } by {
     forgetting_is_safe(changed, self)
   }

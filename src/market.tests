@@ -1,9 +1,9 @@
 import random
 import ./samples { home }
 
-fn market_of(changes: [Change], limits: Limits = Limits {}) -> Market {
+fn market_of(changes: [Change], capacity: Capacity = Capacity {}) -> Market {
   var market = Market.new()
-  for change in changes { market.apply("ann", change, limits) }
+  for change in changes { market.apply("ann", change, capacity) }
   market
 }
 
@@ -13,17 +13,17 @@ fn Market.prices_after(self, event: EventNumber) -> Text {
 }
 
 test "a full market takes no more homes until one is sold or withdrawn" {
-  limits = Limits { homes: 1 }
-  var market = market_of([:list(home("a", 1, 1)), :reprice("a", 2)], limits)
-  expect market.apply("ann", :list(home("b", 1, 1)), limits) fails :full
-  market.apply("ann", each(Change.sell("a"), :withdraw("a")), limits)
-  expect market.apply("ann", :list(home("b", 1, 1)), limits) succeeds
+  capacity = Capacity { homes: 1 }
+  var market = market_of([:list(home("a", 1, 1)), :reprice("a", 2)], capacity)
+  expect market.apply("ann", :list(home("b", 1, 1)), capacity) fails :full
+  market.apply("ann", each(Change.sell("a"), :withdraw("a")), capacity)
+  expect market.apply("ann", :list(home("b", 1, 1)), capacity) succeeds
 }
 
 // With four ids and two agents, many of the changes are refused.
 test "after any changes, a market is full just when it has its limit of homes" (seed: u32) {
   var rng = random.new(seed), market = Market.new()
-  limits = Limits { homes: rng.between(1, 3), history: rng.between(1, 5) }
+  capacity = Capacity { homes: rng.between(1, 3), history: rng.between(1, 5) }
   for _ in 0..60 {
     (id, price) = ("m{rng.below(4)}", rng.between(1, 2))
     changes: List<Change> = [
@@ -33,14 +33,14 @@ test "after any changes, a market is full just when it has its limit of homes" (
       :withdraw(id),
     ]
     agent = if rng.chance(0.5) { "ann" } else { "bob" }
-    market.apply(agent, changes[rng.below(4)], limits) catch Rejection(_) {}
+    market.apply(agent, changes[rng.below(4)], capacity) catch Rejection(_) {}
 
     available = market.offers.all().values().count(offer => offer.end is none)
     var trial = copy market
-    if available < limits.homes {
-      expect trial.apply("ann", :list(home("new", 1, 1)), limits) succeeds
+    if available < capacity.homes {
+      expect trial.apply("ann", :list(home("new", 1, 1)), capacity) succeeds
     } else {
-      expect trial.apply("ann", :list(home("new", 1, 1)), limits) fails :full
+      expect trial.apply("ann", :list(home("new", 1, 1)), capacity) fails :full
     }
   }
 }
@@ -74,7 +74,7 @@ test "the market can be seen as it was after each event" {
 }
 
 test "old events are forgotten, along with the offers that they ended" {
-  market = market_of(story, Limits { history: 3 })
+  market = market_of(story, Capacity { history: 3 })
   expect not market.remembers(2) and market.remembers(3)
   expect market.prices_after(3) == "b=7 a=4"
   expect market.offers.all().keys() == [2, 3, 5]
@@ -93,7 +93,7 @@ fn Market.tamper(edit self, number: OfferNumber, make_edit: fn(edit Offer)) {
 }
 
 test "the store refuses a change that would rewrite the past" {
-  expect is_allowed(market => market.apply("ann", :reprice("b", 9), Limits { history: 1 }))
+  expect is_allowed(market => market.apply("ann", :reprice("b", 9), Capacity { history: 1 }))
   expect not is_allowed(market => market.offers.remove(each(2, 5)))
   expect not is_allowed(market => market.tamper(5, offer => { offer.home.price = 9 }))
   expect not is_allowed(market => market.tamper(3, offer => { offer.end = none }))

@@ -369,7 +369,7 @@ proof fn parts_share_no_id(effect: Effect, state: Market, search: Search) {
   }
 }
 
-proof fn parts_tell_the_change(
+proof fn parts_tell_news_at(
   news: [News],
   own: [News],
   displaced: [News],
@@ -387,7 +387,7 @@ proof fn parts_tell_the_change(
 
   require identical(news, own + displaced + resurfaced)
 
-  claim tells_the_change(news, market, event, search)
+  claim tells_news_at(news, market, event, search)
 
   ours = effect.own_entries() + effect.displaced()
   parts_share_no_id(effect, market, search)
@@ -420,7 +420,7 @@ proof fn all_parts_suffice(
   require every entry in effect.difference.removed { entries.has(entry) }
   require every entry in effect.difference.added { entries.has(entry) }
 
-  claim tells_the_change(news, market, event, search)
+  claim tells_news_at(news, market, event, search)
 
   prove every offer: OfferNumber {
     if belongs(market, event - 1, search, offer) != belongs(market, event, search, offer) {

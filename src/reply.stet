@@ -37,7 +37,7 @@ pub fn ended(reason: Rejection) -> Text { "ENDED {reason.name} {reason.explanati
 pub type ListKind =
   | asked             // They sent SUBSCRIBE or SHOW.
   | saved(key: Text)  // They sent SAVE.
-  | resumed           // They sent RESUME, and their mark is older than the history.
+  | old_mark          // They sent RESUME, and their mark is older than the history.
   | reset             // They fell further behind than the history.
 
 pub fn whole_list(kind: ListKind, feed: Feed, market: Market) -> Text {
@@ -46,7 +46,7 @@ pub fn whole_list(kind: ListKind, feed: Feed, market: Market) -> Text {
   var text = match kind {
     :asked => "OK {event} {count}\n"
     :saved(key) => "OK {event} {count} key={key}\n"
-    :resumed => "OK {event} {count} whole\n"
+    :old_mark => "OK {event} {count} whole\n"
     :reset => "RESET {event} {count}\n"
   }
 
@@ -60,8 +60,8 @@ pub fn notice(told: Notice, search: Search) -> Text {
   with_news("NOTICE {told.event} {told.news.size}\n", told.news, search)
 }
 
-// What has changed between a buyer's mark and this event.
-pub fn changes(event: EventNumber, news: [News], search: Search) -> Text {
+// The reply to RESUME, with the news between a buyer's mark and this event.
+pub fn resumed(event: EventNumber, news: [News], search: Search) -> Text {
   with_news("OK {event} {news.size} changes\n", news, search)
 }
 

@@ -1,4 +1,4 @@
-// Handles one connection. A change gets its reply only once it's on disk.
+// Handles one connection. A request that saves anything gets its reply only once it's on disk.
 import error
 import net
 import server/auth_throttle
@@ -50,7 +50,7 @@ pub fn Audience.listener_options(self) -> listener.Options {
 
 pub data Settings {
   tokens: config.Tokens,
-  market_limits: market.Limits,
+  capacity: market.Capacity,
   max_list_size: Size,
   max_saved: Size,
 }
@@ -129,7 +129,7 @@ fn Session.respond(
     }
     :change(change) => {
       agent = @agent else fail Rejection.not_agent
-      reply.confirmed(save_change(agent, change, settings.market_limits))
+      reply.confirmed(save_change(agent, change, settings.capacity))
     }
     :subscribe(search) => @buyer.subscribe(edit connection, search)
     :show => @buyer.show(edit connection)
@@ -142,11 +142,11 @@ fn Session.respond(
 }
 
 // Returns the market's last event, once the change is on disk.
-fn save_change(agent: Str, change: Change, limits: market.Limits) -> EventNumber {
+fn save_change(agent: Str, change: Change, capacity: market.Capacity) -> EventNumber {
   claim before market.Market.apply(_, name, made, _) { name == agent and made == change }
 
   database.change(rules.no_caller(), (state, _) => {
-    state.apply(agent, change, limits)
+    state.apply(agent, change, capacity)
     state.last_event
   })
 }

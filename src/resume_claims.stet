@@ -1,8 +1,8 @@
-// What the changes since a mark have to be, in the ticket's words. None of this is built.
+// What the news since a mark has to be, in the ticket's words. None of this is built.
 part of feed
 
-// Each line is true, each change to the list has its line, and no home has two.
-pub spec fn tells_changes_since(
+// Each line is true, each difference between the lists has its line, and no home has two.
+pub spec fn tells_news_since(
   news: [News],
   market: Market,
   mark: EventNumber,
@@ -129,7 +129,7 @@ spec fn had_same_price(offer: OfferNumber, market: Market, mark: EventNumber) ->
   }
 }
 
-// ## Reading the changes
+// ## Reading the news
 
 // So a buyer who drops the homes that left from their old list, and then puts in those that came,
 // never misses a home, and never keeps one that's gone or beaten.
@@ -166,12 +166,12 @@ pub proof fn reader_catches_up(
 }
 
 // Nor are they told of a home that they've ruled out.
-pub proof fn changes_name_nothing_ruled_out(
+pub proof fn resume_names_nothing_ruled_out(
   news: [News],
   market: Market,
   mark: EventNumber,
   search: Search,
 ) {
-  require market.is_valid(), tells_changes_since(news, market, mark, search)
+  require market.is_valid(), tells_news_since(news, market, mark, search)
   claim every line in news { not line.names_any(search.ruled_out) }
 }

@@ -1,12 +1,13 @@
-// The net difference between a buyer's list at their mark and their list now.
+// The news since a mark, which RESUME tells. It's the net difference between a buyer's list at
+// their mark and their list now.
 part of feed
 
 // The homes that left come first, in the old list's order, and then the rest in the new list's.
-pub fn Feed.changes_since(self, market: Market, mark: EventNumber) -> List<News> {
+pub fn Feed.news_since(self, market: Market, mark: EventNumber) -> List<News> {
   require market.remembers(mark), @last_event == market.last_event
 
   spec is_in_step = market.is_valid() and @is_right_for(market)
-  claim if is_in_step { tells_changes_since(result, market, mark, @search) }
+  claim if is_in_step { tells_news_since(result, market, mark, @search) }
 
   lists = Lists {
     search: @search,
@@ -27,8 +28,8 @@ pub fn Feed.changes_since(self, market: Market, mark: EventNumber) -> List<News>
   spec first = left
   spec second = came
   news = left + came
-  prove if is_in_step { tells_changes_since(news, market, mark, @search) } by {
-    parts_tell_changes(news, first, second, market, mark, @search)
+  prove if is_in_step { tells_news_since(news, market, mark, @search) } by {
+    parts_tell_news_since(news, first, second, market, mark, @search)
   }
 
   news

@@ -1,4 +1,4 @@
-// Why the changes since a mark are right. None of this is built.
+// Why the news since a mark is right. None of this is built.
 part of feed
 
 // ## A list without its rivals
@@ -137,7 +137,7 @@ proof fn news_of_list_is_all(
   }
 }
 
-proof fn parts_tell_changes(
+proof fn parts_tell_news_since(
   news: [News],
   left: [News],
   came: [News],
@@ -147,12 +147,12 @@ proof fn parts_tell_changes(
 ) {
   require tells_what_left(left, market, mark, search), tells_what_came(came, market, mark, search)
   require identical(news, left + came)
-  claim tells_changes_since(news, market, mark, search)
+  claim tells_news_since(news, market, mark, search)
 
   prove identical(news[..left.size], left) and identical(news[left.size..], came)
 }
 
-// ## Reading the changes
+// ## Reading the news
 
 proof fn lines_match_offers(
   left: [News],
