@@ -1,4 +1,4 @@
-// What a buyer's list has to be, in the spec's words. None of this is built.
+// For the prover: what a buyer's list and notices have to be, by SPEC.md and README.md.
 part of feed
 
 // Just after the event, the offer's home was available, was within the buyer's limits, and wasn't

@@ -1,4 +1,4 @@
-// How the homes of the market correspond to the entries of frontier.stet. None of this is built.
+// For the prover: how the homes of the market correspond to the entries of frontier.stet.
 part of feed
 
 spec fn has_offer(entries: [Entry], offer: Int) -> Bool {

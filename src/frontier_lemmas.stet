@@ -1,4 +1,4 @@
-// Why the shortcuts in frontier.stet are right. None of this is built.
+// For the prover: why the shortcuts in frontier.stet are right.
 part of frontier
 
 proof fn winner_costs_less(a: Entry, b: Entry) {

@@ -1,4 +1,4 @@
-// The terms in which claims speak of the market. None of this is built.
+// For the prover: the terms in which claims speak of the market.
 part of market
 
 // An offer's home, unless the offer has been forgotten.

@@ -1,4 +1,4 @@
-// Why a notice tells just the change to a list. None of this is built.
+// For the prover: why a notice tells just what its event did to a list.
 part of feed
 
 // The difference has just the offers that left the list and those that joined it.

@@ -1,4 +1,4 @@
-// What the news since a mark has to be, in the ticket's words. None of this is built.
+// For the prover: what the news since a mark has to be, as README.md describes RESUME.
 part of feed
 
 // Each line is true, each difference between the lists has its line, and no home has two.

@@ -1,4 +1,4 @@
-// Why the news since a mark is right. None of this is built.
+// For the prover: why the news since a mark is right.
 part of feed
 
 // ## A list without its rivals
