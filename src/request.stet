@@ -19,30 +19,51 @@ pub type Request =
   | seen(EventNumber)
   | forget(KeyHash)
 
-fn is_command(word: [u8]) -> Bool {
-  word is "AGENT" | "LIST" | "PRICE" | "SOLD" | "WITHDRAW"
-    or word is "SUBSCRIBE" | "SHOW" | "UNSUBSCRIBE" | "SAVE" | "RESUME" | "SEEN" | "FORGET"
+// The word that a request begins with.
+table Command | word: Str {
+  agent       | "AGENT"
+  list        | "LIST"
+  price       | "PRICE"
+  sold        | "SOLD"
+  withdraw    | "WITHDRAW"
+  subscribe   | "SUBSCRIBE"
+  show        | "SHOW"
+  unsubscribe | "UNSUBSCRIBE"
+  save        | "SAVE"
+  resume      | "RESUME"
+  seen        | "SEEN"
+  forget      | "FORGET"
 }
 
+// The command is found first, so that only a line with a known one can get `bad_text`.
 pub fn parse(line: [u8]) -> Request {
-  if not (line.words().first() is some(first) and is_command(first)) { fail Rejection.unknown }
+  first = line.words().first() else fail Rejection.unknown
+  command = Command.all.first_where(it => it.word == first) else fail Rejection.unknown
   text = line.utf8() else fail Rejection.bad_text
   words = text.words().list()
-  match words {
-    ["AGENT", token] => :sign_in(token)
-    ["LIST", ..] => :change(:list(parse_listing(text)))
-    ["PRICE", id, price] => :change(:reprice(parse_id(id), parse_price(price)))
-    ["SOLD", id] => :change(:sell(parse_id(id)))
-    ["WITHDRAW", id] => :change(:withdraw(parse_id(id)))
-    ["SUBSCRIBE", ..] => :subscribe(parse_search(words[1..]))
-    ["SHOW"] => :show
-    ["UNSUBSCRIBE"] => :unsubscribe
-    ["SAVE", ..] => :save(parse_search(words[1..]))
-    ["RESUME", key] => :resume(parse_key(key))
-    ["SEEN", event] => :seen(parse_number(event))
-    ["FORGET", key] => :forget(parse_key(key))
-    else => fail Rejection.syntax
+  arguments = words[1..]
+  match command {
+    :agent => :sign_in(only_word(arguments))
+    :list => :change(:list(parse_listing(text)))
+    :price => {
+      [id, price] = arguments else fail Rejection.syntax
+      :change(:reprice(parse_id(id), parse_price(price)))
+    }
+    :sold => :change(:sell(parse_id(only_word(arguments))))
+    :withdraw => :change(:withdraw(parse_id(only_word(arguments))))
+    :subscribe => :subscribe(parse_search(arguments))
+    :show => if arguments.is_empty() { :show } else { fail Rejection.syntax }
+    :unsubscribe => if arguments.is_empty() { :unsubscribe } else { fail Rejection.syntax }
+    :save => :save(parse_search(arguments))
+    :resume => :resume(parse_key(only_word(arguments)))
+    :seen => :seen(parse_number(only_word(arguments)))
+    :forget => :forget(parse_key(only_word(arguments)))
   }
+}
+
+fn only_word(arguments: [Str]) -> Str {
+  [word] = arguments else fail Rejection.syntax
+  word
 }
 
 // The address comes last, because it may have spaces.

@@ -61,6 +61,8 @@ expect parse("WITHDRAW m-1") == :change(:withdraw("m-1"))
 expect parse("PRICE m-1 0") fails :bad_number
 expect parse(concat(["SOLD m-", [0xff]])) fails :bad_text
 expect parse("SOLD m-1 m-2") fails :syntax
+expect parse(each("AGENT", "PRICE", "SOLD", "WITHDRAW") + each("", " 1 2 3")) fails :syntax
+expect parse(each("PRICE m-1", "SHOW all", "UNSUBSCRIBE all")) fails :syntax
 
 test "a search has limits and preferences, in any order" {
   work = Measure.distance(Place { latitude: 47.6, longitude: -122.3 })
