@@ -5,6 +5,8 @@ import server/config
 import ./request
 
 const min_token_size = 16
+const sign_in_prefix = "AGENT "
+const max_token_size = request.max_line_size - sign_in_prefix.size
 
 // The library accepts tokens that the broker can't, and keeps just their hashes, so they're checked
 // here.
@@ -15,9 +17,11 @@ pub fn from_env() -> config.Tokens {
   }
 
   if not tokens.all(token => can_be_sent(token)) {
+    // A log line would put quotes around the result of `with_commas`.
+    limit: LogLine = "{max_token_size / 1_000},{(max_token_size % 1_000).zero_pad(3)}"
     fail config.invalid(
       "AGENTS",
-      "each token has to fit in an AGENT request, with no spaces or other whitespace, and at most 4,090 bytes",
+      "each token has to fit in an AGENT request, with no spaces or other whitespace, and at most {limit} bytes",
     )
   }
 
@@ -39,7 +43,6 @@ fn tokens_in(setting: Str) -> List<Text> {
 pub fn is_short(token: Str) -> Bool { token.size < min_token_size }
 
 fn can_be_sent(token: Str) -> Bool {
-  line = "AGENT {token}"
-  parsed = request.parse(line) catch _ { return false }
-  line.size <= request.max_line_size and parsed == :sign_in(token)
+  parsed = request.parse(sign_in_prefix + token) catch _ { return false }
+  token.size <= max_token_size and parsed == :sign_in(token)
 }
