@@ -1,8 +1,8 @@
 #!/usr/bin/env python3
 """Checks that 64 agents still fit once buyers have filled a broker that may have 1,024 open files."""
-from broker import AGENT_PORT, Client, allow_few_files, new_agent, start_server
+from broker import AGENT_PORT, Client, allow_few_files, home, new_agent, start_server
 
-ELM = "elm price=550000 area=1200 beds=3 baths=1 year=1962 at=47.66,-122.35 address=12 Elm St"
+ELM = home("elm")
 
 server = start_server("--agent-listen", f"127.0.0.1:{AGENT_PORT}", preexec_fn=allow_few_files)
 try:

@@ -48,6 +48,15 @@ def prices_in(lines):
     return {words[1]: int(words[2].removeprefix("price=")) for words in map(str.split, lines)}
 
 
+def home(id, price=300, area=100, beds=3, *, baths=1, year=1990, at="47.6,-122.3", address="1 Main St"):
+    """A home's id and facts, as an agent lists them and a buyer is sent them."""
+    return f"{id} price={price} area={area} beds={beds} baths={baths} year={year} at={at} address={address}"
+
+
+def listing(*facts, **named_facts):
+    return f"LIST {home(*facts, **named_facts)}"
+
+
 def allow_few_files():
     resource.setrlimit(resource.RLIMIT_NOFILE, (1024, 1024))
 

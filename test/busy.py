@@ -9,17 +9,13 @@ import time
 from collections import Counter
 from concurrent.futures import ThreadPoolExecutor
 
-from broker import Client, new_agent, publish, start_server
+from broker import Client, listing, new_agent, publish, start_server
 
 BUYERS = 400
 HOMES = 4_999  # Each is on every list in the crowd, which leaves room for one more.
 
 # Every home is at one place, so the distances only make a line slower to write.
 SEARCH = "beds<=0 min:price max:area " + " ".join(f"min:distance({north},0)" for north in range(6))
-
-
-def listing(id, price, area, beds=0):
-    return f"LIST {id} price={price} area={area} beds={beds} baths=1 year=1990 at=47,-122 address=1 Elm St"
 
 
 def read_from_all(crowd, line_count):
@@ -121,7 +117,7 @@ def ending(buyer):
 
 server = start_server()
 try:
-    publish([listing(f"m{i}", 1000 + i, 1000 + i) for i in range(HOMES)])
+    publish([listing(f"m{i}", 1000 + i, 1000 + i, beds=0) for i in range(HOMES)])
     agent, crowd = new_agent(), [Client() for _ in range(BUYERS)]
 
     # Only work of the crowd's own kind, from the crowd's own address, has to wait behind it.
@@ -139,7 +135,7 @@ try:
         check_served(during_requests, crowd, crowd, request, 1 + HOMES)
 
     # By turns, these displace all of the crowd's homes and bring them all back.
-    best = listing("best", 1, 9000)
+    best = listing("best", 1, 9000, beds=0)
     for change in [best, "PRICE best 9000", "PRICE best 1", "SOLD best", best, "WITHDRAW best"]:
         check_served(during_notices, crowd, [agent], change, 2 + HOMES)
         assert agent.line().startswith("OK ")

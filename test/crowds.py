@@ -12,7 +12,7 @@ from collections import deque
 from concurrent.futures import ThreadPoolExecutor
 from contextlib import suppress
 
-from broker import AGENT_PORT, PORT, allow_few_files, new_agent, publish, start_server
+from broker import AGENT_PORT, PORT, allow_few_files, listing, new_agent, publish, start_server
 
 HOMES = 100_000
 CROWD_SECONDS = 1
@@ -34,13 +34,6 @@ ARRIVALS = {
     "a stream from one address": (1_500, True, 1),
     "a stream from many": (1_500, True, 250),
 }
-
-
-def listing(i):
-    return (
-        f"LIST m{i} price={1_000 + i} area={1_000 + i % 500} beds=3 baths=1 year=1990"
-        f" at=47.{i % 997:03},-122.{i % 991:03} address=1 Elm St"
-    )
 
 
 def new_buyer(address, request):
@@ -75,7 +68,8 @@ resource.setrlimit(resource.RLIMIT_NOFILE, (2_048, most_files))
 
 server = start_server("--agent-listen", f"127.0.0.1:{AGENT_PORT}", preexec_fn=allow_few_files)
 try:
-    publish([listing(i) for i in range(HOMES)], port=AGENT_PORT)
+    places = [f"47.{i % 997:03},-122.{i % 991:03}" for i in range(HOMES)]
+    publish([listing(f"m{i}", 1_000 + i, 1_000 + i % 500, at=at) for i, at in enumerate(places)], port=AGENT_PORT)
     sold = 0
     for request, arrival in itertools.product(REQUESTS, ARRIVALS):
         print(f"{arrival}, sending {request}: ", end="", flush=True)

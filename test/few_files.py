@@ -1,6 +1,6 @@
 #!/usr/bin/env python3
 """Fills the built broker with buyers, when it may only have 1,024 open files."""
-from broker import Client, allow_few_files, new_agent, start_server
+from broker import Client, allow_few_files, listing, new_agent, start_server
 
 server = start_server(preexec_fn=allow_few_files)
 try:
@@ -11,7 +11,7 @@ try:
     assert len(buyers) > 1024 / 2, f"only {len(buyers)} buyers fit"  # Each needs just its socket.
 
     # A full broker still saves changes, and serves the clients that it has.
-    assert agent.ask("LIST a price=5 area=1 beds=1 baths=1 year=1990 at=47,-122 address=1 Elm St") == "OK 1"
+    assert agent.ask(listing("a")) == "OK 1"
     assert all(buyer.line() == "NOTICE 1 1" for buyer in buyers)
 finally:
     server.kill()

@@ -5,17 +5,22 @@ import random
 import time
 from contextlib import contextmanager
 
-from broker import Client, new_agent, prices_in, publish, start_server
+from broker import Client, listing, new_agent, prices_in, publish, start_server
 
 BUYERS = int(os.environ.get("BUYERS", 200))
 HOMES = 100_000
 
 
-def listing(id, price, area, rng):
-    return (
-        f"LIST {id} price={price} area={area} beds={1 + area // 900 + rng.randrange(2)}"
-        f" baths={rng.randint(1, 3)} year={rng.randint(1900, 2026)}"
-        f" at={rng.uniform(47, 48):.6f},{rng.uniform(-123, -122):.6f} address={id:x<200}"
+def random_listing(id, price, area, rng):
+    return listing(
+        id,
+        price,
+        area,
+        beds=1 + area // 900 + rng.randrange(2),
+        baths=rng.randint(1, 3),
+        year=rng.randint(1900, 2026),
+        at=f"{rng.uniform(47, 48):.6f},{rng.uniform(-123, -122):.6f}",
+        address=f"{id:x<200}",
     )
 
 
@@ -61,11 +66,11 @@ searches = ["min:price max:area"] + [
 
 server = start_server()
 try:
-    requests = [listing(id, price, area, rng) for id, (price, area) in homes.items()]
+    requests = [random_listing(id, price, area, rng) for id, (price, area) in homes.items()]
     with timed(f"list {HOMES} homes"):
         publish(requests)
     agent = new_agent()
-    assert agent.ask(listing("one-more", 1, 1, rng)).startswith("ERR full ")
+    assert agent.ask(random_listing("one-more", 1, 1, rng)).startswith("ERR full ")
 
     buyers = [Client() for _ in searches]
     with timed(f"subscribe {BUYERS} buyers"):

@@ -4,13 +4,9 @@ import os
 import resource
 from contextlib import suppress
 
-from broker import AGENT_PORT, Client, new_agent, publish, start_server
+from broker import AGENT_PORT, Client, listing, new_agent, publish, start_server
 
 HOMES = 4_000
-
-
-def listing(i):
-    return f"LIST m{i} price={1000 + i} area={1000 + i} beds=3 baths=1 year=1990 at=47,-122 address=1 Elm St"
 
 
 def gets_list(buyer):
@@ -29,7 +25,7 @@ resource.setrlimit(resource.RLIMIT_NOFILE, (2_048, most_files))
 os.environ["STET_MEMORY"] = "128M"
 server = start_server("--agent-listen", f"127.0.0.1:{AGENT_PORT}")
 try:
-    publish([listing(i) for i in range(HOMES)], port=AGENT_PORT)
+    publish([listing(f"m{i}", 1000 + i, 1000 + i) for i in range(HOMES)], port=AGENT_PORT)
     buyers, turned_away = [], 0
     while turned_away < 50:
         if gets_list(buyer := Client()):
@@ -40,7 +36,7 @@ try:
     assert len(buyers) >= 100
 
     agent = new_agent(AGENT_PORT)
-    replies = [agent.ask(listing(HOMES)), agent.ask("SOLD m0")]
+    replies = [agent.ask(listing("one-more")), agent.ask("SOLD m0")]
     assert replies == [f"OK {HOMES + 1}", f"OK {HOMES + 2}"], replies
 finally:
     server.kill()

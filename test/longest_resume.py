@@ -2,7 +2,7 @@
 """Resumes from a mark at which a full market was all on the list. --max-list doesn't limit that one."""
 import time
 
-from broker import Client, new_agent, publish, start_server
+from broker import Client, listing, new_agent, publish, start_server
 
 HOMES = 99_999  # That leaves room for the one that displaces them.
 
@@ -11,16 +11,11 @@ SEARCHES = {
     "trade-offs": "min:price max:area " + " ".join(f"min:distance({north},0)" for north in range(6)),
 }
 
-
-def listing(id, price, area, beds=1):
-    return f"LIST {id} price={price} area={area} beds={beds} baths=1 year=1990 at=47,-122 address=1 Elm St"
-
-
 server = start_server()
 try:
     keys = {name: Client().ask(f"SAVE {terms}").removeprefix("OK 0 0 key=") for name, terms in SEARCHES.items()}
     publish([listing(f"m{i}", 1000 + i, 1000 + i) for i in range(HOMES)])
-    assert new_agent().ask(listing("best", 1, 999_999, beds=2)) == f"OK {HOMES + 1}"
+    assert new_agent().ask(listing("best", 1, 999_999, beds=4)) == f"OK {HOMES + 1}"
 
     for name, key in keys.items():
         buyer = Client()

@@ -4,7 +4,7 @@ import threading
 import time
 from concurrent.futures import ThreadPoolExecutor
 
-from broker import AGENT_PORT, Client, new_agent, publish, start_server
+from broker import AGENT_PORT, Client, listing, new_agent, publish, start_server
 
 BUYERS = 500
 MAX_SAVED = 10_000
@@ -44,9 +44,7 @@ def start():
 
 server = start()
 try:
-    facts = "beds=3 baths=1 year=1990 at=47.6,-122.3 address=1 Main St"
-    listings = [f"LIST {id} price={price} area={area} {facts}" for id, price, area in HOMES]
-    publish(listings, connections=1, port=AGENT_PORT)
+    publish([listing(*facts) for facts in HOMES], connections=1, port=AGENT_PORT)
     first_key = Client().ask("SAVE price<=600 min:price max:area").removeprefix("OK 5 4 key=")
 
     crowd, stop, waits = [Client() for _ in range(BUYERS)], threading.Event(), []

@@ -9,7 +9,7 @@ import random
 import resource
 import time
 
-from broker import AGENT_PORT, Client, new_agent, start_server
+from broker import AGENT_PORT, Client, home, listing, new_agent, start_server
 
 BUYERS = 2_000
 CHANGES = 10_000
@@ -17,10 +17,6 @@ WALL_CLOCK = "WALL_CLOCK" in os.environ
 SALE_SECONDS = 1 if WALL_CLOCK else 4  # A sale's notices are worked out on all four cores.
 
 rng = random.Random(1)
-
-
-def home(id, price=300, beds=3, north=47.6):
-    return f"{id} price={price} area=100 beds={beds} baths=1 year=1990 at={north},-122.3 address=1 Main St"
 
 
 def seconds(server):
@@ -86,7 +82,7 @@ def random_changes():
         id, price = f"h{i % 100}", 100 + i
         if id not in available:
             available.add(id)
-            changes.append(f"LIST {home(id, price)}")
+            changes.append(listing(id, price))
         elif rng.random() < 0.5:
             changes.append(f"PRICE {id} {price}")
         else:
@@ -101,7 +97,7 @@ resource.setrlimit(resource.RLIMIT_NOFILE, (4_096, most_files))
 check_batch(
     "listings",
     requests=["SUBSCRIBE beds>=5 min:price"] * BUYERS,
-    changes=[f"LIST {home(f'h{i}')}" for i in range(CHANGES)],
+    changes=[listing(f"h{i}") for i in range(CHANGES)],
     connections=1,
     at_once=100,
     last_home=home("big", beds=5),
@@ -112,10 +108,10 @@ for name, connections in [("one-at-a-time", 1), ("many-connections", 50)]:
     check_batch(
         name,
         flags=["--history", "100"],
-        listed=[home("best", price=1, beds=5, north=48.6)],
+        listed=[home("best", price=1, beds=5, at="48.6,-122.3")],
         requests=[random_request() for _ in range(BUYERS)],
         changes=random_changes(),
         connections=connections,
         at_once=connections,
-        last_home=home("twin", price=1, beds=5, north=48.6),
+        last_home=home("twin", price=1, beds=5, at="48.6,-122.3"),
     )
