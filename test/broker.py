@@ -11,6 +11,7 @@ from concurrent.futures import ThreadPoolExecutor
 PORT = int(os.environ["PORT"])
 AGENT_PORT = PORT + 1
 TOKEN = "0123456789abcdef0123456789abcdef"
+FEW_FILES = 1_024
 
 
 class Client:
@@ -57,16 +58,34 @@ def listing(*facts, **named_facts):
     return f"LIST {home(*facts, **named_facts)}"
 
 
-def allow_few_files():
-    resource.setrlimit(resource.RLIMIT_NOFILE, (1024, 1024))
+def allow_open_files(count):
+    """Sets this script's own limit, so that it can open that many connections."""
+    _, most = resource.getrlimit(resource.RLIMIT_NOFILE)
+    resource.setrlimit(resource.RLIMIT_NOFILE, (count, most))
 
 
-def start_server(*flags, **options):
-    command = [os.environ["PROGRAM"], "--listen", f"127.0.0.1:{PORT}", *flags]
-    environment = {**os.environ, "AGENTS": f"ann:{TOKEN}"}
-    server = subprocess.Popen(command, env=environment, stdout=subprocess.PIPE, **options)
-    assert server.stdout.readline().startswith(b"listening")
-    return server
+def limit_to_few_files():
+    resource.setrlimit(resource.RLIMIT_NOFILE, (FEW_FILES, FEW_FILES))
+
+
+class Broker(subprocess.Popen):
+    """A broker that has started listening. It's killed at the end of its `with` block."""
+
+    def __init__(self, *flags, two_ports=False, few_files=False, **variables):
+        command = [os.environ["PROGRAM"], "--listen", f"127.0.0.1:{PORT}", *flags]
+        if two_ports:
+            command += ["--agent-listen", f"127.0.0.1:{AGENT_PORT}"]
+        super().__init__(
+            command,
+            env={**os.environ, "AGENTS": f"ann:{TOKEN}", **variables},
+            stdout=subprocess.PIPE,
+            preexec_fn=limit_to_few_files if few_files else None,
+        )
+        assert self.stdout.readline().startswith(b"listening")
+
+    def __exit__(self, *failure):
+        self.kill()
+        super().__exit__(*failure)
 
 
 def new_agent(port=PORT):
@@ -74,6 +93,16 @@ def new_agent(port=PORT):
     reply = agent.ask(f"AGENT {TOKEN}")
     assert reply == "OK ann", reply
     return agent
+
+
+def fill_with_buyers(first_line, *homes):
+    """Subscribes buyers until one is turned away, and returns the rest. Each has to get that list."""
+    buyers = []
+    while (reply := (buyer := Client()).ask("SUBSCRIBE min:price")) == first_line:
+        assert [buyer.line() for _ in homes] == [f"HOME {facts}" for facts in homes]
+        buyers.append(buyer)
+    assert reply == "BYE full", reply
+    return buyers
 
 
 def publish(requests, connections=50, port=PORT):

@@ -9,7 +9,7 @@ import time
 from collections import Counter
 from concurrent.futures import ThreadPoolExecutor
 
-from broker import Client, listing, new_agent, publish, start_server
+from broker import Broker, Client, listing, new_agent, publish
 
 BUYERS = 400
 HOMES = 4_999  # Each is on every list in the crowd, which leaves room for one more.
@@ -115,8 +115,7 @@ def ending(buyer):
     return "\n".join(lines[at:])
 
 
-server = start_server()
-try:
+with Broker() as broker:
     publish([listing(f"m{i}", 1000 + i, 1000 + i, beds=0) for i in range(HOMES)])
     agent, crowd = new_agent(), [Client() for _ in range(BUYERS)]
 
@@ -150,9 +149,7 @@ try:
     with ThreadPoolExecutor(len(clients)) as pool:
         reading = pool.map(ending, clients)
         time.sleep(1)
-        server.terminate()
+        broker.terminate()
         endings = Counter(reading)
     assert endings == {"BYE draining": len(clients)}, endings
-    assert server.wait(20) == 0
-finally:
-    server.kill()
+    assert broker.wait(20) == 0

@@ -4,7 +4,6 @@
 The market is full, the broker may have 1,024 open files, and each crowd is more than fits.
 """
 import itertools
-import resource
 import socket
 import struct
 import time
@@ -12,7 +11,7 @@ from collections import deque
 from concurrent.futures import ThreadPoolExecutor
 from contextlib import suppress
 
-from broker import AGENT_PORT, PORT, allow_few_files, listing, new_agent, publish, start_server
+from broker import AGENT_PORT, PORT, Broker, allow_open_files, listing, new_agent, publish
 
 HOMES = 100_000
 CROWD_SECONDS = 1
@@ -63,11 +62,8 @@ def run_crowd(request, size, is_stream, address_count):
         buyer.close()
 
 
-_, most_files = resource.getrlimit(resource.RLIMIT_NOFILE)
-resource.setrlimit(resource.RLIMIT_NOFILE, (2_048, most_files))
-
-server = start_server("--agent-listen", f"127.0.0.1:{AGENT_PORT}", preexec_fn=allow_few_files)
-try:
+allow_open_files(2_048)
+with Broker(two_ports=True, few_files=True):
     places = [f"47.{i % 997:03},-122.{i % 991:03}" for i in range(HOMES)]
     publish([listing(f"m{i}", 1_000 + i, 1_000 + i % 500, at=at) for i, at in enumerate(places)], port=AGENT_PORT)
     sold = 0
@@ -86,5 +82,3 @@ try:
             crowd.result()
         print(f"{len(waits)} sales, the slowest in {max(waits):.2f} s")
         assert max(waits) < 5, "the agent was held up"
-finally:
-    server.kill()

@@ -5,7 +5,7 @@ import random
 import time
 from contextlib import contextmanager
 
-from broker import Client, listing, new_agent, prices_in, publish, start_server
+from broker import Broker, Client, listing, new_agent, prices_in, publish
 
 BUYERS = int(os.environ.get("BUYERS", 200))
 HOMES = 100_000
@@ -64,8 +64,7 @@ searches = ["min:price max:area"] + [
     for _ in range(BUYERS - 1)
 ]
 
-server = start_server()
-try:
+with Broker():
     requests = [random_listing(id, price, area, rng) for id, (price, area) in homes.items()]
     with timed(f"list {HOMES} homes"):
         publish(requests)
@@ -117,17 +116,14 @@ try:
         buyer.send(f"SUBSCRIBE {limits} price<={budget} {near_all}")
         assert 4900 < len(buyer.read_list()) <= 5000
 
-    server.kill()
-    server.wait()
-    with timed("start again after a kill"):
-        server = start_server()
+with timed("start again after a kill"):
+    broker = Broker()
+with broker:
     buyers = [Client() for _ in searches]
     for buyer, search in zip(buyers, searches):
         buyer.send(f"SUBSCRIBE {search}")
     assert [buyer.read_list() for buyer in buyers] == lists
 
-    server.terminate()
-    assert server.wait(20) == 0
+    broker.terminate()
+    assert broker.wait(20) == 0
     assert buyers[0].line() == "BYE draining"
-finally:
-    server.kill()

@@ -1,10 +1,8 @@
 #!/usr/bin/env python3
 """Checks that an agent can list and sell once buyers' long lists have used up the broker's memory."""
-import os
-import resource
 from contextlib import suppress
 
-from broker import AGENT_PORT, Client, listing, new_agent, publish, start_server
+from broker import AGENT_PORT, Broker, Client, allow_open_files, listing, new_agent, publish
 
 HOMES = 4_000
 
@@ -19,12 +17,8 @@ def gets_list(buyer):
     return False
 
 
-_, most_files = resource.getrlimit(resource.RLIMIT_NOFILE)
-resource.setrlimit(resource.RLIMIT_NOFILE, (2_048, most_files))
-
-os.environ["STET_MEMORY"] = "128M"
-server = start_server("--agent-listen", f"127.0.0.1:{AGENT_PORT}")
-try:
+allow_open_files(2_048)
+with Broker(two_ports=True, STET_MEMORY="128M"):
     publish([listing(f"m{i}", 1000 + i, 1000 + i) for i in range(HOMES)], port=AGENT_PORT)
     buyers, turned_away = [], 0
     while turned_away < 50:
@@ -38,5 +32,3 @@ try:
     agent = new_agent(AGENT_PORT)
     replies = [agent.ask(listing("one-more")), agent.ask("SOLD m0")]
     assert replies == [f"OK {HOMES + 1}", f"OK {HOMES + 2}"], replies
-finally:
-    server.kill()

@@ -2,7 +2,7 @@
 """Resumes from a mark at which a full market was all on the list. --max-list doesn't limit that one."""
 import time
 
-from broker import Client, listing, new_agent, publish, start_server
+from broker import Broker, Client, listing, new_agent, publish
 
 HOMES = 99_999  # That leaves room for the one that displaces them.
 
@@ -11,8 +11,7 @@ SEARCHES = {
     "trade-offs": "min:price max:area " + " ".join(f"min:distance({north},0)" for north in range(6)),
 }
 
-server = start_server()
-try:
+with Broker():
     keys = {name: Client().ask(f"SAVE {terms}").removeprefix("OK 0 0 key=") for name, terms in SEARCHES.items()}
     publish([listing(f"m{i}", 1000 + i, 1000 + i) for i in range(HOMES)])
     assert new_agent().ask(listing("best", 1, 999_999, beds=4)) == f"OK {HOMES + 1}"
@@ -29,5 +28,3 @@ try:
         assert reply == f"OK {HOMES + 1} {HOMES + 1} changes", reply
         assert {buyer.line() for _ in range(HOMES)} == {f"DISPLACED m{i} by=best" for i in range(HOMES)}
         assert buyer.line().startswith("ARRIVED best ")
-finally:
-    server.kill()

@@ -4,7 +4,7 @@ import threading
 import time
 from concurrent.futures import ThreadPoolExecutor
 
-from broker import AGENT_PORT, Client, listing, new_agent, publish, start_server
+from broker import AGENT_PORT, Broker, Client, listing, new_agent, publish
 
 BUYERS = 500
 MAX_SAVED = 10_000
@@ -38,12 +38,7 @@ def churn(buyers, stop):
         ask_all(buyers, [f"FORGET {key}" for key in keys])
 
 
-def start():
-    return start_server("--agent-listen", f"127.0.0.1:{AGENT_PORT}")
-
-
-server = start()
-try:
+with Broker(two_ports=True):
     publish([listing(*facts) for facts in HOMES], connections=1, port=AGENT_PORT)
     first_key = Client().ask("SAVE price<=600 min:price max:area").removeprefix("OK 5 4 key=")
 
@@ -67,14 +62,11 @@ try:
 
     assert Client().ask(f"FORGET {first_key}") == "OK"
     batches = [save_all(crowd) for _ in range(MAX_SAVED // BUYERS)]
-    server.kill()
-    server.wait()
-    crowd.clear()
 
-    server = start()
+# That broker was killed with its buyers still connected.
+crowd.clear()
+with Broker(two_ports=True):
     assert Client().ask("SAVE min:price").startswith("ERR too_many ")
     crowd = [Client() for _ in range(BUYERS)]
     for keys in batches:
         assert set(ask_all(crowd, [f"RESUME {key}" for key in keys])) == {"OK 15 0 changes"}
-finally:
-    server.kill()

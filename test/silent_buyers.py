@@ -6,10 +6,9 @@ processor time, on all cores together. On an idle machine, set WALL_CLOCK=1 to c
 """
 import os
 import random
-import resource
 import time
 
-from broker import AGENT_PORT, Client, home, listing, new_agent, start_server
+from broker import AGENT_PORT, Broker, Client, allow_open_files, home, listing, new_agent
 
 BUYERS = 2_000
 CHANGES = 10_000
@@ -19,10 +18,10 @@ SALE_SECONDS = 1 if WALL_CLOCK else 4  # A sale's notices are worked out on all 
 rng = random.Random(1)
 
 
-def seconds(server):
+def seconds(broker):
     if WALL_CLOCK:
         return time.monotonic()
-    with open(f"/proc/{server.pid}/stat") as stat:
+    with open(f"/proc/{broker.pid}/stat") as stat:
         user, system = stat.read().rpartition(")")[2].split()[11:13]
     return (int(user) + int(system)) / os.sysconf("SC_CLK_TCK")
 
@@ -34,8 +33,7 @@ def check_all_hear(buyers, lines):
 
 def check_batch(name, *, flags=(), listed=(), requests, changes, connections, at_once, last_home):
     """Each buyer's list is the homes in `listed`, and the changes leave it so. `last_home` joins it."""
-    server = start_server("--agent-listen", f"127.0.0.1:{AGENT_PORT}", "--data", name, *flags)
-    try:
+    with Broker("--data", name, *flags, two_ports=True) as broker:
         agents, buyers = [new_agent(AGENT_PORT) for _ in range(connections)], [Client() for _ in requests]
         for event, facts in enumerate(listed, start=1):
             assert agents[0].ask(f"LIST {facts}") == f"OK {event}"
@@ -45,7 +43,7 @@ def check_batch(name, *, flags=(), listed=(), requests, changes, connections, at
         assert {buyer.line().partition(" key=")[0] for buyer in buyers} == {f"OK {event} {event}"}
         check_all_hear(buyers, [f"HOME {facts}" for facts in listed])
 
-        start = seconds(server)
+        start = seconds(broker)
         for first in range(0, len(changes), at_once):
             shares = [changes[first + i : first + at_once : connections] for i in range(connections)]
             for agent, share in zip(agents, shares):
@@ -54,19 +52,16 @@ def check_batch(name, *, flags=(), listed=(), requests, changes, connections, at
             expected = [f"OK {event + 1 + i}" for i in range(at_once)]
             assert replies == expected if connections == 1 else sorted(replies) == sorted(expected)
             event += at_once
-            assert seconds(server) - start <= 15, f"{name}: {first + at_once} changes took over 15 s"
-        print(f"{name}: {seconds(server) - start:.1f} s", flush=True)
+            assert seconds(broker) - start <= 15, f"{name}: {first + at_once} changes took over 15 s"
+        print(f"{name}: {seconds(broker) - start:.1f} s", flush=True)
 
         assert agents[0].ask(f"LIST {last_home}") == f"OK {event + 1}"
         check_all_hear(buyers, [f"NOTICE {event + 1} 1", f"ARRIVED {last_home}"])
 
-        start, sale = seconds(server), f"SOLD {last_home.split()[0]}"
+        start, sale = seconds(broker), f"SOLD {last_home.split()[0]}"
         assert agents[0].ask(sale) == f"OK {event + 2}"
         check_all_hear(buyers, [f"NOTICE {event + 2} 1", sale])
-        assert seconds(server) - start <= SALE_SECONDS, f"{name}: the sale was slow to reach the buyers"
-    finally:
-        server.kill()
-        server.wait()
+        assert seconds(broker) - start <= SALE_SECONDS, f"{name}: the sale was slow to reach the buyers"
 
 
 def random_request():
@@ -91,8 +86,7 @@ def random_changes():
     return changes
 
 
-_, most_files = resource.getrlimit(resource.RLIMIT_NOFILE)
-resource.setrlimit(resource.RLIMIT_NOFILE, (4_096, most_files))
+allow_open_files(4_096)
 
 check_batch(
     "listings",
