@@ -18,7 +18,6 @@ class Client:
     def __init__(self, address="127.0.0.1", port=PORT):
         self.socket = socket.create_connection(("127.0.0.1", port), timeout=120, source_address=(address, 0))
         self.input = self.socket.makefile(encoding="utf-8")
-        self.prices = {}  # The buyer's list, as the notices have it.
 
     def send(self, request):
         self.socket.sendall(request.encode() + b"\n")
@@ -30,23 +29,10 @@ class Client:
         self.send(request)
         return self.line()
 
-    def read_list(self):
-        """Applies any notices that come first, and returns the lines of the list."""
-        while True:
-            word, _, count = self.line().split()
-            lines = [self.line() for _ in range(int(count))]
-            if word == "OK":
-                return lines
-            assert word == "NOTICE", word
-            for line in lines:
-                if line.split()[0] in ("ARRIVED", "REPRICED", "RESURFACED"):
-                    self.prices.update(prices_in([line]))
-                else:
-                    del self.prices[line.split()[1]]
-
-
-def prices_in(lines):
-    return {words[1]: int(words[2].removeprefix("price=")) for words in map(str.split, lines)}
+    def read_block(self):
+        """Reads a list or a notice, and returns its first word and the lines under it."""
+        word, _, count = self.line().split()
+        return word, [self.line() for _ in range(int(count))]
 
 
 def home(id, price=300, area=100, beds=3, *, baths=1, year=1990, at="47.6,-122.3", address="1 Main St"):

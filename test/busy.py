@@ -52,9 +52,9 @@ class Bystander:
     def hear_of(self, change):
         """Makes the change, and returns the first line of its notice."""
         assert self.agent.ask(change).startswith("OK ")
-        word, _, count = self.buyer.line().split()
+        word, lines = self.buyer.read_block()
         assert word == "NOTICE", word
-        return [self.buyer.line() for _ in range(int(count))][0]
+        return lines[0]
 
     def hear_of_listing(self):
         self.price -= 1
@@ -66,13 +66,16 @@ class Bystander:
         sale = f"SOLD {self.best_id()}"
         assert self.hear_of(sale) == sale
 
+    def get_list(self, request):
+        self.buyer.send(request)
+        word, lines = self.buyer.read_block()
+        assert word == "OK" and len(lines) == 1, (word, lines)
+
     def subscribe(self):
-        self.buyer.send(f"SUBSCRIBE beds>={self.beds} beds<={self.beds} min:price")
-        assert len(self.buyer.read_list()) == 1
+        self.get_list(f"SUBSCRIBE beds>={self.beds} beds<={self.beds} min:price")
 
     def show(self):
-        self.buyer.send("SHOW")
-        assert len(self.buyer.read_list()) == 1
+        self.get_list("SHOW")
 
 
 def longest_wait(action, work):

@@ -5,10 +5,33 @@ import random
 import time
 from contextlib import contextmanager
 
-from broker import Broker, Client, listing, new_agent, prices_in, publish
+from broker import Broker, Client, listing, new_agent, publish
 
 BUYERS = int(os.environ.get("BUYERS", 200))
 HOMES = 100_000
+
+
+class Buyer(Client):
+    def __init__(self):
+        super().__init__()
+        self.prices = {}  # The buyer's list, as the notices have it.
+
+    def read_list(self):
+        """Applies any notices that come first, and returns the lines of the list."""
+        while True:
+            word, lines = self.read_block()
+            if word == "OK":
+                return lines
+            assert word == "NOTICE", word
+            for line in lines:
+                if line.split()[0] in ("ARRIVED", "REPRICED", "RESURFACED"):
+                    self.prices.update(prices_in([line]))
+                else:
+                    del self.prices[line.split()[1]]
+
+
+def prices_in(lines):
+    return {words[1]: int(words[2].removeprefix("price=")) for words in map(str.split, lines)}
 
 
 def random_listing(id, price, area, rng):
@@ -71,7 +94,7 @@ with Broker():
     agent = new_agent()
     assert agent.ask(random_listing("one-more", 1, 1, rng)).startswith("ERR full ")
 
-    buyers = [Client() for _ in searches]
+    buyers = [Buyer() for _ in searches]
     with timed(f"subscribe {BUYERS} buyers"):
         subscribe_all(buyers, searches)
     assert buyers[0].prices == cheap_and_big(homes)
@@ -100,7 +123,7 @@ with Broker():
 
     with timed("rule out the 100 cheapest homes"):
         ruled_out = set(sorted(homes, key=homes.get)[:100])
-        buyer = Client()
+        buyer = Buyer()
         subscribe_all([buyer], [searches[0] + "".join(f" not:{id}" for id in ruled_out)])
     assert buyer.prices == cheap_and_big({id: home for id, home in homes.items() if id not in ruled_out})
 
@@ -112,14 +135,14 @@ with Broker():
         assert Client().ask(f"SUBSCRIBE {limits} price>=1 {near_all}").startswith("ERR too_broad ")
     budget = sorted(price for price, _ in homes.values())[5000] - 1
     with timed("send the longest list"):
-        buyer = Client()
+        buyer = Buyer()
         buyer.send(f"SUBSCRIBE {limits} price<={budget} {near_all}")
         assert 4900 < len(buyer.read_list()) <= 5000
 
 with timed("start again after a kill"):
     broker = Broker()
 with broker:
-    buyers = [Client() for _ in searches]
+    buyers = [Buyer() for _ in searches]
     for buyer, search in zip(buyers, searches):
         buyer.send(f"SUBSCRIBE {search}")
     assert [buyer.read_list() for buyer in buyers] == lists
