@@ -21,17 +21,15 @@ For an agent:
 ## Other rules
 
 ### Listings
-- An id is 1 to 32 letters, digits and hyphens, and its case matters. An address is up to 200 bytes. A price is 1 to 2,000,000,000, an area 1 to 1,000,000, beds and baths 0 to 1,000, and a year 1 to 9,999. A limit is 0 to 2,000,000,000.
-- A listing has to have all of its facts. Its numbers are whole, so there are no half baths. Price and area are in whatever units the brokerage agrees on.
+- Price and area are in whatever units the brokerage agrees on.
 - An id can be listed again, by any agent, once its home is sold or withdrawn. `WITHDRAW` and then `LIST` is how to correct anything but a price.
 - Setting the price that a home already has isn't an event, and its reply has the latest event's number.
 - A listing belongs to its agent's name, and not their token. To take over the listings of an agent who has left, give that name a new token and restart.
 
 ### Searches
 - Distances are rounded to a whole meter before they're compared, so two homes can tie on one. Places are rounded to six decimal places.
-- A search can't have two preferences on one measure. Limits that contradict each other give an empty list.
+- Limits that contradict each other give an empty list.
 - All that follows `not:` in a term is its id, so `not:price<=5` is `bad_id`.
-- A home that's ruled out doesn't count toward `--max-list`.
 - A connection has one subscription, which ends when it does. A `SUBSCRIBE`, `SAVE` or `RESUME` replaces it, unless that's rejected.
 
 ### Lists and notices
@@ -46,16 +44,13 @@ For an agent:
 - The replies that name an event for `SEEN` are those to `SAVE`, `RESUME`, `SHOW` and `SEEN` itself. An event that this subscription hasn't reached that way is `bad_event`, even if another connection has moved the mark past it.
 - An event that isn't a whole number under 2^63 is `bad_number`.
 - In a reply to `RESUME`, a home that's on both lists at the same price has no line, even if its price moved in between. It has still gone behind its exact ties, as `SHOW` shows.
-- `--max-saved` may be 0. `--keep-saved` is at least 1, so that nobody ends every search by taking 0 to mean no limit.
-- A new `--keep-saved` applies to searches that are already saved, so a shorter span can end them at once. A longer one brings back none that had expired by the time of the restart.
+- A longer `--keep-saved` brings back no search that had expired by the time of the restart.
 - Expiry goes by the machine's clock. An expired search stays in the data until a later `SAVE` or a new span clears it away, so until then, setting the clock back revives it.
 - The data holds only a hash of each key, so a lost key can't be recovered.
 
 ### Connections
-- Buyers don't sign in.
-- Blank lines are ignored. A refused token or a failed save closes the connection.
-- A request of over 4,096 bytes gets `BYE too_long`, even if it's a search that's within every count.
-- A malformed request gets its own error on either port, and not `wrong_port`. That includes `bad_key` for a malformed key.
+- Blank lines are ignored.
+- A malformed request gets its own error on either port, and a malformed key counts as one.
 - Neither port borrows the other's room, so a client of a full one gets `BYE full` even if the other is empty.
 - A subscriber may stay silent for good, and anyone else for 10 minutes. A request has 30 seconds to arrive. A client that reads nothing for 60 seconds while the broker is waiting to send is disconnected.
 

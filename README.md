@@ -1,33 +1,38 @@
 # Unbeaten Listings Feed
 
-A broker that tells a home buyer about a listing only when no other available home beats it on everything they care about. Agents publish listings, price changes and sales over TCP. Each buyer subscribes with firm limits and preferences, and is told which home arrived, which it displaced and which resurfaced.
+This broker gives home buyers fewer and better notices. It tells a buyer about a home only when no other available home beats it on everything they care about.
 
-## Running it
+Agents publish listings, price changes and sales over TCP. Each buyer subscribes with firm limits, such as a budget, and with preferences, such as a lower price, more space and a shorter way to work. The broker keeps a list of the unbeaten homes for each buyer, and tells them which home arrived, which it displaced and which resurfaced after a sale.
+
+## A first example
+
+Build the broker, and start it with one agent, whose name is ann:
 
     stet build
     AGENTS=ann:0123456789abcdef0123456789abcdef tmp/main --listen 127.0.0.1:7000 --agent-listen 127.0.0.1:7001
 
-`AGENTS` has a `name:token` for each agent, with commas between them. If any token is under 16 bytes, or can't be sent in an `AGENT` request because it has whitespace or is over 4,090 bytes, the broker refuses to start, with exit code 2. Make each from 16 random bytes, since nothing slows a guesser of long tokens. Listings and saved searches are kept in `./data`, or the folder that `--data` names. There's no TLS, so keep the broker on a private network or behind a proxy that adds it.
+In these examples, you type what follows each `>`, and the other lines come from the broker. Each example goes on from the one before, and the first begins with no saved data.
 
-Buyers connect to `--listen`, and agents to `--agent-listen`. Once both are open, the broker prints `listening on HOST:PORT` and then `agents on HOST:PORT`. Port 0 picks a free one. If either can't be opened, it exits with code 1, and leaves the saved searches and their span as they were.
+In a second terminal, connect as a buyer with `nc 127.0.0.1 7000`. This buyer can pay 600,000 and needs two beds. They'd like a home that's cheap, large and near their work:
 
-**Keep the agents' port out of buyers' reach,** by a firewall or a private address. Anyone who can reach it can fill it, even without a token. If you leave out `--agent-listen`, one port serves everyone. Buyers can then try tokens there, and can take every connection, so that an agent gets `BYE full` and a home that has sold stays on their lists.
-
-A buyer connects, as with `nc 127.0.0.1 7000`, and sends this:
-
-    SUBSCRIBE price<=600000 beds>=2 min:price max:area min:distance(47.61,-122.33)
-
-An agent sends this to port 7001:
-
-    AGENT 0123456789abcdef0123456789abcdef
-    LIST elm price=550000 area=1200 beds=3 baths=1 year=1962 at=47.66,-122.35 address=12 Elm St
-    LIST oak price=520000 area=1400 beds=3 baths=2 year=1998 at=47.63,-122.32 address=4 Oak Ave
-    PRICE elm 530000
-    SOLD oak
-
-The buyer gets the lines below. They aren't told of the price cut, because oak still beat elm then.
-
+    > SUBSCRIBE price<=600000 beds>=2 min:price max:area min:distance(47.61,-122.33)
     OK 0 0
+
+Nothing has happened yet, so their list is empty. In a third terminal, connect as the agent with `nc 127.0.0.1 7001`. Each change to the market is an *event*, and its reply has the event's number:
+
+    > AGENT 0123456789abcdef0123456789abcdef
+    OK ann
+    > LIST elm price=550000 area=1200 beds=3 baths=1 year=1962 at=47.66,-122.35 address=12 Elm St
+    OK 1
+    > LIST oak price=520000 area=1400 beds=3 baths=2 year=1998 at=47.63,-122.32 address=4 Oak Ave
+    OK 2
+    > PRICE elm 530000
+    OK 3
+    > SOLD oak
+    OK 4
+
+Meanwhile the buyer gets these notices. They aren't told of the price cut, because oak still beat elm then.
+
     NOTICE 1 1
     ARRIVED elm price=550000 area=1200 beds=3 baths=1 year=1962 at=47.66,-122.35 distance(47.61,-122.33)=5758 address=12 Elm St
     NOTICE 2 2
@@ -38,13 +43,22 @@ The buyer gets the lines below. They aren't told of the price cut, because oak s
     RESURFACED elm price=530000 area=1200 beds=3 baths=1 year=1962 at=47.66,-122.35 distance(47.61,-122.33)=5758 address=12 Elm St
 
 ### Saving a search, and catching up
-A buyer who is going to leave sends `SAVE` in place of `SUBSCRIBE`, and keeps the key. Going on from above, with `>` before what they send:
+A buyer who is going to leave sends `SAVE` in place of `SUBSCRIBE`, and keeps the key. It's random, so yours will differ:
 
     > SAVE price<=600000 min:price max:area
     OK 4 1 key=5f0c9e1b7a3d48c2916e0b4fd27a83c5
     HOME elm price=530000 area=1200 beds=3 baths=1 year=1962 at=47.66,-122.35 address=12 Elm St
 
-They disconnect. Meanwhile fir is listed and has its price cut, and elm sells. On a new connection, even after a restart, they get just the net changes, and then say that they've read them:
+The buyer disconnects. While they're away, the agent lists fir, cuts its price and sells elm:
+
+    > LIST fir price=580000 area=1500 beds=3 baths=2 year=2004 at=47.68,-122.3 address=9 Fir Ct
+    OK 5
+    > PRICE fir 560000
+    OK 6
+    > SOLD elm
+    OK 7
+
+On a new connection, even after the broker has restarted, the buyer sends their key and gets just the net changes. They then say that they've read them:
 
     > RESUME 5f0c9e1b7a3d48c2916e0b4fd27a83c5
     OK 7 2 changes
@@ -59,18 +73,64 @@ A buyer who has seen fir and doesn't want it adds the limit `not:fir` to their `
     > SUBSCRIBE price<=600000 not:fir min:price max:area
     OK 7 0
 
-They hear no more of it, even if that id is listed again, and an id needn't be on the market to be ruled out. Like any home outside their limits, it beats nothing, so a home that only fir beat is now on their list. A saved search's terms can't change, so to rule out one more home, save a new search and `FORGET` the old one.
+They hear no more of it, even if that id is listed again, and an id needn't be on the market to be ruled out. Like any home outside their limits, it beats nothing, so a home that only fir beat would now be on their list. A saved search's terms can't change, so to rule out one more home, save a new search and `FORGET` the old one.
+
+## Running it
+
+| Option | Default | Range | What it sets |
+|-|-|-|-|
+| `--listen HOST:PORT` | It's required | | Where buyers connect |
+| `--agent-listen HOST:PORT` | The buyers' port | | Where agents connect |
+| `--data PATH` | `data` | | The folder that keeps the listings and saved searches |
+| `--max-list N` | 5,000 | 1 to 10,000 | The most homes that one buyer's list may have |
+| `--history N` | 10,000 | 1 to 100,000 | How many events a buyer may fall behind before they're sent their whole list again |
+| `--max-saved N` | 10,000 | 0 or more | The most searches that may be saved, by all buyers together |
+| `--keep-saved SECONDS` | 15,552,000, which is 180 days | 1 or more | How long a saved search lasts after its `SAVE` or its latest `SEEN` |
+
+Write the numbers without commas. **`--keep-saved` also applies to the searches that are already saved,** so a shorter span can end them at once.
+
+### Tokens
+The environment variable `AGENTS` has a `name:token` for each agent, with commas between them. An agent may have several tokens, but two agents can't share one. The broker refuses to start if any token is under 16 bytes, or can't be sent in an `AGENT` request because it has whitespace or is over 4,090 bytes. Buyers need no token.
+
+**Make each token from 16 random bytes,** since nothing slows a guesser of long tokens.
+
+### Ports
+Once its ports are open, the broker prints `listening on HOST:PORT`, and then `agents on HOST:PORT` if they have their own. Port 0 picks a free one.
+
+**There's no TLS,** so keep the broker on a private network or behind a proxy that adds it.
+
+**Keep the agents' port out of buyers' reach,** by a firewall or a private address. Anyone who can reach it can fill it, even without a token. If you leave out `--agent-listen`, one port serves everyone. Buyers can then try tokens there, and can take every connection, so that an agent gets `BYE full` and a home that has sold stays on their lists.
+
+### Exit codes
+| Code | Meaning |
+|-|-|
+| 0 | The broker was shut down, by SIGTERM or Ctrl-C |
+| 1 | A port couldn't be opened, or something else failed. If it was a port, the saved searches and their span are as they were |
+| 2 | An option or `AGENTS` is missing or wrong, or the data folder can't be made |
+| 3 | Another broker is using the data |
+| 4 | The data is damaged |
+
+Stet's server library also exits with 101 after a panic outside any connection, 102 if memory runs out, and 143 if a shutdown interrupts a write.
 
 ## The protocol
-A request is one line of UTF-8, of up to 4,096 bytes. Each change to the market is an *event*, and they're numbered from 1.
+A request is one line of UTF-8, of up to 4,096 bytes. Events are numbered from 1. A notice may come before a reply, but never inside one.
+
+With two ports, the agents' port serves only an agent's requests, and the buyers' port only a buyer's.
+
+### An agent's requests
+| Request | Reply |
+|-|-|
+| `AGENT token` | `OK name`. The other requests need this first |
+| `LIST id price=N area=N beds=N baths=N year=N at=LAT,LON address=TEXT`, in that order | `OK event`, once it's on disk |
+| `PRICE id N`, `SOLD id`, `WITHDRAW id` | The same. Only the agent who listed the home can change it |
+
+An id is 1 to 32 letters, digits and hyphens, and its case matters. A price is 1 to 2,000,000,000, an area 1 to 1,000,000, beds and baths 0 to 1,000, and a year 1 to 9,999. All of those are whole numbers. An address is the rest of the line, and has 1 to 200 bytes.
 
 **An agent should read every reply before closing,** since a change that wasn't confirmed may not be saved.
 
+### A buyer's requests
 | Request | Reply |
 |-|-|
-| `AGENT token` | `OK name`. The next four requests need this first |
-| `LIST id price=N area=N beds=N baths=N year=N at=LAT,LON address=TEXT`, in that order | `OK event`, once it's on disk |
-| `PRICE id N`, `SOLD id`, `WITHDRAW id` | The same |
 | `SUBSCRIBE term …` | `OK event count`, and then that many `HOME home` lines |
 | `SHOW` | The same, for the subscription's list as it is now |
 | `UNSUBSCRIBE` | `OK` |
@@ -79,13 +139,12 @@ A request is one line of UTF-8, of up to 4,096 bytes. Each change to the market 
 | `SEEN event` | `OK mark`, once it's on disk |
 | `FORGET key` | `OK`, once it's on disk |
 
-With two ports, the agents' serves `AGENT`, `LIST`, `PRICE`, `SOLD` and `WITHDRAW`, and the buyers' serves the rest. A well-formed request on the wrong one gets `ERR wrong_port`, and the connection closes.
+A term is a limit (`measure<=N`, `measure>=N` or `not:id`) or a preference (`min:measure` or `max:measure`). A measure is `price`, `area`, `beds`, `baths`, `year` or `distance(LAT,LON)`, which is in meters as the crow flies. A limit's number is 0 to 2,000,000,000.
 
-A line whose first word isn't one of these commands gets `ERR unknown`, and the connection closes. Any other line that isn't UTF-8 gets `ERR bad_text`, on either port, and the connection stays open.
+A search has up to 100 of `not:id`, counting repeats, up to 16 other limits, and 1 to 8 preferences, each on a different measure. They can come in any order, and have to fit in one request.
 
-A term is a limit (`measure<=N`, `measure>=N` or `not:id`) or a preference (`min:measure` or `max:measure`). A measure is `price`, `area`, `beds`, `baths`, `year` or `distance(LAT,LON)`, which is in meters as the crow flies. A search has up to 100 of `not:id`, counting repeats, up to 16 other limits, and 1 to 8 preferences. They can come in any order, and have to fit in one request.
-
-An event that changes a buyer's list sends them `NOTICE event count`, and then that many of these lines. A notice may come before a reply, but never inside one.
+### Notices
+An event that changes a buyer's list sends them `NOTICE event count`, and then that many of these lines.
 
 | Line | Meaning |
 |-|-|
@@ -96,11 +155,10 @@ An event that changes a buyer's list sends them `NOTICE event count`, and then t
 | `SOLD id`, `WITHDRAWN id` | It leaves the list, and the market |
 | `PRICED-OUT id` | It leaves the list, because its new price is outside the limits |
 
-The broker may also send these:
-- `ERR word explanation` rejects a request, which then changes nothing. src/rejection.stet lists the words. There are two more for a failed save: `down` if the change wasn't saved, and `unsure` if it may have been.
-- `RESET event count` and its `HOME` lines replace the list of a buyer who has fallen over 10,000 events behind (`--history`).
-- `ENDED too_broad …` ends a subscription whose list would pass 5,000 homes (`--max-list`). A list is never cut short.
-- `BYE reason` comes before the broker closes a connection. The reason is `idle`, `too_long`, `full` or `draining`, which is a shutdown. There's no `BYE` after an `ERR` that closes the connection, or if the client has stopped reading, or the broker has no memory left for their list.
+The broker may also send these without being asked:
+- `RESET event count` and its `HOME` lines replace the list of a buyer who has fallen further behind than `--history`.
+- `ENDED too_broad …` ends a subscription whose list would pass `--max-list`. A list is never cut short.
+- `BYE reason` comes before the broker closes a connection. The reason is `idle`, `too_long` for a request of over 4,096 bytes, `full` if the port has no room, or `draining` at a shutdown. There's no `BYE` after an `ERR` that closes the connection, or if the client has stopped reading, or the broker has no memory left for their list.
 
 ### Saved searches
 A search's *mark* is the last event that its buyer has seen. It starts at the event in the reply to `SAVE`, and only `SEEN` moves it, never back. `SAVE` and `RESUME` have the connection *follow* the search, until `UNSUBSCRIBE`, another subscription or `ENDED`. Several connections can follow one, and after a `FORGET` they go on as plain subscriptions. None of these requests is an event.
@@ -111,14 +169,43 @@ A search's *mark* is the last event that its buyer has seen. It starts at the ev
 1. First come the homes that left, in the old list's order. Each is `SOLD` or `WITHDRAWN`, or else `PRICED-OUT`, or else `DISPLACED` by the first home on the new list that beats it.
 2. The rest follow in the new list's order. A home is `REPRICED` if it's on both lists at different prices, `RESURFACED` if it joined and was available at the mark at today's price, and `ARRIVED` if it joined otherwise.
 
-A search expires, as if forgotten, 180 days after its `SAVE` or its latest accepted `SEEN` (`--keep-saved SECONDS`), even if it's being followed or the broker is stopped. Anyone who has its key can read, move or delete it.
+A search expires, as if forgotten, once `--keep-saved` has passed since its `SAVE` or its latest accepted `SEEN`, even if it's being followed or the broker is stopped. Anyone who has its key can read, move or delete it.
 
-| `ERR` | When |
+### Errors
+A request that's rejected gets `ERR word explanation`, and changes nothing. After these words, the connection stays open.
+
+| Word | When |
 |-|-|
+| `bad_text` | The line begins with a command, but isn't UTF-8 |
+| `syntax` | The command has the wrong words, or has them in the wrong order |
+| `bad_id` | An id isn't 1 to 32 letters, digits and hyphens |
+| `bad_number` | A number isn't whole, or is out of its range |
+| `bad_place` | A place isn't a latitude and a longitude in degrees, as in `47.61,-122.33` |
+| `bad_address` | An address is blank, is over 200 bytes or has a control character |
+| `not_agent` | A change to the market comes before `AGENT` |
+| `exists` | `LIST` names a home that's already available |
+| `full` | `LIST` finds 100,000 homes on the market |
+| `missing` | No available home has that id |
+| `not_yours` | Another agent listed that home |
+| `bad_measure` | A term names an unknown measure |
+| `bad_search` | A search has no preference, too many terms of one kind, or two preferences on one measure |
+| `too_broad` | The list would have more homes than `--max-list` |
+| `not_subscribed` | `SHOW` or `UNSUBSCRIBE` comes from a connection that has no subscription |
+| `too_many` | `SAVE` finds as many unexpired searches as `--max-saved`. All buyers share that room, so one can fill it |
 | `bad_key` | The key is malformed, unknown, forgotten or expired |
 | `not_saved` | `SEEN` comes from a connection that follows no saved search |
 | `bad_event` | `SEEN` names a later event than this subscription's replies, notices and resets have |
-| `too_many` | `SAVE` finds 10,000 unexpired searches (`--max-saved N`). All buyers share that room, so one can fill it |
+
+After these, the broker closes the connection, and runs none of its later lines. Only `unsure` may have changed something.
+
+| Word | When |
+|-|-|
+| `unknown` | The line's first word isn't a command |
+| `wrong_port` | A well-formed request was sent to the wrong one of two ports |
+| `bad_token` | No agent has that token |
+| `try_later` | The client's address has tried too many tokens |
+| `down` | Saving the change failed, and it wasn't saved |
+| `unsure` | Saving the change failed, and it may or may not have been saved |
 
 ## What's proved, and what isn't
 A home *belongs* on a buyer's list if it's available, meets every limit, and isn't beaten by another such home. One home beats another if it's worse on no preference and better on one, so exact ties both belong.

@@ -6,7 +6,7 @@ import ./saved_searches { default_span_seconds }
 import ./talk { Audience }
 
 pub type ListSize = Int where 1 <= it <= 10_000
-pub type Seconds = Int where it >= 1
+pub type Seconds = Int where it >= 1  // So nobody ends every search by taking 0 to mean no limit.
 
 pub data Options is cli.Cli {
   listen: net.Address,  // where buyers connect
