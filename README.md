@@ -207,77 +207,95 @@ After these, the broker closes the connection, and runs none of its later lines.
 | `down` | Saving the change failed, and it wasn't saved |
 | `unsure` | Saving the change failed, and it may or may not have been saved |
 
-## What's proved, and what isn't
+## What's proved, and what's only tested
+`stet prove` checks the proved rules for every input. `stet test --thorough --scripts` tries the tested ones on examples and random runs. Most of the proofs are about what the broker works out. Reading a request and sending its answer are only tested.
+
 A home *belongs* on a buyer's list if it's available, meets every limit, and isn't beaten by another such home. One home beats another if it's worse on no preference and better on one, so exact ties both belong.
 
-### Proved
-Most of these are about what the broker works out. Reading a request and sending its answer are only tested.
-
-Of a buyer's list and notices (src/feed.stet, src/lookout.stet, src/lobby.stet and src/buyer.stet, in the words of src/feed_claims.stet):
+### A buyer's list and notices
+These rules are proved:
 - A fresh list has each home that belongs, once, and no others. So does the list after each event, which makes it the one that a fresh subscription would get.
-- A list is found too long exactly when more homes belong on it than `--max-list`.
-- Each line of a notice is true, as the table above has it. So a `DISPLACED` home is beaten by the one that's named, which is on the list.
+- A list is found too long exactly when more homes belong on it than its limit allows.
+- Each line of a notice is true, as the table of notices has it. So a `DISPLACED` home is beaten by the one that's named, which is on the list.
 - Each home that joins the list, leaves it or changes price on it has one line, and no other home has any. A buyer who applies the lines to their list gets the new list.
 - A subscription catches up by one event at a time, with the notice for that event. A buyer who is further behind than the broker remembers gets a fresh list for the same search.
 - A waiting buyer only skips an event that leaves their list as it is. Once an event has been checked against the waiting buyers, each is either past it or marked to catch up.
 - An accepted `SUBSCRIBE` gets a fresh list for the search that was asked for.
 - A refused `SUBSCRIBE`, `SAVE` or `RESUME` leaves the old subscription as it was.
 
-Of the market (src/market.stet):
+These are only tested:
+- The distance between two places is worked out correctly.
+- A list or a notice is written with the right words, in the right order, and with no line left out. Random runs compare every line with a plain model of the spec, for searches of every size, with buyers who lag and a broker that restarts.
+- When several homes beat one, `by=` names the right one of them.
+- `SHOW` replies with the list as it is now.
+- The limit on a list is `--max-list`, and a list gets `ERR too_broad` or `ENDED` just when it was found too long. The broker remembers as many events as `--history` says.
+- Each saved event is checked against the waiting buyers. One who is marked to catch up is woken, and goes on from the last event that they skipped.
+- Each line is sent once, and in order.
+
+### An agent's listings
+These rules are proved:
 - A listing, a price change, a sale or a withdrawal does what was asked to that home, and changes no other available home. One that's refused changes nothing.
 - A listing is accepted exactly when its id is free and the market's count of homes is under its limit. Any other change is accepted exactly when the home is available and is that agent's.
 - No change rewrites the past that the broker remembers, so a buyer who is behind sees the market as it was.
 - No id is on the market twice, and a home is only listed, repriced or taken off in its own agent's name. The store also checks both on every change.
 
-Of the changes since a mark, which `RESUME` tells (src/resume.stet, in the words of src/resume_claims.stet):
-- Each line is true, as it's described above. Each home that left the list, joined it or is on it at another price has one line, and no other home has any. Those that left come first.
-- A buyer who applies the lines to the list at their mark has the homes that a fresh subscription would get, with today's facts. It has to be the list at the mark, without any notices that they've read since.
-- If the broker no longer remembers the mark, it works out a fresh list instead.
+It's only tested that the count of homes is right.
 
-Of saved searches (src/saved_searches.stet and src/saving.stet):
+### Saved searches
+These rules are proved:
 - `RESUME` works from the search that's saved under its key, and changes no saved search.
+- Each line that it works out is true, as described above. Each home that left the list, joined it or is on it at another price has one line, and no other home has any. Those that left come first.
+- A buyer who applies those lines to the list at their mark has the homes that a fresh subscription would get, with today's facts. It has to be the list at the mark, without any notices that they've read since.
+- If the broker no longer remembers the mark, it works out a fresh list instead.
 - `SEEN` changes no search but the one that its connection follows, and `FORGET` none but the one under its key.
 - Saving a search drops or alters no other that hasn't expired. A shorter `--keep-saved` can expire them at once, though.
 - A search's terms never change, and its mark never goes back. The store also checks this on every change.
 
-Of ruling homes out:
+These are only tested:
+- `SAVE` subscribes with the terms that it was given, saves them, and replies with their list and key. The new search's mark is that reply's event.
+- `RESUME` replies with the changes or the list that it worked out, and the notices go on from there. Random runs compare the changes since every remembered mark with the model's.
+- A connection follows the right search, and `SEEN` accepts just the events that it has reached.
+- `SEEN` moves the mark to the event that it names, `FORGET` deletes its search, and an expired search is refused.
+- `--max-saved` and `--keep-saved` are applied.
+- No key is logged or saved.
+
+Nothing checks that a key can't be guessed. That rests on its 16 random bytes, and on SHA-256.
+
+### Ruling homes out
+These rules are proved:
 - No list has a home that its search rules out. No line of a notice or of the changes since a mark names one, even after `by=`.
 - `SUBSCRIBE` changes nothing that's saved, and `SAVE` only changes the saved searches, so neither touches a listing.
 
-Of signing in (src/talk.stet):
+It's only tested that `SAVE` keeps the ids that its search rules out, and that other buyers still hear of those homes.
+
+### Signing in, and the two ports
+These rules are proved:
 - A connection only changes a listing in the name that it last signed in with, which is the one that Stet's library found for its token.
 - With `--agent-listen`, nothing that's sent to the buyers' port signs anyone in or changes a listing.
 - No token of under 16 bytes signs anyone in, since its length is checked at every sign-in.
 
+These are only tested:
+- A token signs in the right agent.
+- A token that's short or can't be sent stops the broker from starting. If the broker does start, every token in `AGENTS` signs in.
+- Each connection is treated as belonging to the port that it came to. That port serves its own requests, and the others get `ERR wrong_port`.
+
+Stet's library only slows guesses of under 16 bytes, which can't be right, and nothing here tests that it does.
+
+### Connections, failures and crowds
+All of these are only tested:
+- A request is read correctly, and reaches the code for it. One that isn't UTF-8 gets `ERR bad_text`, changes nothing and leaves the connection open.
+- The time limits are kept, a shutdown says goodbye, and clients who act at once get the right answers.
+- A change that was confirmed or announced, a buyer's included, survives a crash, a power failure or a failing disk.
+- A start that can't open a port changes no saved search, and one that succeeds applies `--keep-saved` before it answers.
+- No crowd of buyers keeps an agent from connecting to their own port and reporting a sale (test/crowds.py and test/agent_room.py).
+- Other clients are served while buyers keep the broker busy (test/busy.py), or keep saving searches (test/saved_searches.py).
+- Subscribers who are owed no line don't hold up an agent's batch (test/silent_buyers.py), and their lists leave memory for its changes (test/little_memory.py).
+
 ### Where the proofs stop
-- They're about one step: if a list was right before an event, it's right after it. Stet's store is trusted to keep the data, and to give each step a later state of the same market.
+- The proofs are about one step: if a list was right before an event, it's right after it. Stet's store is trusted to keep the data, and to give each step a later state of the same market.
 - They suppose that the saved market is consistent. An empty one is, and every change keeps it so, but opening the data only checks it for damage.
 - They cover the calls that return. A panic isn't ruled out. It would close that client's connection, or stop the broker if it came while an event was being checked against the waiting buyers.
 - They take the distance between two places as given, and assume that its formula returns.
-
-### Only tested
-- Parsing a request, the formula for a distance, and turning a list or a notice into text: each line's words, their order, and that none is left out. Random runs compare every line with a plain model of the spec, for searches of every size, with buyers who lag and a broker that restarts. Others compare the changes since every remembered mark.
-- That each request reaches the code for it, what `SHOW` replies, and that a list gets `ERR too_broad` or `ENDED` just when it was found too long.
-- Which home `by=` names, when several would be true.
-- That what's written is sent, once and in order, and that each saved event is checked against the waiting buyers. That one who is marked to catch up is woken, and goes on from the last event that they skipped.
-- That subscribers who are owed no line don't hold up an agent's batch (test/silent_buyers.py), and that their lists leave memory for its changes (test/little_memory.py).
-- That a request that isn't UTF-8 gets `ERR bad_text`, changes nothing and leaves the connection open.
-- That `--max-list` and `--history` reach the code that applies them, and that the count of homes is right.
-- That a token signs in the right agent, the time limits, shutdowns, and clients that act at once or keep the broker busy.
-- That each port's connections are handled as that port's, that it serves its own requests, and that the others get `ERR wrong_port`.
-- That no crowd of buyers keeps an agent from connecting to their own port and reporting a sale (test/crowds.py and test/agent_room.py).
-- That a token in `AGENTS` that's short or can't be sent stops the broker from starting, and that every token signs in if it does start.
-- That a start that can't open a port changes no saved search, and one that succeeds applies `--keep-saved` before it answers.
-- That a confirmed or announced change, a buyer's included, survives a crash, a power failure or a failing disk.
-- That `SAVE` subscribes with and saves the terms that it was given, including the ids that they rule out, and replies with their list and key.
-- That other buyers still hear of a home that one has ruled out.
-- That `RESUME` replies with the changes or the list that it worked out, and that the notices go on from there.
-- That `SEEN` moves the mark to the event that it names, that `FORGET` deletes its search, and that an expired search is refused.
-- Which search a connection follows, which events it has named, a new search's mark, and that `--max-saved` and `--keep-saved` are applied.
-- That no key is logged or saved. That one can't be guessed rests on its 16 random bytes, and on SHA-256.
-- That buyers who keep saving don't hold agents up (test/saved_searches.py).
-
-Stet's library only slows guesses of under 16 bytes, which can't be right, and nothing here tests that it does.
 
 ## Size
 The market holds 100,000 available homes, and test/full_size.py runs the built broker with that many. Most events cost a buyer a few passes over their list. If a home on the list sells or gets dearer, the broker scans the market for that buyer, which takes about 15 ms at full size, or up to 55 ms with 100 homes ruled out. On four cores, a sale that was on every list reached 200 buyers in 1 s using 100 MB, and 2,000 in 10 s using 230 MB.
