@@ -9,7 +9,7 @@ import ./search { Search }
 pub fn ok() -> Text { "OK\n" }
 pub fn signed_in(agent: Str) -> Text { "OK {agent}\n" }
 
-// An agent's change, or a buyer's mark, is on disk as of this event.
+// The event is the market's latest after an agent's change, or the search's mark after SEEN.
 pub fn confirmed(event: EventNumber) -> Text { "OK {event}\n" }
 
 pub fn error(reason: Rejection) -> Text { "ERR {reason.name} {reason.explanation}\n" }
